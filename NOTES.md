@@ -1,0 +1,21 @@
+# Notes
+
+## Open questions about the spec
+- **Is a moment a time of day?** We took it to be a count of writes, since "one write earlier" has
+  to be exact and two writes can share a clock reading. The package reads no clock.
+- **How recent is "recent"?** The caller says, in sectors written, since that is what takes space.
+- **What gives way when bookmarks and views fill the space?** The spec lets neither them nor the
+  recent writes go, so the new write is refused.
+- **Must the disk outlive the program?** We took "simulated storage" to be memory. Nothing is saved.
+- **Does "appends" forbid reusing space?** We took it to mean that a write never lands on a version
+  that is still needed. Once the log reaches its end, it goes on in the slots that thinning frees.
+
+## Rules that must always hold
+1. A view shows exactly the writes made up to its moment, whatever is written later.
+2. Thinning never removes a version that a bookmark or an open view needs.
+3. I can go back to just before any recent write, and always to just before the last one.
+4. If I ask for a lost moment, I'm refused and told the nearest ones that remain on each side.
+5. The disk stays within its space. It gives up history only when that space runs out, and keeps
+   older history at wider intervals.
+6. A write is made whole or not at all, and one that is refused costs me no history.
+7. Reading the past stays quick, however many writes have been made since.
