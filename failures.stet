@@ -1,0 +1,40 @@
+// The reasons that a call can be refused. A call that is refused changes nothing.
+part of rewind
+
+pub type BadLayout = no_sectors | empty_sectors | no_spare | too_large
+
+BadLayout is Shown {
+  fn text(self) -> Text {
+    match self {
+      :no_sectors => "sectors must be at least 1"
+      :empty_sectors => "sector_size must be at least 1"
+      :no_spare => "spare must be at least 1"
+      :too_large => "storage can't have more than 2^32 sectors or 2^48 bytes"
+    }
+  }
+}
+
+pub data OutOfRange { first: Int, count: Int, sectors: Int }
+
+OutOfRange is Shown {
+  fn text(self) -> Text {
+    "a disk of {@sectors} sectors has no run of {@count} that starts at sector {@first}"
+  }
+}
+
+pub data PartialSector { size: Int, sector_size: Int }
+
+PartialSector is Shown {
+  fn text(self) -> Text {
+    "{@size} bytes isn't a whole number of {@sector_size}-byte sectors"
+  }
+}
+
+// `needed` and `available` count sectors.
+pub data Full { needed: Int, available: Int }
+
+Full is Shown {
+  fn text(self) -> Text {
+    "the write needs {@needed.with_noun("sector", "sectors")} of storage, and there is room for {@available}"
+  }
+}
