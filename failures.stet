@@ -38,3 +38,16 @@ Full is Shown {
     "the write needs {@needed.with_noun("sector", "sectors")} of storage, and there is room for {@available}"
   }
 }
+
+// The moment is negative, or still to come.
+pub data NoSuchMoment { moment: Int, now: Int }
+
+NoSuchMoment is Shown {
+  fn text(self) -> Text { "there is no moment {@moment}, as they run from 0 to {@now}" }
+}
+
+pub data ViewNotOpen { moment: Int }
+
+ViewNotOpen is Shown {
+  fn text(self) -> Text { "that view of moment {@moment} isn't open on this disk" }
+}

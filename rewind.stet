@@ -5,7 +5,7 @@
 
 pub module
 
-part failures
+part failures, views
 
 import ./core/index { Index }
 import ./core/storage { Storage }
@@ -29,6 +29,8 @@ pub unique type Device {
   pub readonly now: Size = 0,
   storage: Storage,
   index: Index,
+  views: Set<View> = Set(),
+  views_opened: Size = 0,
 }
 
 // Makes a disk whose sectors are all zeros.

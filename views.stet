@@ -1,0 +1,48 @@
+// Read-only views of past moments.
+part of rewind
+
+// A handle for an open view. Once the view is closed, every copy of its handle is refused. Use it
+// only with the disk that opened it.
+pub type View { pub readonly moment: Size, serial: Size }
+
+View is Equal
+
+// Opens a view, which holds its moment until it's closed.
+pub fn Device.open_view(edit self, moment: Int) -> View fails NoSuchMoment {
+  @check_retained(moment)
+  view = View { moment, serial: @views_opened }
+  @views_opened += 1
+  @views.add(view)
+  view
+}
+
+pub fn Device.close_view(edit self, view: View) fails ViewNotOpen {
+  @check_open(view)
+  _ = @views.swap_remove(view)
+}
+
+// Lists the open views in the order they were opened, so that one whose handle was mislaid can
+// still be closed.
+pub fn Device.open_views(self) -> List<View> { @views.keys().sorted_by(view => view.serial) }
+
+// Returns `count` sectors as they stood at the view's moment.
+pub fn Device.read_view(self, view: View, first: Int, count: Int = 1) -> List<u8>
+    fails OutOfRange | ViewNotOpen {
+  @check_open(view)
+  @read_at(view.moment, first, count)
+}
+
+// Fills a buffer of whole sectors from a view, without allocating.
+pub fn Device.read_view_into(self, view: View, first: Int, edit buffer: [u8])
+    fails OutOfRange | PartialSector | ViewNotOpen {
+  @check_open(view)
+  @fill_at(view.moment, first, edit buffer)
+}
+
+fn Device.check_open(self, view: View) {
+  if not @views.has(view) { fail ViewNotOpen { moment: view.moment } }
+}
+
+fn Device.check_retained(self, moment: Int) {
+  if not 0 <= moment <= @now { fail NoSuchMoment { moment, now: @now } }
+}
