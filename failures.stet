@@ -51,3 +51,16 @@ pub data ViewNotOpen { moment: Int }
 ViewNotOpen is Shown {
   fn text(self) -> Text { "that view of moment {@moment} isn't open on this disk" }
 }
+
+// `moment` is the one that already has the name.
+pub data NameTaken { name: Text, moment: Int }
+
+NameTaken is Shown {
+  fn text(self) -> Text { "the bookmark \"{@name}\" already names moment {@moment}" }
+}
+
+pub data NoSuchBookmark { name: Text }
+
+NoSuchBookmark is Shown {
+  fn text(self) -> Text { "there is no bookmark named \"{@name}\"" }
+}

@@ -5,7 +5,7 @@
 
 pub module
 
-part failures, views
+part bookmarks, failures, views
 
 import ./core/index { Index }
 import ./core/storage { Storage }
@@ -31,6 +31,7 @@ pub unique type Device {
   index: Index,
   views: Set<View> = Set(),
   views_opened: Size = 0,
+  bookmarked: Map<Text, Size> = Map(),
 }
 
 // Makes a disk whose sectors are all zeros.

@@ -10,6 +10,10 @@ View is Equal
 // Opens a view, which holds its moment until it's closed.
 pub fn Device.open_view(edit self, moment: Int) -> View fails NoSuchMoment {
   @check_retained(moment)
+  @new_view(moment)
+}
+
+fn Device.new_view(edit self, moment: Size) -> View {
   view = View { moment, serial: @views_opened }
   @views_opened += 1
   @views.add(view)
