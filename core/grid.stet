@@ -1,0 +1,56 @@
+// Says which moments thinning has left, in a fixed amount of memory.
+//
+// A moment's level is its number of trailing zero bits, like the height of a mark on a ruler. Each
+// level keeps its moments from some starting point on, and a higher level never starts later than
+// a lower one. So going back in time, every moment is kept, then every 2nd, then every 4th, and so
+// on. Moment 0 is always kept, since the blank disk needs no storage.
+
+// A moment is a Size, which is at most 2^56.
+pub const top_level = 56
+
+pub type Level = Int where 0 <= it <= top_level
+
+pub type Grid { starts: [Size; top_level + 1] = [1; top_level + 1] }
+
+pub fn Grid.new() -> Grid { Grid {} }
+
+// Returns the highest level among the moments in `from..to`. Just one of them has it.
+pub fn highest_level(from: Size, to: Size) -> Level {
+  require 0 < from < to
+
+  (u64(from - 1) ^ u64(to - 1)).bit_width() - 1
+}
+
+pub fn Grid.keeps(self, moment: Size) -> Bool {
+  moment == 0 or moment >= @starts[u64(moment).trailing_zeros()]
+}
+
+// Every moment before this one is gone, if it's on this level or a lower one.
+pub fn Grid.start(self, level: Level) -> Size { @starts[level] }
+
+// Drops the moments before `end` that are on this level or a lower one.
+pub fn Grid.drop_before(edit self, end: Size, level: Level) {
+  for lower in 0..=level { @starts[lower] = max(@starts[lower], end) }
+}
+
+// Returns the earliest kept moment that's at least `moment`.
+pub fn Grid.first_from(self, moment: Size) -> Size {
+  if @keeps(moment) { return moment }
+
+  var first = @starts[0]
+  for level in 1..=top_level {
+    first = min(first, max(moment, @starts[level]).round_up(1 << level))
+  }
+
+  first
+}
+
+// Returns the latest kept moment that's at most `moment`.
+pub fn Grid.last_up_to(self, moment: Size) -> Size {
+  for level in 0..=top_level {
+    mark = moment >> level << level
+    if mark >= @starts[level] { return mark }
+  }
+
+  0
+}
