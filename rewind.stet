@@ -66,7 +66,7 @@ pub fn Device.write(edit self, first: Int, contents: [u8]) -> ignorable Size
   @now += 1
   for offset in 0..count {
     slot = @storage.append(contents.chunk(offset, @sector_size))
-    @index.add(first + offset, @now, slot)
+    _ = @index.add(first + offset, @now, slot)
   }
 
   @now
