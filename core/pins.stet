@@ -1,0 +1,46 @@
+// The moments that open views and bookmarks hold, and the versions that are kept just for them.
+
+import sorted { SortedMap }
+import ./index { Retired }
+
+type Pin { holders: Size = 0, parked: List<Retired> = [] }
+
+pub type Pins { by_moment: SortedMap<Size, Pin> }
+
+pub fn Pins.new() -> Pins { Pins { by_moment: SortedMap.new() } }
+
+pub fn Pins.add(edit self, moment: Size) { @by_moment.get_or_insert(moment, Pin {}).holders += 1 }
+
+// Undoes one `add`. If that was the moment's last holder, it returns the versions parked there.
+pub fn Pins.remove(edit self, moment: Size) -> List<Retired> {
+  edit pin = @by_moment.get(moment) else panic("each view and bookmark has a pin")
+  pin.holders -= 1
+  if pin.holders > 0 { return [] }
+
+  parked = pin.parked.take()
+  _ = @by_moment.remove(moment)
+  parked
+}
+
+// Returns a pinned moment that shows this version, if there is one. It picks the latest, since
+// old bookmarks tend to be removed first.
+pub fn Pins.holder(self, version: Retired) -> Size? {
+  moment = try @last_up_to(version.replaced_at - 1)
+  if moment >= version.written_at { moment } else { none }
+}
+
+// Sets a version aside with the pin that needs it, so that thinning doesn't keep looking at it.
+pub fn Pins.park(edit self, holder: Size, version: Retired) {
+  edit pin = @by_moment.get(holder) else panic("a version's holder is pinned")
+  pin.parked.push(version)
+}
+
+pub fn Pins.first_from(self, moment: Size) -> Size? {
+  for entry in @by_moment.iter().at_least(moment) { return entry.key }
+  none
+}
+
+pub fn Pins.last_up_to(self, moment: Size) -> Size? {
+  for entry in @by_moment.iter().at_most(moment).descending() { return entry.key }
+  none
+}
