@@ -5,14 +5,17 @@ pub data Bookmark { name: Text, moment: Size }
 
 // Holds a moment until the bookmark is removed. A name that's in use is refused, since moving it
 // would silently give up the moment that it held.
-pub fn Device.add_bookmark(edit self, name: Str, moment: Int) fails NameTaken | NoSuchMoment {
+pub fn Device.add_bookmark(edit self, name: Str, moment: Int)
+    fails Lost | NameTaken | NoSuchMoment {
   if @bookmarked.get(name) is some(held) { fail NameTaken { name, moment: held } }
   @check_retained(moment)
   @bookmarked[name] = moment
+  @retention.pin(moment)
 }
 
 pub fn Device.remove_bookmark(edit self, name: Str) fails NoSuchBookmark {
-  _ = @bookmarked.swap_remove(name) else fail NoSuchBookmark { name }
+  moment = @bookmarked.swap_remove(name) else fail NoSuchBookmark { name }
+  @retention.unpin(moment)
 }
 
 // Opens a view of a bookmark's moment. It stays open even if the bookmark is removed.

@@ -1,7 +1,7 @@
 // The reasons that a call can be refused. A call that is refused changes nothing.
 part of rewind
 
-pub type BadLayout = no_sectors | empty_sectors | no_spare | too_large
+pub type BadLayout = no_sectors | empty_sectors | no_spare | recent_out_of_range | too_large
 
 BadLayout is Shown {
   fn text(self) -> Text {
@@ -9,6 +9,7 @@ BadLayout is Shown {
       :no_sectors => "sectors must be at least 1"
       :empty_sectors => "sector_size must be at least 1"
       :no_spare => "spare must be at least 1"
+      :recent_out_of_range => "recent must be from 0 to spare"
       :too_large => "storage can't have more than 2^32 sectors or 2^48 bytes"
     }
   }
@@ -30,7 +31,8 @@ PartialSector is Shown {
   }
 }
 
-// `needed` and `available` count sectors.
+// Thinning can't make room for a write, because views, bookmarks or recent writes need the rest of
+// the storage. `needed` and `available` count sectors.
 pub data Full { needed: Int, available: Int }
 
 Full is Shown {
@@ -44,6 +46,15 @@ pub data NoSuchMoment { moment: Int, now: Int }
 
 NoSuchMoment is Shown {
   fn text(self) -> Text { "there is no moment {@moment}, as they run from 0 to {@now}" }
+}
+
+// Thinning has removed the moment. `before` and `after` are the nearest ones that remain.
+pub data Lost { moment: Int, before: Int, after: Int }
+
+Lost is Shown {
+  fn text(self) -> Text {
+    "moment {@moment} has been thinned away, and the nearest that remain are {@before} and {@after}"
+  }
 }
 
 pub data ViewNotOpen { moment: Int }

@@ -8,6 +8,8 @@ pub module
 part bookmarks, failures, views
 
 import ./core/index { Index }
+import ./core/recent { Recent }
+import ./core/retention { Retention }
 import ./core/storage { Storage }
 
 const max_slots = 1 << 32  // A slot's number is a u32.
@@ -19,6 +21,9 @@ pub data Layout {
   // The storage for history, in sectors, on top of the disk's own size.
   spare: Int,
   sector_size: Int = 512,
+  // The newest writes are never thinned, up to this many sectors in all. The default is half of
+  // `spare`, which leaves the other half for older history.
+  recent: Int? = none,
 }
 
 // It's unique so that a whole disk is never copied by accident.
@@ -29,6 +34,8 @@ pub unique type Device {
   pub readonly now: Size = 0,
   storage: Storage,
   index: Index,
+  recent: Recent,
+  retention: Retention = Retention.new(),
   views: Set<View> = Set(),
   views_opened: Size = 0,
   bookmarked: Map<Text, Size> = Map(),
@@ -36,10 +43,12 @@ pub unique type Device {
 
 // Makes a disk whose sectors are all zeros.
 pub fn Device.new(layout: Layout) -> Device fails BadLayout {
-  Layout { sectors, spare, sector_size } = layout
+  Layout { sectors, spare, sector_size, .. } = layout
   if sectors < 1 { fail BadLayout.no_sectors }
   if sector_size < 1 { fail BadLayout.empty_sectors }
   if spare < 1 { fail BadLayout.no_spare }
+  recent = layout.recent else (spare / 2)
+  if not 0 <= recent <= spare { fail BadLayout.recent_out_of_range }
   if spare > max_slots - sectors { fail BadLayout.too_large }
   capacity = sectors + spare
   if sector_size > max_bytes / capacity { fail BadLayout.too_large }
@@ -49,6 +58,7 @@ pub fn Device.new(layout: Layout) -> Device fails BadLayout {
     sector_size,
     storage: Storage.new(sector_size, capacity),
     index: Index.new(sectors),
+    recent: Recent.new(recent),
   }
 }
 
@@ -59,17 +69,28 @@ pub fn Device.write(edit self, first: Int, contents: [u8]) -> ignorable Size
   count = @whole_sectors(contents.size)
   @check_range(first, count)
   if count == 0 { return @now }
-  if count > @storage.free_slots() {
-    fail Full { needed: count, available: @storage.free_slots() }
-  }
+  @make_room(count)
 
+  @recent.add(count)
   @now += 1
   for offset in 0..count {
     slot = @storage.append(contents.chunk(offset, @sector_size))
-    _ = @index.add(first + offset, @now, slot)
+    if @index.add(first + offset, @now, slot) is some(replaced) { @retention.retire(replaced) }
   }
 
   @now
+}
+
+// Frees just enough storage for a write of `count` sectors, or else fails and frees none.
+fn Device.make_room(edit self, count: Size) {
+  free = @storage.free_slots()
+  if count <= free { return }
+
+  found = @retention.reclaim(count - free, @recent.since_after(count), @now, version => {
+    @storage.release(@index.remove(version))
+  })
+
+  if free + found < count { fail Full { needed: count, available: free + found } }
 }
 
 // Returns `count` sectors as they are now.

@@ -8,7 +8,7 @@ pub type View { pub readonly moment: Size, serial: Size }
 View is Equal
 
 // Opens a view, which holds its moment until it's closed.
-pub fn Device.open_view(edit self, moment: Int) -> View fails NoSuchMoment {
+pub fn Device.open_view(edit self, moment: Int) -> View fails Lost | NoSuchMoment {
   @check_retained(moment)
   @new_view(moment)
 }
@@ -17,12 +17,14 @@ fn Device.new_view(edit self, moment: Size) -> View {
   view = View { moment, serial: @views_opened }
   @views_opened += 1
   @views.add(view)
+  @retention.pin(moment)
   view
 }
 
 pub fn Device.close_view(edit self, view: View) fails ViewNotOpen {
   @check_open(view)
   _ = @views.swap_remove(view)
+  @retention.unpin(view.moment)
 }
 
 // Lists the open views in the order they were opened, so that one whose handle was mislaid can
@@ -49,4 +51,8 @@ fn Device.check_open(self, view: View) {
 
 fn Device.check_retained(self, moment: Int) {
   if not 0 <= moment <= @now { fail NoSuchMoment { moment, now: @now } }
+  after = @retention.first_from(moment)
+  if after != moment {
+    fail Lost { moment, before: @retention.last_up_to(moment), after }
+  }
 }

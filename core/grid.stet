@@ -30,7 +30,14 @@ pub fn Grid.start(self, level: Level) -> Size { @starts[level] }
 
 // Drops the moments before `end` that are on this level or a lower one.
 pub fn Grid.drop_before(edit self, end: Size, level: Level) {
-  for lower in 0..=level { @starts[lower] = max(@starts[lower], end) }
+  @raise(end, level)
+
+  // No level starts before the oldest kept moment, so that `start` shows all that has gone.
+  if not @keeps(@starts[top_level]) { @raise(@first_from(@starts[top_level]), top_level) }
+}
+
+fn Grid.raise(edit self, start: Size, level: Level) {
+  for lower in 0..=level { @starts[lower] = max(@starts[lower], start) }
 }
 
 // Returns the earliest kept moment that's at least `moment`.

@@ -47,6 +47,7 @@ test "a layout that can't work is refused" {
   huge = Int.max_value()
   expect Device.new(Layout { sectors: 0, spare: 1 }) fails :no_sectors
   expect Device.new(Layout { sectors: 1, spare: 0 }) fails :no_spare
+  expect Device.new(Layout { sectors: 1, spare: 4, recent: each(-1, 5) }) fails :recent_out_of_range
   expect Device.new(Layout { sectors: 1, spare: 1, sector_size: 0 }) fails :empty_sectors
   expect Device.new(Layout { sectors: 1 << 32, spare: 1 }) fails :too_large
   expect Device.new(Layout { sectors: huge, spare: huge }) fails :too_large

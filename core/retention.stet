@@ -1,0 +1,134 @@
+// Decides which moments remain, and which versions to give up when storage is full.
+//
+// Each replaced version waits in the queue for the highest level among the moments that show it.
+// The grid drops that moment after the version's others, so in each queue the versions fall out of
+// use in the order they arrived. Choosing one to free only takes a look at each queue's head.
+
+import ./grid { Grid, Level, highest_level, top_level }
+import ./index { Retired }
+import ./pins { Pins }
+
+pub type Retention {
+  grid: Grid = Grid.new(),
+  pins: Pins = Pins.new(),
+  queues: List<Deque<Retired>> = [],
+  // Scratch space for `reclaim`, which is kept so that a write needn't allocate it.
+  taken: List<Taken> = [],
+}
+
+// A version that has left its queue, and the pinned moment that still needs it, if any.
+type Taken { version: Retired, holder: Size? }
+
+// A step of thinning, which drops the moments before `end` on this level and the lower ones.
+type Cut { level: Level, end: Size }
+
+pub fn Retention.new() -> Retention { Retention {} }
+
+// Returns the earliest moment that remains, from this one on.
+pub fn Retention.first_from(self, moment: Size) -> Size {
+  kept = @grid.first_from(moment)
+  if kept == moment { return moment }
+  if @pins.first_from(moment) is some(pinned) { min(kept, pinned) } else { kept }
+}
+
+// Returns the latest moment that remains, up to this one.
+pub fn Retention.last_up_to(self, moment: Size) -> Size {
+  kept = @grid.last_up_to(moment)
+  if @pins.last_up_to(moment) is some(pinned) { max(kept, pinned) } else { kept }
+}
+
+// Holds a moment, which has to be one that remains.
+pub fn Retention.pin(edit self, moment: Size) { @pins.add(moment) }
+
+pub fn Retention.unpin(edit self, moment: Size) {
+  // The grid is done with a parked version, so it's the first to go unless another pin needs it.
+  for version in @pins.remove(moment) { @queue_of(version).push_front(version) }
+}
+
+pub fn Retention.retire(edit self, version: Retired) { @queue_of(version).push_back(version) }
+
+// Thins the history before `since` until `wanted` versions are of no use, and passes each to
+// `free`. If there aren't that many to be had, it changes nothing. It returns how many it found.
+pub fn Retention.reclaim(
+  edit self,
+  wanted: Size,
+  since: Size,
+  now: Size,
+  free: fn(Retired),
+) -> Size {
+  grid_before = @grid
+  @taken.clear()
+  var found: Size = 0
+  while found < wanted {
+    version = @take_next(since, now) else {
+      @grid = grid_before
+      for taken in reverse @taken.take() { @queue_of(taken.version).push_front(taken.version) }
+      return found
+    }
+
+    holder = @pins.holder(version)
+    if holder is none { found += 1 }
+    @taken.push(Taken { version, holder })
+  }
+
+  for taken in @taken {
+    if taken.holder is some(holder) {
+      @pins.park(holder, taken.version)
+    } else {
+      free(taken.version)
+    }
+  }
+
+  found
+}
+
+// Takes a version that no moment on the grid shows, after thinning the grid if there's none yet.
+fn Retention.take_next(edit self, since: Size, now: Size) -> Retired? {
+  if @unused_level() is none {
+    cut = try (@most_overdue(since, now) else @oldest(since))
+    @grid.drop_before(cut.end, cut.level)
+  }
+
+  level = @unused_level() else panic("each cut is chosen to free a queue's head")
+  @queues[level].pop_front()
+}
+
+// Returns a level whose first version the grid has no use for.
+fn Retention.unused_level(self) -> Level? {
+  for level, queue in @queues {
+    if queue.first() is some(version) and version.replaced_at <= @grid.start(level) { return level }
+  }
+
+  none
+}
+
+// Dropping a moment on level n merges the intervals on either side, which are 2^n wide. This picks
+// the interval that's oldest for its width, so that widths stay in proportion to age.
+fn Retention.most_overdue(self, since: Size, now: Size) -> Cut? {
+  var best: Cut? = none
+  for level, queue in @queues {
+    version = queue.first() else continue
+    end = (((version.replaced_at - 1) >> level) + 1) << level
+    if end > since { continue }
+    if best is some(cut) and (now - end) >> (level - cut.level) <= now - cut.end { continue }
+    best = Cut { level, end }
+  }
+
+  best
+}
+
+// When no interval can be widened without touching the recent writes, the oldest history goes.
+fn Retention.oldest(self, since: Size) -> Cut? {
+  var end: Size = since + 1
+  for queue in @queues {
+    if queue.first() is some(version) { end = min(end, version.replaced_at) }
+  }
+
+  if end <= since { Cut { level: top_level, end } } else { none }
+}
+
+fn Retention.queue_of(edit self, version: Retired) -> edit Deque<Retired> {
+  level = highest_level(version.written_at, version.replaced_at)
+  while @queues.size <= level { @queues.push(Deque()) }
+  @queues[level]
+}

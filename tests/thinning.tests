@@ -1,0 +1,56 @@
+import rewind { Device, Full, Layout, Lost }
+
+// Writes to sector 0 until the disk reaches a moment. Each write holds its own moment's low byte.
+fn write_until(edit disk: Device, moment: Int) {
+  while disk.now < moment { disk.write(0, [u8.wrap(disk.now + 1)]) }
+}
+
+fn one_sector(spare: Int, recent: Int) -> Device {
+  Device.new(Layout { sectors: 1, spare, sector_size: 1, recent })
+}
+
+test "a lost moment is refused, and the nearest ones that remain can be opened" {
+  var disk = one_sector(8, 2)
+  write_until(edit disk, 100)
+  expect disk.open_view(70) fails Lost { moment: 70, before: 64, after: 80 }
+  expect disk.add_bookmark("too late", 70) fails Lost { moment: 70, before: 64, after: 80 }
+  for moment in [64, 80, 98, 99] {
+    expect disk.read_view(disk.open_view(moment), 0) == [u8(moment)]
+  }
+}
+
+test "a bookmark and a view hold their moments through any amount of thinning" {
+  var disk = one_sector(8, 2)
+  write_until(edit disk, 5)
+  disk.add_bookmark("three", 3)
+  view = disk.open_view(5)
+  write_until(edit disk, 10_000)
+  expect disk.read_view(view, 0) == [5]
+  expect disk.read_view(disk.open_bookmark("three"), 0) == [3]
+  expect disk.open_view(4) fails Lost { moment: 4, before: 3, after: 5 }
+}
+
+test "when bookmarks fill the space, writes are refused until one is removed" {
+  var disk = one_sector(2, 0)
+  for moment in 1..=2 {
+    write_until(edit disk, moment)
+    disk.add_bookmark("{moment}", moment)
+  }
+
+  write_until(edit disk, 3)
+  expect disk.write(0, "x") fails Full { needed: 1, available: 0 }
+  disk.remove_bookmark("1")
+  write_until(edit disk, 50)
+  expect disk.read_view(disk.open_bookmark("2"), 0) == [2]
+}
+
+test "a write that's too large to fit doesn't cost the history that it would have replaced" {
+  var disk = Device.new(Layout { sectors: 4, spare: 3, sector_size: 1, recent: 0 })
+  disk.write(0, "abcd")
+  write_until(edit disk, 4)
+  expect disk.write(0, "wxyz") fails Full { needed: 4, available: 3 }
+  expect disk.read_view(disk.open_view(1), 0, 4) == "abcd".bytes
+  for moment in 2..=4 {
+    expect disk.read_view(disk.open_view(moment), 0) == [u8(moment)]
+  }
+}
