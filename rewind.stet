@@ -5,7 +5,7 @@
 
 pub module
 
-part bookmarks, failures, views
+part bookmarks, failures, history, views
 
 import ./core/index { Index }
 import ./core/recent { Recent }

@@ -43,6 +43,14 @@ pub fn Index.find(self, sector: Size, moment: Size) -> Slot? {
   version.slot else panic("a retained moment's versions are never removed")
 }
 
+// Lists a sector's versions that haven't been removed, oldest first.
+pub fn Index.versions(self, sector: Size) -> List<Version> {
+  chain = @chains[sector]
+  var versions = chain.older.filter(version => version.slot is not none)
+  if chain.latest is some(latest) { versions.push(latest) }
+  versions
+}
+
 // Forgets a version, and returns the slot that it was in.
 pub fn Index.remove(edit self, version: Retired) -> Slot {
   edit chain = @chains[version.sector]

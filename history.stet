@@ -1,0 +1,40 @@
+// Lists the history that remains.
+part of rewind
+
+// A write to a sector whose contents can still be read.
+pub data Change {
+  written_at: Size,
+  // The earliest remaining moment that shows it. It's later than `written_at` if that was thinned.
+  visible_at: Size,
+  // How many writes to this sector were thinned away between the previous change and this one.
+  lost_before: Size,
+}
+
+// Lists the writes to a sector that some remaining moment shows, oldest first.
+pub fn Device.changes(self, sector: Int) -> List<Change> fails OutOfRange {
+  @check_range(sector, 1)
+  versions = @index.versions(sector)
+  var changes = List<Change>(), last_number = 0
+  for at, version in versions {
+    visible_at = @retention.first_from(version.written_at)
+
+    // A version stays in storage until its slot is wanted, even if no moment shows it any more.
+    if versions.get(at + 1) is some(next) and next.written_at <= visible_at { continue }
+    lost_before = version.number - last_number - 1
+    changes.push(Change { written_at: version.written_at, visible_at, lost_before })
+    last_number = version.number
+  }
+
+  changes
+}
+
+// Lists every moment that can be opened, oldest first.
+pub fn Device.moments(self) -> List<Size> {
+  var moments: List<Size> = [0], moment: Size = 0
+  while moment < @now {
+    moment = @retention.first_from(moment + 1)
+    moments.push(moment)
+  }
+
+  moments
+}
