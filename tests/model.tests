@@ -1,0 +1,209 @@
+// Compares the device with a model that keeps a whole copy of the disk for every moment. The model
+// doesn't say which moments thinning picks, only what it may and may not do.
+import random
+import rewind { Change, Device, Full, Layout, Lost, View }
+
+// A sector holds the moment of its last write and then its own address, so no two are alike.
+const sector_size = 3
+
+type Model {
+  sectors: Int,
+  capacity: Int,
+  recent: Int,
+  // For each moment, the moment at which each sector was last written, or 0 if it's blank.
+  disks: List<List<Int>>,
+  // The moments that remained after the last step.
+  moments: List<Int> = [0],
+  views: List<View> = [],
+  bookmarks: List<(Text, Int)> = [],
+}
+
+fn Model.now(self) -> Int { @disks.size - 1 }
+
+fn contents(sector: Int, written_at: Int) -> List<u8> {
+  if written_at == 0 { [0, 0, 0] } else { [u8(written_at / 256), u8(written_at % 256), u8(sector)] }
+}
+
+fn Model.bytes_at(self, moment: Int) -> List<u8> {
+  List.filled_by(@sectors, sector => contents(sector, @disks[moment][sector])).flatten()
+}
+
+// The least storage that could hold these moments.
+fn Model.space_for(self, moments: [Int]) -> Int {
+  var versions = Set<(Int, Int)>()
+  for moment in moments {
+    for sector, written_at in @disks[moment] {
+      if written_at > 0 { _ = versions.add((sector, written_at)) }
+    }
+  }
+
+  versions.size
+}
+
+fn Model.pinned(self) -> List<Int> {
+  @views.map(view => Int(view.moment)) + @bookmarks.map(((_, moment)) => moment)
+}
+
+// The moments that a write of `count` sectors has to leave.
+fn Model.protected(self, count: Int) -> List<Int> {
+  var moments = @pinned() + [@now()], total = count
+  for moment in reverse 1..@disks.size {
+    total += @disks[moment].count(written_at => written_at == moment)
+    if total > @recent { break }
+    moments.push(moment - 1)
+  }
+
+  moments
+}
+
+fn Model.changes(self, sector: Int) -> List<Change> {
+  var changes = List<Change>(), lost_before = 0
+  for written_at in 1..@disks.size {
+    if @disks[written_at][sector] != written_at { continue }
+    if @moments.first_where(moment => @disks[moment][sector] == written_at) is some(visible_at) {
+      changes.push(Change { written_at, visible_at, lost_before })
+      lost_before = 0
+    } else {
+      lost_before += 1
+    }
+  }
+
+  changes
+}
+
+fn Model.write(edit self, edit disk: Device, first: Int, count: Int) {
+  moment = @now() + 1
+  bytes = List.filled_by(count, offset => contents(first + offset, moment)).flatten()
+  protected = @protected(count)
+  available = @capacity - @space_for(protected)
+  if count > available {
+    expect disk.write(first, bytes) fails Full { needed: count, available }
+    expect moments_of(disk) == @moments
+    return
+  }
+
+  expect disk.write(first, bytes) == moment
+  var next = copy @disks[@now()]
+  next[first..first + count].fill(moment)
+  @disks.push(next)
+
+  unthinned = @moments + [moment]
+  @moments = moments_of(disk)
+  expect protected.all(kept => @moments.has(kept)) and @moments.has(moment)
+  expect @moments.all(kept => unthinned.has(kept))
+  expect @space_for(@moments) <= @capacity
+  if @space_for(unthinned) <= @capacity { expect @moments == unthinned }
+}
+
+// Letting go of a moment can lose that moment, and no other.
+fn Model.release(edit self, disk: Device, moment: Int) {
+  remaining = moments_of(disk)
+  if not remaining.has(moment) and not @pinned().has(moment) {
+    @moments.retain(kept => kept != moment)
+  }
+
+  expect remaining == @moments
+}
+
+fn moments_of(disk: Device) -> List<Int> { disk.moments().map(moment => Int(moment)) }
+
+fn Model.check(self, edit disk: Device) {
+  expect disk.now == @now() and disk.read(0, @sectors) == @bytes_at(@now())
+  for view in @views {
+    expect disk.read_view(view, 0, @sectors) == @bytes_at(view.moment)
+  }
+
+  for sector in 0..@sectors { expect disk.changes(sector) == @changes(sector) }
+  for moment in 0..=@now() {
+    before = @moments.filter(kept => kept <= moment).max() else panic("moment 0 remains")
+    after = @moments.filter(kept => kept >= moment).min() else panic("the present remains")
+    if before == moment {
+      view = disk.open_view(moment)
+      expect disk.read_view(view, 0, @sectors) == @bytes_at(moment)
+      disk.close_view(view)
+    } else {
+      expect disk.open_view(moment) fails Lost { moment, before, after }
+    }
+  }
+}
+
+// Each number picks one of the choices that there are at that point.
+type Step = write(u8, u8) | open(u8) | close(u8) | mark(u8) | unmark(u8)
+
+fn Model.take_step(edit self, edit disk: Device, step: Step) {
+  match step {
+    :write(where_from, size) => {
+      first = Int(where_from) % @sectors
+      @write(edit disk, first, 1 + Int(size) % (@sectors - first))
+    }
+    :open(pick) => @views.push(disk.open_view(@moments[Int(pick) % @moments.size]))
+    :close(pick) => if not @views.is_empty() {
+      view = @views.remove(Int(pick) % @views.size)
+      disk.close_view(view)
+      @release(disk, view.moment)
+    }
+    :mark(pick) => if not @bookmarks.any(((name, _)) => name == "{pick}") {
+      moment = @moments[Int(pick) % @moments.size]
+      disk.add_bookmark("{pick}", moment)
+      @bookmarks.push(("{pick}", moment))
+    }
+    :unmark(pick) => if not @bookmarks.is_empty() {
+      (name, moment) = @bookmarks.remove(Int(pick) % @bookmarks.size)
+      disk.remove_bookmark(name)
+      @release(disk, moment)
+    }
+  }
+}
+
+type Shape { sectors: Int, spare: Int, recent: Int }
+  where 1 <= sectors <= 8 and 1 <= spare <= 24 and 0 <= recent <= spare
+
+fn compare(shape: Shape, steps: [Step], check_every: Int) {
+  Shape { sectors, spare, recent } = shape
+  var disk = Device.new(Layout { sectors, spare, sector_size, recent })
+  var model = Model { sectors, capacity: sectors + spare, recent, disks: [List.filled(sectors, 0)] }
+  for at, step in steps {
+    model.take_step(edit disk, step)
+    if at % check_every == 0 { model.check(edit disk) }
+  }
+
+  model.check(edit disk)
+}
+
+test "the device agrees with the model after every step" (shape: Shape, steps: List<Step>) {
+  compare(shape, steps, 1)
+}
+
+// Generated lists are too short for much thinning, so this makes long ones that mostly write.
+test "the device agrees with the model over a long life" (seed: u32) {
+  var rng = random.new(seed)
+  spare = 1 + rng.below(24)
+  shape = Shape { sectors: 1 + rng.below(8), spare, recent: rng.below(spare + 1) }
+  steps = List.filled_by(400, _ => {
+    pick = u8(rng.below(256))
+    match rng.below(30) {
+      0 => Step.open(pick)
+      1 => :mark(pick)
+      2 | 3 => :close(pick)
+      4 | 5 => :unmark(pick)
+      6..=10 => :write(pick, u8(rng.below(256)))
+      11..=18 => :write(0, 0)
+      else => :write(pick, 0)
+    }
+  })
+
+  compare(shape, steps, 50)
+}
+
+test "intervals only widen with age, and writes within spare always fit" (shape: Shape, seed: u32) {
+  Shape { sectors, spare, recent } = shape
+  var disk = Device.new(Layout { sectors, spare, sector_size: 1, recent }), rng = random.new(seed)
+  for _ in 0..600 {
+    count = 1 + rng.below(min(sectors, spare))
+    disk.write(rng.below(sectors - count + 1), List.filled(count, u8(1)))
+    moments = moments_of(disk)
+    for at in 2..moments.size {
+      expect moments[at] - moments[at - 1] <= moments[at - 1] - moments[at - 2]
+    }
+  }
+}
