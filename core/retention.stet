@@ -12,6 +12,9 @@ pub type Retention {
   grid: Grid = Grid.new(),
   pins: Pins = Pins.new(),
   queues: List<Deque<Retired>> = [],
+  // How many versions could be freed, for each `since` at which that has proved too few. Finding
+  // out can mean visiting every version, which would otherwise be repeated for each refused write.
+  shortfalls: Map<Size, Size> = Map(),
   // Scratch space for `reclaim`, which is kept so that a write needn't allocate it.
   taken: List<Taken> = [],
 }
@@ -38,9 +41,14 @@ pub fn Retention.last_up_to(self, moment: Size) -> Size {
 }
 
 // Holds a moment, which has to be one that remains.
-pub fn Retention.pin(edit self, moment: Size) { @pins.add(moment) }
+pub fn Retention.pin(edit self, moment: Size) {
+  @shortfalls.clear()
+  @pins.add(moment)
+}
 
 pub fn Retention.unpin(edit self, moment: Size) {
+  @shortfalls.clear()
+
   // The grid is done with a parked version, so it's the first to go unless another pin needs it.
   for version in @pins.remove(moment) { @queue_of(version).push_front(version) }
 }
@@ -56,6 +64,8 @@ pub fn Retention.reclaim(
   now: Size,
   free: fn(Retired),
 ) -> Size {
+  if @shortfalls.get(since) is some(available) and available < wanted { return available }
+
   grid_before = @grid
   @taken.clear()
   var found: Size = 0
@@ -63,6 +73,7 @@ pub fn Retention.reclaim(
     version = @take_next(since, now) else {
       @grid = grid_before
       for taken in reverse @taken.take() { @queue_of(taken.version).push_front(taken.version) }
+      @shortfalls[since] = found
       return found
     }
 
@@ -71,6 +82,7 @@ pub fn Retention.reclaim(
     @taken.push(Taken { version, holder })
   }
 
+  @shortfalls.clear()
   for taken in @taken {
     if taken.holder is some(holder) {
       @pins.park(holder, taken.version)

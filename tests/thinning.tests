@@ -54,3 +54,18 @@ test "a write that's too large to fit doesn't cost the history that it would hav
     expect disk.read_view(disk.open_view(moment), 0) == [u8(moment)]
   }
 }
+
+test "each refusal reports the room that there is at that time" {
+  var disk = Device.new(Layout { sectors: 4, spare: 3, sector_size: 1, recent: 0 })
+  disk.write(0, "abcd")
+  write_until(edit disk, 4)
+  for _ in 0..2 {
+    expect disk.write(0, "wxyz") fails Full { needed: 4, available: 3 }
+  }
+
+  view = disk.open_view(2)
+  expect disk.write(0, "wxyz") fails Full { needed: 4, available: 2 }
+  disk.close_view(view)
+  expect disk.write(0, "wxyz") fails Full { needed: 4, available: 3 }
+  expect disk.write(0, "xyz") == 5
+}
