@@ -40,6 +40,13 @@ pub unique type Device {
   views_opened: Size = 0,
   bookmarked: Map<Text, Size> = Map(),
 }
+  claim every view in @views { view.serial < @views_opened }
+  // A moment is pinned once for each of its views and bookmarks.
+  claim every moment: Size {
+    @retention.pins.holders(moment)
+      == @views.count(view => view.moment == moment)
+        + @bookmarked.count((_, held) => held == moment)
+  }
 
 // Makes a disk whose sectors are all zeros.
 pub fn Device.new(layout: Layout) -> Device fails BadLayout {
@@ -66,6 +73,18 @@ pub fn Device.new(layout: Layout) -> Device fails BadLayout {
 // sectors there are, they make one moment, so no view shows a part of them.
 pub fn Device.write(edit self, first: Int, contents: [u8]) -> ignorable Size
     fails Full | OutOfRange | PartialSector {
+  // Thinning never removes a version that an open view or a bookmark shows.
+  claim before Index.remove(_, version) {
+    (every view in old @views { not version.shows_at(view.moment) })
+      and every _, moment in old @bookmarked { not version.shows_at(moment) }
+  }
+
+  claim identical(@views, old @views) and identical(@bookmarked, old @bookmarked)
+  claim if fails { @now == old @now and identical(@storage, old @storage) }
+  claim if fails {
+    identical(@index, old @index) and @retention.has_same_grid(old @retention)
+  }
+
   count = @whole_sectors(contents.size)
   @check_range(first, count)
   if count == 0 { return @now }

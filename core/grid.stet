@@ -11,6 +11,9 @@ pub const top_level = 56
 pub type Level = Int where 0 <= it <= top_level
 
 pub type Grid { starts: [Size; top_level + 1] = [1; top_level + 1] }
+  claim every low in 0..=top_level {
+    every high in low..=top_level { @starts[high] <= @starts[low] }
+  }
 
 pub fn Grid.new() -> Grid { Grid {} }
 
@@ -30,6 +33,10 @@ pub fn Grid.start(self, level: Level) -> Size { @starts[level] }
 
 // Drops the moments before `end` that are on this level or a lower one.
 pub fn Grid.drop_before(edit self, end: Size, level: Level) {
+  claim every moment: Size {
+    if @keeps(moment) { (old self).keeps(moment) }
+  }
+
   @raise(end, level)
 
   // No level starts before the oldest kept moment, so that `start` shows all that has gone.
@@ -42,6 +49,11 @@ fn Grid.raise(edit self, start: Size, level: Level) {
 
 // Returns the earliest kept moment that's at least `moment`.
 pub fn Grid.first_from(self, moment: Size) -> Size {
+  tested claim result >= moment and @keeps(result)
+  tested claim every other: Size {
+    if moment <= other < result { not @keeps(other) }
+  }
+
   if @keeps(moment) { return moment }
 
   var first = @starts[0]
@@ -54,6 +66,11 @@ pub fn Grid.first_from(self, moment: Size) -> Size {
 
 // Returns the latest kept moment that's at most `moment`.
 pub fn Grid.last_up_to(self, moment: Size) -> Size {
+  tested claim result <= moment and @keeps(result)
+  tested claim every other: Size {
+    if result < other <= moment { not @keeps(other) }
+  }
+
   for level in 0..=top_level {
     mark = moment >> level << level
     if mark >= @starts[level] { return mark }

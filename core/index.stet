@@ -8,6 +8,8 @@ pub data Version { written_at: Size, number: Size, slot: Slot? }
 // A version that a later write has replaced. It shows in the moments `written_at..replaced_at`.
 pub data Retired { sector: Size, written_at: Size, replaced_at: Size }
 
+pub spec fn Retired.shows_at(self, moment: Size) -> Bool { @written_at <= moment < @replaced_at }
+
 // One sector's versions. The latest is stored inline, so that reading the present follows no
 // pointer.
 //

@@ -10,7 +10,7 @@ import ./pins { Pins }
 
 pub type Retention {
   grid: Grid = Grid.new(),
-  pins: Pins = Pins.new(),
+  pub readonly pins: Pins = Pins.new(),
   queues: List<Deque<Retired>> = [],
   // How many versions could be freed, for each `since` at which that has proved too few. Finding
   // out can mean visiting every version, which would otherwise be repeated for each refused write.
@@ -64,12 +64,17 @@ pub fn Retention.reclaim(
   now: Size,
   free: fn(Retired),
 ) -> Size {
+  claim if result < wanted { identical(@grid, old @grid) }
+  claim every moment: Size { @pins.holders(moment) == (old @pins).holders(moment) }
+
   if @shortfalls.get(since) is some(available) and available < wanted { return available }
 
   grid_before = @grid
   @taken.clear()
   var found: Size = 0
   while found < wanted {
+    invariant every taken in @taken { taken.holder is not none or not @pins.needs(taken.version) }
+
     version = @take_next(since, now) else {
       @grid = grid_before
       for taken in reverse @taken.take() { @queue_of(taken.version).push_front(taken.version) }
@@ -144,3 +149,5 @@ fn Retention.queue_of(edit self, version: Retired) -> edit Deque<Retired> {
   while @queues.size <= level { @queues.push(Deque()) }
   @queues[level]
 }
+
+pub spec fn Retention.has_same_grid(self, other: Retention) -> Bool { identical(@grid, other.grid) }
