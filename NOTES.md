@@ -19,3 +19,9 @@
    older history at wider intervals.
 6. A write is made whole or not at all, and one that is refused costs me no history.
 7. Reading the past stays quick, however many writes have been made since.
+
+## Other rules that a user would notice
+- An empty write succeeds and makes no moment. A write of unchanged bytes does make one.
+- A bookmark's name can be any text, and one that's in use is refused until it's removed.
+- A view that was opened from a bookmark stays open when the bookmark is removed.
+- Moment 0 always remains, so `Lost.before` may name the blank disk.

@@ -80,6 +80,11 @@ pub fn Device.write(edit self, first: Int, contents: [u8]) -> ignorable Size
   }
 
   claim identical(@views, old @views) and identical(@bookmarked, old @bookmarked)
+  claim if succeeds {
+    result == @now and @now == old @now + Int(not contents.is_empty())
+  }
+
+  // A write that's refused costs no history.
   claim if fails { @now == old @now and identical(@storage, old @storage) }
   claim if fails {
     identical(@index, old @index) and @retention.has_same_grid(old @retention)
