@@ -113,7 +113,8 @@ fn Database.read_past_disk(edit self, turn: Int) {
   @disk.close_view(view)
 }
 
-fn main() {
+// Runs the load, logs its times, and returns a summary of its answers.
+pub fn run_load() -> Text {
   start = Clock.monotonic()
   var disk = Device.new(Layout { sectors, spare: sectors, sector_size })
   view = disk.open_view(0)
@@ -139,7 +140,9 @@ fn main() {
   }
 
   end = Clock.monotonic()
-  Console.print("{database.lost} moments were lost (checksum {database.checksum})")
   Log.line("filling {(filled - start).ms()} ms, whole past disks {scanning.ms()} ms")
   Log.line("the rest {(end - filled - scanning).ms()} ms, in all {(end - start).ms()} ms")
+  "{database.lost} moments were lost (checksum {database.checksum})"
 }
+
+fn main() { Console.print(run_load()) }

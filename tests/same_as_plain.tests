@@ -1,0 +1,119 @@
+// Compares every answer of the device with the plain version's, including which moments are
+// thinned.
+import random
+import rewind { Device, Full, Layout, Lost, View }
+import ./plain { PlainDevice }
+
+type Pair { disk: Device, plain: PlainDevice, rng: random.Rng, views: List<View> = [] }
+
+fn Pair.new(sectors: Int, spare: Int, sector_size: Int, recent: Int, seed: u32) -> Pair {
+  Pair {
+    disk: Device.new(Layout { sectors, spare, sector_size, recent }),
+    plain: PlainDevice.new(sectors, spare, sector_size, recent),
+    rng: random.new(seed),
+  }
+}
+
+fn Pair.write(edit self, first: Int, count: Int) {
+  contents = List.filled_by(count * @disk.sector_size, _ => u8(@rng.below(256)))
+  @plain.write(first, contents) catch Full(full) {
+    expect @disk.write(first, contents) fails Full { needed: count, available: full.available }
+    return
+  }
+
+  expect @disk.write(first, contents) == @plain.now()
+}
+
+// Asks for any moment, and opens the nearest one if it's lost.
+fn Pair.open_view(edit self) {
+  moments = @plain.moments()
+  moment = @rng.below(@plain.now() + 1)
+  at = moments.partition_point(kept => kept < moment)
+  if moments[at] != moment {
+    (before, after) = (moments[at - 1], moments[at])
+    expect @disk.open_view(moment) fails Lost { moment, before, after }
+  }
+
+  @views.push(@disk.open_view(moments[at]))
+  @plain.pinned.push(moments[at])
+}
+
+fn Pair.close_view(edit self) {
+  if @views.is_empty() { return }
+  at = @rng.below(@views.size)
+  @disk.close_view(@views.remove(at))
+  @plain.pinned.remove(at)
+}
+
+// Reads a run that starts and ends anywhere, in both of the ways that there are.
+fn Pair.check_run(edit self, view: View) {
+  first = @rng.below(@disk.sectors)
+  count = @rng.below(@disk.sectors - first + 1)
+  expected = @plain.read(view.moment, first, count)
+  var buffer = List.filled(expected.size, u8(1))
+  @disk.read_view_into(view, first, edit buffer)
+  expect buffer == expected and @disk.read_view(view, first, count) == expected
+}
+
+fn Pair.check(edit self) {
+  moments = @plain.moments()
+  expect @disk.moments().map(moment => Int(moment)) == moments
+  expect @disk.read(0, @disk.sectors) == @plain.read(@plain.now(), 0, @disk.sectors)
+  for sector in 0..@disk.sectors { expect @disk.changes(sector) == @plain.changes(sector) }
+  for moment in moments.first_items(6) + @plain.pinned + moments.last_items(3) {
+    view = @disk.open_view(moment)
+    expect @disk.read_view(view, 0, @disk.sectors) == @plain.read(moment, 0, @disk.sectors)
+    @check_run(view)
+    @disk.close_view(view)
+  }
+}
+
+// `pick_run` gives the first sector and the count for each write.
+fn Pair.live(edit self, steps: Int, pick_run: fn(edit random.Rng) -> (Int, Int)) {
+  for step in 1..=steps {
+    match @rng.below(40) {
+      0 => @open_view()
+      1 | 2 => @close_view()
+      else => {
+        (first, count) = pick_run(edit @rng)
+        @write(first, count)
+      }
+    }
+
+    if step % (steps / 4) == 0 { @check() }
+  }
+}
+
+test "any layout and any runs give the plain version's answers" (seed: u32) {
+  var rng = random.new(seed)
+  sectors = 1 + rng.below(40)
+  spare = 1 + rng.below(120)
+  sector_size = [1, 2, 3, 70][rng.below(4)]
+  var pair = Pair.new(sectors, spare, sector_size, rng.below(spare + 1), seed)
+  pair.live(300, (edit choices) => {
+    first = choices.below(sectors)
+    (first, if choices.below(2) == 0 { 1 } else { 1 + choices.below(sectors - first) })
+  })
+}
+
+// This is the benchmark's load in miniature. Now and then a single sector of a page is written too.
+test "a database's load gives the plain version's answers" (seed: u32) {
+  spare = 40 + Int(seed % 200)
+  var pair = Pair.new(96, spare, 2, spare / 2, seed), journal_at = 0
+  for first in 0..96 by 32 { pair.write(first, 32) }
+  pair.live(400, (edit choices) => match choices.below(100) {
+    0 => (choices.below(96), 1)
+    1 | 2 => (16 + 8 * choices.below(7), 32)
+    3..=15 => (16 + 8 * choices.below(10), 8)
+    16..=69 => (16 + 8 * choices.below(2), 8)
+    else => {
+      journal_at = (journal_at + 1) % 16
+      (journal_at, 1)
+    }
+  })
+}
+
+test "a busy sector and a busy page give the plain version's answers" (seed: u32) {
+  var pair = Pair.new(16, 400, 1, Int(seed % 400), seed)
+  pair.live(600, (edit choices) => if choices.below(4) == 0 { (8, 8) } else { (3, 1) })
+}
