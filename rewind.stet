@@ -98,7 +98,7 @@ pub fn Device.write(edit self, first: Int, contents: [u8]) -> ignorable Size
   @recent.add(count)
   @now += 1
   for offset in 0..count {
-    slot = @storage.append(contents.chunk(offset, @sector_size))
+    slot = @storage.add_sector(contents.chunk(offset, @sector_size))
     if @index.add(first + offset, @now, slot) is some(replaced) { @retention.retire(replaced) }
   }
 
@@ -111,7 +111,7 @@ fn Device.make_room(edit self, count: Size) {
   if count <= free { return }
 
   found = @retention.reclaim(count - free, @recent.since_after(count), @now, version => {
-    @storage.release(@index.remove(version))
+    @storage.release_sector(@index.remove(version))
   })
 
   if free + found < count { fail Full { needed: count, available: free + found } }
@@ -143,7 +143,7 @@ fn Device.copy_out(self, moment: Size, first: Size, edit buffer: [u8]) {
   for offset in 0..buffer.size / @sector_size {
     edit target = buffer.chunk(offset, @sector_size)
     match @index.find(first + offset, moment) {
-      some(slot) => target.copy_from(@storage.contents(slot))
+      some(slot) => @storage.read_sector(slot, edit target)
       none => target.fill(0)
     }
   }

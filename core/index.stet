@@ -1,6 +1,6 @@
 // Finds the slot that holds a sector's contents, by address first and then by moment.
 
-import ./storage { Slot }
+import ./space { Slot }
 
 // `number` counts the writes to this sector, from 1. A version that has been removed has no slot.
 pub data Version { written_at: Size, number: Size, slot: Slot? }

@@ -3,40 +3,96 @@
 // The log is written from start to end, and then goes on in the slots that have been released.
 // Nothing is ever moved, so a write costs just one copy of its own bytes.
 
-pub type Slot = u32
+import ./space { Frame, Slot, Space, frame_slots }
+
+// A page is an aligned run of sectors that fills a frame.
+pub const page_sectors = frame_slots
+
+// Where one version of a page is. That's a frame's number, unless no whole frame was free. Numbers
+// past the last frame stand for the entries of `scattered`.
+pub type PagePlace = u32
 
 pub type Storage {
   slot_size: Size,
-  pub readonly capacity: Size,
+  frames: Size,
   bytes: List<u8>,
-  // The number of slots that the log has reached.
-  end: Size = 0,
-  released: List<Slot> = [],
+  space: Space,
+  scattered: List<[Slot; page_sectors]> = [],
+  // The places whose entries in `scattered` are no longer in use.
+  unused_places: List<PagePlace> = [],
 }
 
 pub fn Storage.new(slot_size: Size, capacity: Size) -> Storage {
-  var bytes = List<u8>()
-  bytes.reserve_exact(slot_size * capacity)
-  Storage { slot_size, capacity, bytes }
+  // A list of zeros takes memory only as it's written.
+  bytes = List.filled(slot_size * capacity, u8(0))
+  Storage { slot_size, frames: capacity / frame_slots, bytes, space: Space.new(capacity) }
 }
 
-pub fn Storage.free_slots(self) -> Int { @capacity - @end + @released.size }
+pub fn Storage.free_slots(self) -> Size { @space.free_slots }
 
-// Stores a version in the next free slot, and returns that slot.
-pub fn Storage.append(edit self, contents: [u8]) -> Slot {
-  require contents.size == @slot_size
-
-  if @end < @capacity {
-    @bytes.extend(contents)
-    @end += 1
-    return Slot(@end - 1)
-  }
-
-  slot = @released.pop() else panic("room is made before a write begins")
+pub fn Storage.add_sector(edit self, contents: [u8]) -> Slot {
+  slot = @space.take_slot()
   @bytes.chunk(slot, @slot_size).copy_from(contents)
   slot
 }
 
-pub fn Storage.release(edit self, slot: Slot) { @released.push(slot) }
+pub fn Storage.add_page(edit self, contents: [u8]) -> PagePlace {
+  frame = @space.take_frame() else return @scatter(contents)
+  @bytes.chunk(frame, page_sectors * @slot_size).copy_from(contents)
+  frame
+}
 
-pub fn Storage.contents(self, slot: Slot) -> [u8] { @bytes.chunk(slot, @slot_size) }
+fn Storage.scatter(edit self, contents: [u8]) -> PagePlace {
+  var slots = [Slot(0); page_sectors]
+  for offset in 0..page_sectors {
+    slots[offset] = @add_sector(contents.chunk(offset, @slot_size))
+  }
+
+  if @unused_places.pop() is some(place) {
+    @scattered[place - @frames] = slots
+    return place
+  }
+
+  @scattered.push(slots)
+  PagePlace(@frames + @scattered.size - 1)
+}
+
+// Ends a page's use of its place, and returns its slots, which are then released one at a time.
+pub fn Storage.split_page(edit self, place: PagePlace) -> [Slot; page_sectors] {
+  if place >= @frames {
+    @unused_places.push(place)
+    return @scattered[place - @frames]
+  }
+
+  var slots = [Slot(0); page_sectors]
+  for offset in 0..page_sectors { slots[offset] = Slot(Int(place) * frame_slots + offset) }
+  slots
+}
+
+pub fn Storage.release_sector(edit self, slot: Slot) { @space.release_slot(slot) }
+
+pub fn Storage.release_page(edit self, place: PagePlace) {
+  if place < @frames {
+    @space.release_frame(place)
+  } else {
+    for slot in @split_page(place) { @space.release_slot(slot) }
+  }
+}
+
+pub fn Storage.read_sector(self, slot: Slot, edit buffer: [u8]) {
+  buffer.copy_from(@bytes.chunk(slot, @slot_size))
+}
+
+// Fills the buffer with a page's sectors, after skipping some.
+pub fn Storage.read_page(self, place: PagePlace, skipped: Size, edit buffer: [u8]) {
+  if place < @frames {
+    start = (Int(place) * frame_slots + skipped) * @slot_size
+    buffer.copy_from(@bytes[start..start + buffer.size])
+    return
+  }
+
+  slots = @scattered[place - @frames]
+  for offset in 0..buffer.size / @slot_size {
+    @read_sector(slots[skipped + offset], edit buffer.chunk(offset, @slot_size))
+  }
+}
