@@ -10,7 +10,7 @@ part bookmarks, failures, history, views
 import ./core/index { Index }
 import ./core/recent { Recent }
 import ./core/retention { Retention }
-import ./core/storage { Storage }
+import ./core/storage { Storage, page_sectors }
 
 const max_slots = 1 << 32  // A slot's number is a u32.
 const max_bytes = 1 << 48  // No list can be longer.
@@ -97,21 +97,59 @@ pub fn Device.write(edit self, first: Int, contents: [u8]) -> ignorable Size
 
   @recent.add(count)
   @now += 1
-  for offset in 0..count {
-    slot = @storage.add_sector(contents.chunk(offset, @sector_size))
-    if @index.add(first + offset, @now, slot) is some(replaced) { @retention.retire(replaced) }
-  }
+  each_piece(first, count, @sector_size, (piece, start, end) => {
+    @store(piece, contents[start..end])
+  })
 
   @now
 }
 
-// Frees just enough storage for a write of `count` sectors, or else fails and frees none.
+// The part of a run of sectors that's in one page.
+type Piece { page: Size, skipped: Size, count: Size }
+
+// Passes each piece of a run to `visit`, with where it starts and ends among the run's bytes.
+inline fn each_piece(first: Size, count: Size, sector_size: Size, visit: fn(Piece, Size, Size)) {
+  var done: Size = 0
+  while done < count {
+    (page, skipped) = ((first + done) / page_sectors, (first + done) % page_sectors)
+    piece = Piece { page, skipped, count: min(page_sectors - skipped, count - done) }
+    visit(piece, done * sector_size, (done + piece.count) * sector_size)
+    done += piece.count
+  }
+}
+
+fn Device.store(edit self, piece: Piece, contents: [u8]) {
+  position: Size = match @index.page(piece.page) {
+    :split(position) => position
+    _ if piece.count == page_sectors => {
+      place = @storage.add_page(contents)
+      if @index.add_page(piece.page, @now, place) is some(replaced) { @retention.retire(replaced) }
+      return
+    }
+    :whole(place) => @index.split(piece.page, @storage.split_page(place))
+    :blank => @index.split(piece.page, [0; page_sectors])
+  }
+
+  for offset in 0..piece.count {
+    slot = @storage.add_sector(contents.chunk(offset, @sector_size))
+    if @index.add_sector(position + piece.skipped + offset, @now, slot) is some(replaced) {
+      @retention.retire(replaced)
+    }
+  }
+}
+
+// Frees enough storage for a write of `count` sectors, or else fails and frees none.
 fn Device.make_room(edit self, count: Size) {
   free = @storage.free_slots()
   if count <= free { return }
 
   found = @retention.reclaim(count - free, @recent.since_after(count), @now, version => {
-    @storage.release_sector(@index.remove(version))
+    place = @index.remove(version)
+    if version.track is :page(_) {
+      @storage.release_page(place)
+    } else {
+      @storage.release_sector(place)
+    }
   })
 
   if free + found < count { fail Full { needed: count, available: free + found } }
@@ -140,11 +178,22 @@ fn Device.fill_at(self, moment: Size, first: Int, edit buffer: [u8]) {
 }
 
 fn Device.copy_out(self, moment: Size, first: Size, edit buffer: [u8]) {
-  for offset in 0..buffer.size / @sector_size {
-    edit target = buffer.chunk(offset, @sector_size)
-    match @index.find(first + offset, moment) {
-      some(slot) => @storage.read_sector(slot, edit target)
-      none => target.fill(0)
+  each_piece(first, buffer.size / @sector_size, @sector_size, (piece, start, end) => {
+    @load(piece, moment, edit buffer[start..end])
+  })
+}
+
+fn Device.load(self, piece: Piece, moment: Size, edit buffer: [u8]) {
+  page = if moment == @now { @index.page(piece.page) } else { @index.page_at(piece.page, moment) }
+  match page {
+    :blank => buffer.fill(0)
+    :whole(place) => @storage.read_page(place, piece.skipped, edit buffer)
+    :split(position) => for offset in 0..piece.count {
+      edit target = buffer.chunk(offset, @sector_size)
+      match @index.sector_at(position + piece.skipped + offset, moment) {
+        some(slot) => @storage.read_sector(slot, edit target)
+        none => target.fill(0)
+      }
     }
   }
 }

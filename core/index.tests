@@ -1,31 +1,24 @@
-type Step = add | remove(u8)
+test "a split page keeps its history, and its sectors go on from its latest version" {
+  var index = Index.new(12)
+  expect index.add_page(0, 2, 70) is none
+  whole = index.add_page(0, 4, 71) else panic("the first version is replaced")
+  expect index.split(0, [10, 11, 12, 13, 14, 15, 16, 17]) == 0
+  expect index.add_sector(3, 6, 20) == Retired { track: :sector(3), written_at: 4, replaced_at: 6 }
 
-test "each version that's left is found at each moment that it shows in" (steps: List<Step>) {
-  // Each version's slot is the moment that it was written.
-  var index = Index.new(2), now: Size = 0, retired = List<Retired>()
-  for step in steps {
-    match step {
-      :add => {
-        now += 2
-        if index.add(1, now, Slot(now)) is some(version) { retired.push(version) }
-      }
-      :remove(pick) => if not retired.is_empty() {
-        version = retired.remove(Int(pick) % retired.size)
-        expect Int(index.remove(version)) == version.written_at
-      }
-    }
+  expect index.page_at(0, 1) == :blank and index.page_at(0, 3) == :whole(70)
+  expect index.page_at(0, 4) == :split(0) and index.page_at(1, 6) == :blank
+  expect index.sector_at(3, 5) == 13 and index.sector_at(3, 6) == 20
+  expect index.sector_at(4, 6) == 14
+  expect index.versions(3).map(version => version.number) == [1, 2, 3]
 
-    for version in retired {
-      expect version.replaced_at == version.written_at + 2
-      for moment in version.written_at..version.replaced_at {
-        expect index.find(1, moment) == Slot(version.written_at)
-      }
-    }
+  expect index.remove(whole) == 70
+  expect index.versions(4).map(version => version.written_at) == [4]
+}
 
-    expect index.find(1, now) == if now > 0 { some(Slot(now)) } else { none }
-    expect index.find(1, 1) is none and index.find(0, now) is none
-
-    // What has been removed never takes more memory than what's left.
-    expect index.chains[1].older.size <= 2 * retired.size
-  }
+test "a blank page splits into blank sectors" {
+  var index = Index.new(12)
+  position = index.split(1, [0; 8])
+  expect index.add_sector(position, 1, 5) is none
+  expect index.sector_at(position, 0) is none and index.sector_at(position + 1, 1) is none
+  expect index.versions(8).size == 1 and index.versions(9).is_empty()
 }

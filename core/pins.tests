@@ -1,5 +1,5 @@
 fn shown_in(from: Size, to: Size) -> Retired {
-  Retired { sector: 0, written_at: from, replaced_at: to }
+  Retired { track: :sector(0), written_at: from, replaced_at: to }
 }
 
 test "a pin holds the versions that show at its moment, and no others" {

@@ -12,7 +12,7 @@ pub type Retention {
   grid: Grid = Grid.new(),
   pub readonly pins: Pins = Pins.new(),
   queues: List<Deque<Retired>> = [],
-  // How many versions could be freed, for each `since` at which that has proved too few. Finding
+  // How many slots could be freed, for each `since` at which that has proved too few. Finding
   // out can mean visiting every version, which would otherwise be repeated for each refused write.
   shortfalls: Map<Size, Size> = Map(),
   // Scratch space for `reclaim`, which is kept so that a write needn't allocate it.
@@ -55,8 +55,9 @@ pub fn Retention.unpin(edit self, moment: Size) {
 
 pub fn Retention.retire(edit self, version: Retired) { @queue_of(version).push_back(version) }
 
-// Thins the history before `since` until `wanted` versions are of no use, and passes each to
-// `free`. If there aren't that many to be had, it changes nothing. It returns how many it found.
+// Thins the history before `since` until the versions in `wanted` slots are of no use, and passes
+// each to `free`. If that many can't be had, it changes nothing. It returns how many slots it
+// found.
 pub fn Retention.reclaim(
   edit self,
   wanted: Size,
@@ -83,7 +84,7 @@ pub fn Retention.reclaim(
     }
 
     holder = @pins.holder(version)
-    if holder is none { found += 1 }
+    if holder is none { found += version.slots() }
     @taken.push(Taken { version, holder })
   }
 
