@@ -16,6 +16,8 @@ pub type Space {
   // The frames that have never been used are `fresh..fresh_end`.
   fresh: Size = 0,
   fresh_end: Size,
+  // The slots after the last whole frame, as bits, until they are wanted.
+  left_over: u8,
   released: List<Frame> = [],
   vacancies: List<Vacancy>,
   // Every broken frame with a free slot is here, once. Others are dropped when they reach the end.
@@ -23,16 +25,12 @@ pub type Space {
 }
 
 pub fn Space.new(capacity: Size) -> Space {
-  fresh_end = capacity / frame_slots
-  vacancies = List.filled(capacity.ceil_div(frame_slots), Vacancy {})
-  var space = Space { free_slots: capacity, fresh_end, vacancies }
-
-  // The slots that are left over make a frame that's never whole.
-  if vacancies.size > fresh_end {
-    space.list_broken(Frame(fresh_end), u8((1 << (capacity % frame_slots)) - 1))
+  Space {
+    free_slots: capacity,
+    fresh_end: capacity / frame_slots,
+    left_over: u8((1 << (capacity % frame_slots)) - 1),
+    vacancies: List.filled(capacity.ceil_div(frame_slots), Vacancy {}),
   }
-
-  space
 }
 
 // Returns none if the free slots are all in broken frames.
@@ -59,17 +57,23 @@ pub fn Space.take_slot(edit self) -> Slot {
     @broken.pop()
   }
 
-  if @broken.is_empty() {
-    whole = @take_frame() else panic("room is made before a write begins")
-    @free_slots += frame_slots
-    @list_broken(whole, 0xff)
-  }
+  if @broken.is_empty() { @break_frame() }
 
   frame = @broken[@broken.size - 1]
   free = @vacancies[frame].free
   @vacancies[frame].free = free & (free - 1)
   @free_slots -= 1
   Slot(Int(frame) * frame_slots + free.trailing_zeros())
+}
+
+fn Space.break_frame(edit self) {
+  if @take_frame() is some(frame) {
+    @free_slots += frame_slots
+    @list_broken(frame, 0xff)
+  } else {
+    if @left_over == 0 { panic("room is made before a write begins") }
+    @list_broken(Frame(@fresh_end), replace(edit @left_over, 0))
+  }
 }
 
 // The slot may have been taken by itself, or as part of a frame.

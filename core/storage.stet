@@ -23,8 +23,10 @@ pub type Storage {
 }
 
 pub fn Storage.new(slot_size: Size, capacity: Size) -> Storage {
-  // A list of zeros takes memory only as it's written.
-  bytes = List.filled(slot_size * capacity, u8(0))
+  // Spare capacity gets huge pages, and a list of zeros doesn't. Both take memory only once
+  // written.
+  var bytes = List<u8>()
+  bytes.reserve_exact(slot_size * capacity)
   Storage { slot_size, frames: capacity / frame_slots, bytes, space: Space.new(capacity) }
 }
 
@@ -32,14 +34,25 @@ pub fn Storage.free_slots(self) -> Size { @space.free_slots }
 
 pub fn Storage.add_sector(edit self, contents: [u8]) -> Slot {
   slot = @space.take_slot()
-  @bytes.chunk(slot, @slot_size).copy_from(contents)
+  @put(slot, contents)
   slot
 }
 
 pub fn Storage.add_page(edit self, contents: [u8]) -> PagePlace {
   frame = @space.take_frame() else return @scatter(contents)
-  @bytes.chunk(frame, page_sectors * @slot_size).copy_from(contents)
+  @put(Int(frame) * frame_slots, contents)
   frame
+}
+
+fn Storage.put(edit self, slot: Size, contents: [u8]) {
+  start = slot * @slot_size
+  end = start + contents.size
+  if start == @bytes.size {
+    @bytes.extend(contents)
+  } else {
+    @bytes.grow_to(end, 0)
+    @bytes[start..end].copy_from(contents)
+  }
 }
 
 fn Storage.scatter(edit self, contents: [u8]) -> PagePlace {
