@@ -9,7 +9,7 @@ part bookmarks, failures, history, views
 
 import ./core/index { Index }
 import ./core/recent { Recent }
-import ./core/retention { Retention }
+import ./core/retention { Retention, batch }
 import ./core/storage { Storage, page_sectors }
 
 const max_slots = 1 << 32  // A slot's number is a u32.
@@ -93,6 +93,7 @@ pub fn Device.write(edit self, first: Int, contents: [u8]) -> ignorable Size
   count = @whole_sectors(contents.size)
   @check_range(first, count)
   if count == 0 { return @now }
+  @index.prefetch_write(first / page_sectors)
   @make_room(count)
 
   @recent.add(count)
@@ -143,16 +144,20 @@ fn Device.make_room(edit self, count: Size) {
   free = @storage.free_slots()
   if count <= free { return }
 
-  found = @retention.reclaim(count - free, @recent.since_after(count), @now, version => {
-    place = @index.remove(version)
-    if version.track is :page(_) {
-      @storage.release_page(place)
-    } else {
-      @storage.release_sector(place)
-    }
-  })
-
+  found = @retention.reclaim(count - free, @recent.since_after(count), @now)
   if free + found < count { fail Full { needed: count, available: free + found } }
+
+  for at, version in @retention.unneeded {
+    if at % batch == 0 {
+      @index.prefetch_removals(@retention.unneeded[at..].first_items(batch))
+    }
+
+    place = @index.remove(version)
+    match version.track {
+      :page(_) => @storage.release_page(place)
+      :sector(_) => @storage.release_sector(place)
+    }
+  }
 }
 
 // Returns `count` sectors as they are now.

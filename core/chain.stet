@@ -68,6 +68,10 @@ pub fn Chain.list_older(self, edit versions: List<Version>) {
   }
 }
 
+pub fn Chain.prefetch_older(self) {
+  for at in 0..min(@older.size, few) by 2 { @older.prefetch(at) }
+}
+
 // Returns where `older` has the last version that was written up to the moment.
 fn Chain.position(self, moment: Size) -> Size? {
   // A count's loads don't wait for each other, as a binary search's do.

@@ -89,6 +89,28 @@ pub fn Index.versions(self, sector: Size) -> List<Version> {
   versions
 }
 
+pub fn Index.prefetch_write(self, page: Size) {
+  @present.prefetch(page)
+  @pages.prefetch(page)
+}
+
+// Starts loading what `remove` will read for each of these versions.
+pub fn Index.prefetch_removals(self, versions: [Retired]) {
+  for version in versions {
+    match version.track {
+      :page(page) => @pages.prefetch(page)
+      :sector(position) => @sectors.prefetch(position)
+    }
+  }
+
+  for version in versions {
+    match version.track {
+      :page(page) => @pages[page].prefetch_older()
+      :sector(position) => @sectors[position].prefetch_older()
+    }
+  }
+}
+
 // Forgets a version, and returns the page's place or the sector's slot.
 pub fn Index.remove(edit self, version: Retired) -> u32 {
   match version.track {

@@ -8,6 +8,10 @@ import ./grid { Grid, Level, highest_level, top_level }
 import ./index { Retired }
 import ./pins { Pins }
 
+// Versions are given up this many at a time, if there are enough, so that the cache misses of
+// removing them overlap.
+pub const batch = 64
+
 pub type Retention {
   grid: Grid = Grid.new(),
   pub readonly pins: Pins = Pins.new(),
@@ -17,6 +21,8 @@ pub type Retention {
   shortfalls: Map<Size, Size> = Map(),
   // Scratch space for `reclaim`, which is kept so that a write needn't allocate it.
   taken: List<Taken> = [],
+  // The versions that the last successful `reclaim` gave up, for its caller to free.
+  pub readonly unneeded: List<Retired> = [],
 }
 
 // A version that has left its queue, and the pinned moment that still needs it, if any.
@@ -55,69 +61,75 @@ pub fn Retention.unpin(edit self, moment: Size) {
 
 pub fn Retention.retire(edit self, version: Retired) { @queue_of(version).push_back(version) }
 
-// Thins the history before `since` until the versions in `wanted` slots are of no use, and passes
-// each to `free`. If that many can't be had, it changes nothing. It returns how many slots it
+// Thins the history before `since` until the versions in `wanted` slots are of no use, and leaves
+// those in `unneeded`. If that many can't be had, it changes nothing. It returns how many slots it
 // found.
-pub fn Retention.reclaim(
-  edit self,
-  wanted: Size,
-  since: Size,
-  now: Size,
-  free: fn(Retired),
-) -> Size {
-  claim if result < wanted { identical(@grid, old @grid) }
+pub fn Retention.reclaim(edit self, wanted: Size, since: Size, now: Size) -> Size {
+  tested claim if result < wanted { identical(@grid, old @grid) }
+  tested claim if result >= wanted {
+    every version in @unneeded { not @pins.needs(version) }
+  }
+
   claim every moment: Size { @pins.holders(moment) == (old @pins).holders(moment) }
 
   if @shortfalls.get(since) is some(available) and available < wanted { return available }
 
   grid_before = @grid
   @taken.clear()
-  var found: Size = 0
-  while found < wanted {
-    invariant every taken in @taken { taken.holder is not none or not @pins.needs(taken.version) }
-
-    version = @take_next(since, now) else {
-      @grid = grid_before
-      for taken in reverse @taken.take() { @queue_of(taken.version).push_front(taken.version) }
-      @shortfalls[since] = found
-      return found
+  var found: Size = 0, level: Level = 0
+  while found < wanted or @taken.size < batch {
+    if not @has_unused(level) {
+      // A batch is filled only from what's unused already, so it costs no moment.
+      level = @unused_level() else {
+        if found >= wanted { break }
+        if @thin(since, now) { continue }
+        @grid = grid_before
+        for taken in reverse @taken.take() { @queue_of(taken.version).push_front(taken.version) }
+        @shortfalls[since] = found
+        return found
+      }
     }
 
+    version = @queues[level].pop_front() else panic("the queue's head is unused")
     holder = @pins.holder(version)
     if holder is none { found += version.slots() }
     @taken.push(Taken { version, holder })
   }
 
   @shortfalls.clear()
+  @unneeded.clear()
   for taken in @taken {
     if taken.holder is some(holder) {
       @pins.park(holder, taken.version)
     } else {
-      free(taken.version)
+      @unneeded.push(taken.version)
     }
   }
 
   found
 }
 
-// Takes a version that no moment on the grid shows, after thinning the grid if there's none yet.
-fn Retention.take_next(edit self, since: Size, now: Size) -> Retired? {
-  if @unused_level() is none {
-    cut = try (@most_overdue(since, now) else @oldest(since))
-    @grid.drop_before(cut.end, cut.level)
-  }
-
-  level = @unused_level() else panic("each cut is chosen to free a queue's head")
-  @queues[level].pop_front()
+// Drops enough moments that some queue's head is unused, or returns false if none can go.
+fn Retention.thin(edit self, since: Size, now: Size) -> Bool {
+  cut = @most_overdue(since, now) else @oldest(since) else return false
+  @grid.drop_before(cut.end, cut.level)
+  if @unused_level() is none { panic("each cut is chosen to free a queue's head") }
+  true
 }
 
-// Returns a level whose first version the grid has no use for.
 fn Retention.unused_level(self) -> Level? {
-  for level, queue in @queues {
-    if queue.first() is some(version) and version.replaced_at <= @grid.start(level) { return level }
+  for level in 0..@queues.size {
+    if @has_unused(level) { return level }
   }
 
   none
+}
+
+// Whether the grid has no use for this level's first version.
+fn Retention.has_unused(self, level: Level) -> Bool {
+  @queues.get(level) is some(queue)
+    and queue.first() is some(version)
+    and version.replaced_at <= @grid.start(level)
 }
 
 // Dropping a moment on level n merges the intervals on either side, which are 2^n wide. This picks
