@@ -3,6 +3,7 @@
 // The log is written from start to end, and then goes on in the slots that have been released.
 // Nothing is ever moved, so a write costs just one copy of its own bytes.
 
+import ./lines
 import ./space { Frame, Slot, Space, frame_slots }
 
 // A page is an aligned run of sectors that fills a frame.
@@ -51,7 +52,7 @@ fn Storage.put(edit self, slot: Size, contents: [u8]) {
     @bytes.extend(contents)
   } else {
     @bytes.grow_to(end, 0)
-    @bytes[start..end].copy_from(contents)
+    lines.store(edit @bytes[start..end], contents)
   }
 }
 
@@ -93,14 +94,14 @@ pub fn Storage.release_page(edit self, place: PagePlace) {
 }
 
 pub fn Storage.read_sector(self, slot: Slot, edit buffer: [u8]) {
-  buffer.copy_from(@bytes.chunk(slot, @slot_size))
+  lines.load(edit buffer, @bytes.chunk(slot, @slot_size))
 }
 
 // Fills the buffer with a page's sectors, after skipping some.
 pub fn Storage.read_page(self, place: PagePlace, skipped: Size, edit buffer: [u8]) {
   if place < @frames {
     start = (Int(place) * frame_slots + skipped) * @slot_size
-    buffer.copy_from(@bytes[start..start + buffer.size])
+    lines.load(edit buffer, @bytes[start..start + buffer.size])
     return
   }
 
