@@ -7,7 +7,7 @@ pub module
 
 part bookmarks, failures, history, views
 
-import ./core/index { Index }
+import ./core/index { Index, Page }
 import ./core/recent { Recent }
 import ./core/retention { Retention, batch }
 import ./core/storage { Storage, page_sectors }
@@ -123,6 +123,7 @@ fn Device.store(edit self, piece: Piece, contents: [u8]) {
   position: Size = match @index.page(piece.page) {
     :split(position) => position
     _ if piece.count == page_sectors => {
+      @index.prefetch_end(piece.page)
       place = @storage.add_page(contents)
       if @index.add_page(piece.page, @now, place) is some(replaced) { @retention.retire(replaced) }
       return
@@ -184,13 +185,24 @@ fn Device.fill_at(self, moment: Size, first: Int, edit buffer: [u8]) {
 
 fn Device.copy_out(self, moment: Size, first: Size, edit buffer: [u8]) {
   each_piece(first, buffer.size / @sector_size, @sector_size, (piece, start, end) => {
+    if end < buffer.size { @look_ahead(piece.page, moment) }
     @load(piece, moment, edit buffer[start..end])
   })
 }
 
+// Prefetches for the pages that follow this one in a run: the bytes of the next, and the history
+// that will be searched after that.
+fn Device.look_ahead(self, page: Size, moment: Size) {
+  if moment < @now { @index.prefetch_search(page + 3, moment) }
+  if @page_at(page + 1, moment) is :whole(place) { @storage.prefetch_page(place) }
+}
+
+inline fn Device.page_at(self, page: Size, moment: Size) -> Page {
+  if moment == @now { @index.page(page) } else { @index.page_at(page, moment) }
+}
+
 fn Device.load(self, piece: Piece, moment: Size, edit buffer: [u8]) {
-  page = if moment == @now { @index.page(piece.page) } else { @index.page_at(piece.page, moment) }
-  match page {
+  match @page_at(piece.page, moment) {
     :blank => buffer.fill(0)
     :whole(place) => @storage.read_page(place, piece.skipped, edit buffer)
     :split(position) => for offset in 0..piece.count {

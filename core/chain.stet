@@ -72,6 +72,8 @@ pub fn Chain.prefetch_older(self) {
   for at in 0..min(@older.size, few) by 2 { @older.prefetch(at) }
 }
 
+pub fn Chain.prefetch_end(self) { @older.prefetch(@older.size) }
+
 // Returns where `older` has the last version that was written up to the moment.
 fn Chain.position(self, moment: Size) -> Size? {
   // A count's loads don't wait for each other, as a binary search's do.

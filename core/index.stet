@@ -94,6 +94,15 @@ pub fn Index.prefetch_write(self, page: Size) {
   @pages.prefetch(page)
 }
 
+// Starts loading what `page_at` will search. The page may be past the end of the disk.
+pub fn Index.prefetch_search(self, page: Size, moment: Size) {
+  @pages.prefetch(page + 4)
+  if @pages.get(page) is some(chain) and chain.latest.written_at > moment { chain.prefetch_older() }
+}
+
+// Starts loading where `add_page` will put the version that it replaces.
+pub fn Index.prefetch_end(self, page: Size) { @pages[page].prefetch_end() }
+
 // Starts loading what `remove` will read for each of these versions.
 pub fn Index.prefetch_removals(self, versions: [Retired]) {
   for version in versions {

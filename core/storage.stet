@@ -13,6 +13,8 @@ pub const page_sectors = frame_slots
 // past the last frame stand for the entries of `scattered`.
 pub type PagePlace = u32
 
+const head_start = 512  // The bytes of a frame that are worth prefetching.
+
 pub type Storage {
   slot_size: Size,
   frames: Size,
@@ -42,6 +44,7 @@ pub fn Storage.add_sector(edit self, contents: [u8]) -> Slot {
 pub fn Storage.add_page(edit self, contents: [u8]) -> PagePlace {
   frame = @space.take_frame() else return @scatter(contents)
   @put(Int(frame) * frame_slots, contents)
+  if @space.next_frame() is some(next) { @prefetch_page(next) }
   frame
 }
 
@@ -90,6 +93,14 @@ pub fn Storage.release_page(edit self, place: PagePlace) {
     @space.release_frame(place)
   } else {
     for slot in @split_page(place) { @space.release_slot(slot) }
+  }
+}
+
+// Starts loading a page that's about to be read. The processor fetches the rest by itself.
+pub fn Storage.prefetch_page(self, place: PagePlace) {
+  size = frame_slots * @slot_size
+  if @bytes.slice(Int(place) * size, Int(place) * size + min(size, head_start)) is some(head) {
+    lines.prefetch(head)
   }
 }
 
