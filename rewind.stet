@@ -7,7 +7,7 @@ pub module
 
 part bookmarks, failures, history, views
 
-import ./core/index { Index, Page }
+import ./core/index { Index }
 import ./core/recent { Recent }
 import ./core/retention { Retention, batch }
 import ./core/storage { Storage, page_sectors }
@@ -64,7 +64,7 @@ pub fn Device.new(layout: Layout) -> Device fails BadLayout {
     sectors,
     sector_size,
     storage: Storage.new(sector_size, capacity),
-    index: Index.new(sectors),
+    index: Index.new(sectors, spare),
     recent: Recent.new(recent),
   }
 }
@@ -93,7 +93,7 @@ pub fn Device.write(edit self, first: Int, contents: [u8]) -> ignorable Size
   count = @whole_sectors(contents.size)
   @check_range(first, count)
   if count == 0 { return @now }
-  @index.prefetch_write(first / page_sectors)
+  @index.prefetch_page(first / page_sectors)
   @make_room(count)
 
   @recent.add(count)
@@ -193,16 +193,12 @@ fn Device.copy_out(self, moment: Size, first: Size, edit buffer: [u8]) {
 // Prefetches for the pages that follow this one in a run: the bytes of the next, and the history
 // that will be searched after that.
 fn Device.look_ahead(self, page: Size, moment: Size) {
-  if moment < @now { @index.prefetch_search(page + 3, moment) }
-  if @page_at(page + 1, moment) is :whole(place) { @storage.prefetch_page(place) }
-}
-
-inline fn Device.page_at(self, page: Size, moment: Size) -> Page {
-  if moment == @now { @index.page(page) } else { @index.page_at(page, moment) }
+  @index.prefetch_search(page + 3, moment)
+  if @index.page_at(page + 1, moment) is :whole(place) { @storage.prefetch_page(place) }
 }
 
 fn Device.load(self, piece: Piece, moment: Size, edit buffer: [u8]) {
-  match @page_at(piece.page, moment) {
+  match @index.page_at(piece.page, moment) {
     :blank => buffer.fill(0)
     :whole(place) => @storage.read_page(place, piece.skipped, edit buffer)
     :split(position) => for offset in 0..piece.count {

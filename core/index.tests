@@ -1,5 +1,5 @@
 test "a split page keeps its history, and its sectors go on from its latest version" {
-  var index = Index.new(12)
+  var index = Index.new(12, 24)
   expect index.add_page(0, 2, 70) is none
   whole = index.add_page(0, 4, 71) else panic("the first version is replaced")
   expect index.split(0, [10, 11, 12, 13, 14, 15, 16, 17]) == 0
@@ -16,7 +16,7 @@ test "a split page keeps its history, and its sectors go on from its latest vers
 }
 
 test "a blank page splits into blank sectors" {
-  var index = Index.new(12)
+  var index = Index.new(12, 24)
   position = index.split(1, [0; 8])
   expect index.add_sector(position, 1, 5) is none
   expect index.sector_at(position, 0) is none and index.sector_at(position + 1, 1) is none
