@@ -3,8 +3,8 @@
 
 pub type Recent {
   pub readonly limit: Size,
-  // The number of sectors in each recent write, oldest first.
-  sizes: Deque<Size> = Deque(),
+  // The number of sectors in each recent write, oldest first. No disk has 2^32 of them.
+  sizes: Deque<u32> = Deque(),
   total: Size = 0,
   // The moment just before the oldest recent write.
   pub readonly since: Size = 0,
@@ -30,6 +30,6 @@ pub fn Recent.add(edit self, size: Size) {
   }
 
   @since = since
-  @sizes.push_back(size)
+  @sizes.push_back(u32(size))
   @total += size
 }

@@ -7,6 +7,7 @@
 import ./grid { Grid, Level, highest_level, top_level }
 import ./index { Retired }
 import ./pins { Pins }
+import ./queue { Queue }
 
 // Versions are given up this many at a time, if there are enough, so that the cache misses of
 // removing them overlap.
@@ -15,7 +16,7 @@ pub const batch = 64
 pub type Retention {
   grid: Grid = Grid.new(),
   pub readonly pins: Pins = Pins.new(),
-  queues: List<Deque<Retired>> = [],
+  queues: List<Queue<Retired>> = [],
   // How many slots could be freed, for each `since` at which that has proved too few. Finding
   // out can mean visiting every version, which would otherwise be repeated for each refused write.
   shortfalls: Map<Size, Size> = Map(),
@@ -157,9 +158,9 @@ fn Retention.oldest(self, since: Size) -> Cut? {
   if end <= since { Cut { level: top_level, end } } else { none }
 }
 
-fn Retention.queue_of(edit self, version: Retired) -> edit Deque<Retired> {
+fn Retention.queue_of(edit self, version: Retired) -> edit Queue<Retired> {
   level = highest_level(version.written_at, version.replaced_at)
-  while @queues.size <= level { @queues.push(Deque()) }
+  while @queues.size <= level { @queues.push(Queue.new()) }
   @queues[level]
 }
 
