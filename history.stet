@@ -15,6 +15,7 @@ pub fn Device.changes(self, sector: Int) -> List<Change> fails OutOfRange {
   @check_range(sector, 1)
   versions = @index.versions(sector)
   var changes = List<Change>(), last_number = 0
+  changes.reserve_exact(versions.size)
   for at, version in versions {
     visible_at = @retention.first_from(version.written_at)
 
@@ -30,11 +31,14 @@ pub fn Device.changes(self, sector: Int) -> List<Change> fails OutOfRange {
 
 // Lists every moment that can be opened, oldest first.
 pub fn Device.moments(self) -> List<Size> {
-  var moments: List<Size> = [0], moment: Size = 0
-  while moment < @now {
-    moment = @retention.first_from(moment + 1)
+  unthinned = @retention.unthinned_from()
+  var moments: List<Size> = [0], moment = @retention.first_from(1)
+  while moment < unthinned {
     moments.push(moment)
+    moment = @retention.first_from(moment + 1)
   }
 
+  moments.reserve_exact(@now + 1 - unthinned)
+  for kept in unthinned..=@now { moments.push(kept) }
   moments
 }

@@ -59,6 +59,9 @@ pub fn Grid.first_from(self, moment: Size) -> Size {
   var first = @starts[0]
   for level in 1..=top_level {
     first = min(first, max(moment, @starts[level]).round_up(1 << level))
+
+    // The higher levels have started too, and their marks are among this one's.
+    if @starts[level] <= moment { break }
   }
 
   first

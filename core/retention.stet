@@ -47,6 +47,9 @@ pub fn Retention.last_up_to(self, moment: Size) -> Size {
   if @pins.last_up_to(moment) is some(pinned) { max(kept, pinned) } else { kept }
 }
 
+// Every moment remains from this one on.
+pub fn Retention.unthinned_from(self) -> Size { @grid.start(0) }
+
 // Holds a moment, which has to be one that remains.
 pub fn Retention.pin(edit self, moment: Size) {
   @shortfalls.clear()
