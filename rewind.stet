@@ -108,6 +108,8 @@ pub fn Device.write(edit self, first: Int, contents: [u8]) -> ignorable Size
 // The part of a run of sectors that's in one page.
 type Piece { page: Size, skipped: Size, count: Size }
 
+fn Piece.first(self) -> Size { @page * page_sectors + @skipped }
+
 // Passes each piece of a run to `visit`, with where it starts and ends among the run's bytes.
 inline fn each_piece(first: Size, count: Size, sector_size: Size, visit: fn(Piece, Size, Size)) {
   var done: Size = 0
@@ -120,8 +122,8 @@ inline fn each_piece(first: Size, count: Size, sector_size: Size, visit: fn(Piec
 }
 
 fn Device.store(edit self, piece: Piece, contents: [u8]) {
-  position: Size = match @index.page(piece.page) {
-    :split(position) => position
+  match @index.page(piece.page) {
+    :split => {}
     _ if piece.count == page_sectors => {
       @index.prefetch_end(piece.page)
       place = @storage.add_page(contents)
@@ -134,7 +136,7 @@ fn Device.store(edit self, piece: Piece, contents: [u8]) {
 
   for offset in 0..piece.count {
     slot = @storage.add_sector(contents.chunk(offset, @sector_size))
-    if @index.add_sector(position + piece.skipped + offset, @now, slot) is some(replaced) {
+    if @index.add_sector(piece.first() + offset, @now, slot) is some(replaced) {
       @retention.retire(replaced)
     }
   }
@@ -201,9 +203,9 @@ fn Device.load(self, piece: Piece, moment: Size, edit buffer: [u8]) {
   match @index.page_at(piece.page, moment) {
     :blank => buffer.fill(0)
     :whole(place) => @storage.read_page(place, piece.skipped, edit buffer)
-    :split(position) => for offset in 0..piece.count {
+    :split => for offset in 0..piece.count {
       edit target = buffer.chunk(offset, @sector_size)
-      match @index.sector_at(position + piece.skipped + offset, moment) {
+      match @index.sector_at(piece.first() + offset, moment) {
         some(slot) => @storage.read_sector(slot, edit target)
         none => target.fill(0)
       }

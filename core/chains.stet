@@ -44,8 +44,8 @@ pub type Chains {
   free_long: List<Size> = [],
 }
 
-// `room` is how many older versions to reserve memory for, which is only taken as it's used.
-pub fn Chains.new(count: Size, room: Size = 0) -> Chains {
+// Makes chains that will mostly be used. `room` is how many older versions to reserve memory for.
+pub fn Chains.dense(count: Size, room: Size) -> Chains {
   // Reserved memory gets huge pages, and a list that's made of zeros doesn't.
   var chains = List<Chain>(), blocks = List<Version>()
   chains.reserve_exact(count)
@@ -54,11 +54,14 @@ pub fn Chains.new(count: Size, room: Size = 0) -> Chains {
   Chains { chains, blocks }
 }
 
+// Makes chains that take memory only where they are used, since a blank chain is all zeros.
+pub fn Chains.sparse(count: Size) -> Chains { Chains { chains: List.filled(count, Chain {}) } }
+
 pub fn Chains.count(self) -> Size { @chains.size }
 
-// Adds a chain that starts from this version.
-pub fn Chains.push(edit self, latest: Version) {
-  @chains.push(Chain { written_at: latest.written_at, number: latest.number, place: latest.place })
+// Starts a blank chain from a version that another chain had.
+pub fn Chains.inherit(edit self, id: Size, latest: Version) {
+  @chains[id] = Chain { written_at: latest.written_at, number: latest.number, place: latest.place }
 }
 
 pub inline fn Chains.latest(self, id: Size) -> Version {
@@ -66,10 +69,8 @@ pub inline fn Chains.latest(self, id: Size) -> Version {
   Version { written_at, number, place }
 }
 
-// Ends a chain, whose latest version lives on in others. Its place then says where those are.
-pub fn Chains.split(edit self, id: Size, heirs: u32) {
-  @chains[id] = Chain { ..@chains[id], place: heirs, is_split: true }
-}
+// Ends a chain, whose latest version lives on in the ones that inherit it.
+pub fn Chains.split(edit self, id: Size) { @chains[id].is_split = true }
 
 pub inline fn Chains.is_split(self, id: Size) -> Bool { @chains[id].is_split }
 

@@ -35,7 +35,7 @@ test "each version that's left is found at each moment that it shows in" (
   head_start: u8,
   steps: List<Step>,
 ) {
-  var chains = Chains.new(2), subject = Subject {}
+  var chains = Chains.sparse(2), subject = Subject {}
   for step in List.filled(head_start % 40, Step.add) + steps {
     match step {
       :add => subject.add(edit chains, 1)
@@ -48,7 +48,7 @@ test "each version that's left is found at each moment that it shows in" (
 }
 
 test "chains that grow long and shrink again reuse each other's blocks" (seed: u32) {
-  var chains = Chains.new(3), subjects = List.filled(3, Subject {}), rng = random.new(seed)
+  var chains = Chains.dense(3, 8), subjects = List.filled(3, Subject {}), rng = random.new(seed)
   for _ in 0..30 {
     (id, size) = (rng.below(3), rng.below(2) * rng.below(80))
     while subjects[id].retired.size != size {

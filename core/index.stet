@@ -8,7 +8,7 @@ import ./chains { Chains, Version }
 import ./space { Slot }
 import ./storage { PagePlace, page_sectors }
 
-// Names a chain, by a page's number or by a position in `Index.sectors`.
+// Names a chain, by the number of its page or its sector.
 pub type Track = page(u32) | sector(u32)
 
 // A version that a later write has replaced. It shows in the moments `written_at..replaced_at`.
@@ -21,20 +21,20 @@ pub fn Retired.slots(self) -> Size {
   if @track is :page(_) { page_sectors } else { 1 }
 }
 
-// What a page holds. `split` has the position of its first sector's chain, and the rest follow.
-pub type Page = blank | whole(PagePlace) | split(u32)
+pub type Page = blank | whole(PagePlace) | split
 
-pub type Index { pages: Chains, sectors: Chains = Chains.new(0) }
+pub type Index { pages: Chains, sectors: Chains }
 
 pub fn Index.new(sectors: Size, spare: Size) -> Index {
   // Blocks are about half full, so this is room for a history of whole pages.
   room = 2 * (spare / page_sectors)
-  Index { pages: Chains.new(sectors.ceil_div(page_sectors), room) }
+  pages = sectors.ceil_div(page_sectors)
+  Index { pages: Chains.dense(pages, room), sectors: Chains.sparse(pages * page_sectors) }
 }
 
 pub inline fn Index.page(self, page: Size) -> Page {
   latest = @pages.latest(page)
-  if @pages.is_split(page) { return :split(latest.place) }
+  if @pages.is_split(page) { return :split }
   if latest.number > 0 { :whole(latest.place) } else { :blank }
 }
 
@@ -45,8 +45,8 @@ pub inline fn Index.page_at(self, page: Size, moment: Size) -> Page {
 }
 
 // Returns none if the sector was still blank then.
-pub fn Index.sector_at(self, position: Size, moment: Size) -> Slot? {
-  @sectors.find(position, moment)
+pub inline fn Index.sector_at(self, sector: Size, moment: Size) -> Slot? {
+  @sectors.find(sector, moment)
 }
 
 // Records the newest version of a page that isn't split, and returns the one that it replaces.
@@ -56,30 +56,27 @@ pub fn Index.add_page(edit self, page: Size, now: Size, place: PagePlace) -> Ret
 }
 
 // Records the newest version of a split page's sector, and returns the one that it replaces.
-pub fn Index.add_sector(edit self, position: Size, now: Size, slot: Slot) -> Retired? {
-  written_at = try @sectors.add(position, now, slot)
-  Retired { track: :sector(u32(position)), written_at, replaced_at: now }
+pub fn Index.add_sector(edit self, sector: Size, now: Size, slot: Slot) -> Retired? {
+  written_at = try @sectors.add(sector, now, slot)
+  Retired { track: :sector(u32(sector)), written_at, replaced_at: now }
 }
 
-// Splits a page whose latest version is in these slots, and returns its first sector's position.
-pub fn Index.split(edit self, page: Size, slots: [Slot; page_sectors]) -> Size {
-  position = @sectors.count()
-  for slot in slots {
-    @sectors.push(Version { ..@pages.latest(page), place: slot })
+// Splits a page whose latest version is in these slots.
+pub fn Index.split(edit self, page: Size, slots: [Slot; page_sectors]) {
+  for offset, slot in slots {
+    @sectors.inherit(page * page_sectors + offset, Version { ..@pages.latest(page), place: slot })
   }
 
-  @pages.split(page, u32(position))
-  position
+  @pages.split(page)
 }
 
 // Lists a sector's versions that haven't been removed, oldest first.
 pub fn Index.versions(self, sector: Size) -> List<Version> {
   page = sector / page_sectors
   var versions = @pages.older(page).list(), latest = @pages.latest(page)
-  if @page(page) is :split(first) {
-    position = first + sector % page_sectors
-    versions.extend(@sectors.older(position))
-    latest = @sectors.latest(position)
+  if @page(page) is :split {
+    versions.extend(@sectors.older(sector))
+    latest = @sectors.latest(sector)
   }
 
   versions.retain(version => not version.is_removed)
@@ -105,14 +102,14 @@ pub fn Index.prefetch_removals(self, versions: [Retired]) {
   for version in versions {
     match version.track {
       :page(page) => @pages.prefetch(page)
-      :sector(position) => @sectors.prefetch(position)
+      :sector(sector) => @sectors.prefetch(sector)
     }
   }
 
   for version in versions {
     match version.track {
       :page(page) => @pages.prefetch_older(page)
-      :sector(position) => @sectors.prefetch_older(position)
+      :sector(sector) => @sectors.prefetch_older(sector)
     }
   }
 }
@@ -121,6 +118,6 @@ pub fn Index.prefetch_removals(self, versions: [Retired]) {
 pub fn Index.remove(edit self, version: Retired) -> u32 {
   match version.track {
     :page(page) => @pages.remove(page, version.written_at)
-    :sector(position) => @sectors.remove(position, version.written_at)
+    :sector(sector) => @sectors.remove(sector, version.written_at)
   }
 }

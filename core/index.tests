@@ -2,11 +2,11 @@ test "a split page keeps its history, and its sectors go on from its latest vers
   var index = Index.new(12, 24)
   expect index.add_page(0, 2, 70) is none
   whole = index.add_page(0, 4, 71) else panic("the first version is replaced")
-  expect index.split(0, [10, 11, 12, 13, 14, 15, 16, 17]) == 0
+  index.split(0, [10, 11, 12, 13, 14, 15, 16, 17])
   expect index.add_sector(3, 6, 20) == Retired { track: :sector(3), written_at: 4, replaced_at: 6 }
 
   expect index.page_at(0, 1) == :blank and index.page_at(0, 3) == :whole(70)
-  expect index.page_at(0, 4) == :split(0) and index.page_at(1, 6) == :blank
+  expect index.page_at(0, 4) == :split and index.page_at(1, 6) == :blank
   expect index.sector_at(3, 5) == 13 and index.sector_at(3, 6) == 20
   expect index.sector_at(4, 6) == 14
   expect index.versions(3).map(version => version.number) == [1, 2, 3]
@@ -17,8 +17,8 @@ test "a split page keeps its history, and its sectors go on from its latest vers
 
 test "a blank page splits into blank sectors" {
   var index = Index.new(12, 24)
-  position = index.split(1, [0; 8])
-  expect index.add_sector(position, 1, 5) is none
-  expect index.sector_at(position, 0) is none and index.sector_at(position + 1, 1) is none
+  index.split(1, [0; 8])
+  expect index.add_sector(8, 1, 5) is none
+  expect index.sector_at(8, 0) is none and index.sector_at(9, 1) is none
   expect index.versions(8).size == 1 and index.versions(9).is_empty()
 }
