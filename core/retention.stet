@@ -4,10 +4,10 @@
 // The grid drops that moment after the version's others, so in each queue the versions fall out of
 // use in the order they arrived. Choosing one to free only takes a look at each queue's head.
 
-import ./grid { Grid, Level, highest_level, top_level }
+import ./grid { Grid, Level, top_level }
 import ./index { Retired }
 import ./pins { Pins }
-import ./queue { Queue }
+import ./queues { Queues }
 
 // Versions are given up this many at a time, if there are enough, so that the cache misses of
 // removing them overlap.
@@ -16,7 +16,7 @@ pub const batch = 64
 pub type Retention {
   grid: Grid = Grid.new(),
   pub readonly pins: Pins = Pins.new(),
-  queues: List<Queue<Retired>> = [],
+  queues: Queues = Queues.new(),
   // How many slots could be freed, for each `since` at which that has proved too few. Finding
   // out can mean visiting every version, which would otherwise be repeated for each refused write.
   shortfalls: Map<Size, Size> = Map(),
@@ -60,10 +60,10 @@ pub fn Retention.unpin(edit self, moment: Size) {
   @shortfalls.clear()
 
   // The grid is done with a parked version, so it's the first to go unless another pin needs it.
-  for version in @pins.remove(moment) { @queue_of(version).push_front(version) }
+  for version in @pins.remove(moment) { @queues.push_front(version) }
 }
 
-pub fn Retention.retire(edit self, version: Retired) { @queue_of(version).push_back(version) }
+pub fn Retention.retire(edit self, version: Retired) { @queues.push_back(version) }
 
 // Thins the history before `since` until the versions in `wanted` slots are of no use, and leaves
 // those in `unneeded`. If that many can't be had, it changes nothing. It returns how many slots it
@@ -84,17 +84,17 @@ pub fn Retention.reclaim(edit self, wanted: Size, since: Size, now: Size) -> Siz
   while found < wanted or @taken.size < batch {
     if not @has_unused(level) {
       // A batch is filled only from what's unused already, so it costs no moment.
-      level = @unused_level() else {
-        if found >= wanted { break }
-        if @thin(since, now) { continue }
+      next = @unused_level()
+      if next is none and found >= wanted { break }
+      level = next else @thin(since, now) else {
         @grid = grid_before
-        for taken in reverse @taken.take() { @queue_of(taken.version).push_front(taken.version) }
+        for taken in reverse @taken.take() { @queues.push_front(taken.version) }
         @shortfalls[since] = found
         return found
       }
     }
 
-    version = @queues[level].pop_front() else panic("the queue's head is unused")
+    version = @queues.pop_front(level)
     holder = @pins.holder(version)
     if holder is none { found += version.slots() }
     @taken.push(Taken { version, holder })
@@ -113,17 +113,17 @@ pub fn Retention.reclaim(edit self, wanted: Size, since: Size, now: Size) -> Siz
   found
 }
 
-// Drops enough moments that some queue's head is unused, or returns false if none can go.
-fn Retention.thin(edit self, since: Size, now: Size) -> Bool {
-  cut = @most_overdue(since, now) else @oldest(since) else return false
+// Drops enough moments that some queue's head is unused, and returns its level. It returns none if
+// no moment can go.
+fn Retention.thin(edit self, since: Size, now: Size) -> Level? {
+  cut = try (@most_overdue(since, now) else @oldest(since))
   @grid.drop_before(cut.end, cut.level)
-  if @unused_level() is none { panic("each cut is chosen to free a queue's head") }
-  true
+  @unused_level() else panic("each cut is chosen to free a queue's head")
 }
 
 fn Retention.unused_level(self) -> Level? {
-  for level in 0..@queues.size {
-    if @has_unused(level) { return level }
+  for level, end in @queues.ends {
+    if end <= @grid.start(level) { return level }
   }
 
   none
@@ -131,18 +131,16 @@ fn Retention.unused_level(self) -> Level? {
 
 // Whether the grid has no use for this level's first version.
 fn Retention.has_unused(self, level: Level) -> Bool {
-  @queues.get(level) is some(queue)
-    and queue.first() is some(version)
-    and version.replaced_at <= @grid.start(level)
+  @queues.ends.get(level) is some(end) and end <= @grid.start(level)
 }
 
 // Dropping a moment on level n merges the intervals on either side, which are 2^n wide. This picks
 // the interval that's oldest for its width, so that widths stay in proportion to age.
 fn Retention.most_overdue(self, since: Size, now: Size) -> Cut? {
   var best: Cut? = none
-  for level, queue in @queues {
-    version = queue.first() else continue
-    end = (((version.replaced_at - 1) >> level) + 1) << level
+  for level, replaced_at in @queues.ends {
+    if replaced_at > since { continue }
+    end = (((replaced_at - 1) >> level) + 1) << level
     if end > since { continue }
     if best is some(cut) and (now - end) >> (level - cut.level) <= now - cut.end { continue }
     best = Cut { level, end }
@@ -153,18 +151,8 @@ fn Retention.most_overdue(self, since: Size, now: Size) -> Cut? {
 
 // When no interval can be widened without touching the recent writes, the oldest history goes.
 fn Retention.oldest(self, since: Size) -> Cut? {
-  var end: Size = since + 1
-  for queue in @queues {
-    if queue.first() is some(version) { end = min(end, version.replaced_at) }
-  }
-
+  end = try @queues.ends.min()
   if end <= since { Cut { level: top_level, end } } else { none }
-}
-
-fn Retention.queue_of(edit self, version: Retired) -> edit Queue<Retired> {
-  level = highest_level(version.written_at, version.replaced_at)
-  while @queues.size <= level { @queues.push(Queue.new()) }
-  @queues[level]
 }
 
 pub spec fn Retention.has_same_grid(self, other: Retention) -> Bool { identical(@grid, other.grid) }
