@@ -5,9 +5,10 @@
 
 pub module
 
-part bookmarks, failures, history, views
+part bookmarks, failures, history, runs, views
 
 import ./core/index { Index }
+import ./core/lines
 import ./core/recent { Recent }
 import ./core/retention { Retention, batch }
 import ./core/storage { Storage, page_sectors }
@@ -98,48 +99,8 @@ pub fn Device.write(edit self, first: Int, contents: [u8]) -> ignorable Size
 
   @recent.add(count)
   @now += 1
-  each_piece(first, count, @sector_size, (piece, start, end) => {
-    @store(piece, contents[start..end])
-  })
-
+  @store_run(first, count, contents)
   @now
-}
-
-// The part of a run of sectors that's in one page.
-type Piece { page: Size, skipped: Size, count: Size }
-
-fn Piece.first(self) -> Size { @page * page_sectors + @skipped }
-
-// Passes each piece of a run to `visit`, with where it starts and ends among the run's bytes.
-inline fn each_piece(first: Size, count: Size, sector_size: Size, visit: fn(Piece, Size, Size)) {
-  var done: Size = 0
-  while done < count {
-    (page, skipped) = ((first + done) / page_sectors, (first + done) % page_sectors)
-    piece = Piece { page, skipped, count: min(page_sectors - skipped, count - done) }
-    visit(piece, done * sector_size, (done + piece.count) * sector_size)
-    done += piece.count
-  }
-}
-
-fn Device.store(edit self, piece: Piece, contents: [u8]) {
-  match @index.page(piece.page) {
-    :split => {}
-    _ if piece.count == page_sectors => {
-      @index.prefetch_end(piece.page)
-      place = @storage.add_page(contents)
-      if @index.add_page(piece.page, @now, place) is some(replaced) { @retention.retire(replaced) }
-      return
-    }
-    :whole(place) => @index.split(piece.page, @storage.split_page(place))
-    :blank => @index.split(piece.page, [0; page_sectors])
-  }
-
-  for offset in 0..piece.count {
-    slot = @storage.add_sector(contents.chunk(offset, @sector_size))
-    if @index.add_sector(piece.first() + offset, @now, slot) is some(replaced) {
-      @retention.retire(replaced)
-    }
-  }
 }
 
 // Frees enough storage for a write of `count` sectors, or else fails and frees none.
@@ -175,42 +136,26 @@ pub fn Device.read_into(self, first: Int, edit buffer: [u8]) fails OutOfRange | 
 
 fn Device.read_at(self, moment: Size, first: Int, count: Int) -> List<u8> {
   @check_range(first, count)
-  var buffer = List.filled(count * @sector_size, u8(0))
-  @copy_out(moment, first, edit buffer)
+  @index.prefetch_page(first / page_sectors)
+  var buffer = List<u8>()
+  buffer.reserve_exact(count * @sector_size)
+  @load_run(moment, first, count, (size, stored) => match stored {
+    some(bytes) => lines.append(edit buffer, bytes)
+    none => buffer.grow_by(size, 0)
+  })
+
   buffer
 }
 
 fn Device.fill_at(self, moment: Size, first: Int, edit buffer: [u8]) {
-  @check_range(first, @whole_sectors(buffer.size))
-  @copy_out(moment, first, edit buffer)
-}
-
-fn Device.copy_out(self, moment: Size, first: Size, edit buffer: [u8]) {
-  each_piece(first, buffer.size / @sector_size, @sector_size, (piece, start, end) => {
-    if end < buffer.size { @look_ahead(piece.page, moment) }
-    @load(piece, moment, edit buffer[start..end])
+  count = @whole_sectors(buffer.size)
+  @check_range(first, count)
+  var filled: Size = 0
+  @load_run(moment, first, count, (size, stored) => {
+    edit target = buffer[filled..filled + size]
+    if stored is some(bytes) { lines.load(edit target, bytes) } else { target.fill(0) }
+    filled += size
   })
-}
-
-// Prefetches for the pages that follow this one in a run: the bytes of the next, and the history
-// that will be searched after that.
-fn Device.look_ahead(self, page: Size, moment: Size) {
-  @index.prefetch_search(page + 3, moment)
-  if @index.page_at(page + 1, moment) is :whole(place) { @storage.prefetch_page(place) }
-}
-
-fn Device.load(self, piece: Piece, moment: Size, edit buffer: [u8]) {
-  match @index.page_at(piece.page, moment) {
-    :blank => buffer.fill(0)
-    :whole(place) => @storage.read_page(place, piece.skipped, edit buffer)
-    :split => for offset in 0..piece.count {
-      edit target = buffer.chunk(offset, @sector_size)
-      match @index.sector_at(piece.first() + offset, moment) {
-        some(slot) => @storage.read_sector(slot, edit target)
-        none => target.fill(0)
-      }
-    }
-  }
 }
 
 fn Device.whole_sectors(self, size: Size) -> Size {

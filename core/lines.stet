@@ -30,6 +30,21 @@ pub simd fn load(edit to: [u8], from: [u8]) {
   if at < from.size { to[at..].copy_from(from[at..]) }
 }
 
+// Adds to a list from memory that's cold.
+pub simd fn append(edit to: List<u8>, from: [u8]) {
+  tested claim to == old to + from
+
+  var at: Size = 0
+  while at + line <= from.size {
+    var row = [u8(0); line]
+    for k in 0..line { row[k] = from[at + k] }
+    to.extend(row)
+    at += line
+  }
+
+  if at < from.size { to.extend(from[at..]) }
+}
+
 // Copies to memory that's cold. Stores wait for their lines in turn, unless those were prefetched.
 pub simd fn store(edit to: [u8], from: [u8]) {
   require to.size == from.size

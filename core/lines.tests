@@ -5,5 +5,9 @@ test "each size is copied exactly, and nothing beside it is touched" {
     load(edit loaded[1..size + 1], from)
     store(edit stored[1..size + 1], from)
     expect loaded == concat([[u8(255)], from, [u8(255)]]) and stored == loaded
+
+    var appended: List<u8> = [255]
+    append(edit appended, from)
+    expect appended == loaded[..size + 1]
   }
 }

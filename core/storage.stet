@@ -52,7 +52,7 @@ fn Storage.put(edit self, slot: Size, contents: [u8]) {
   start = slot * @slot_size
   end = start + contents.size
   if start == @bytes.size {
-    @bytes.extend(contents)
+    lines.append(edit @bytes, contents)
   } else {
     @bytes.grow_to(end, 0)
     lines.store(edit @bytes[start..end], contents)
@@ -74,26 +74,27 @@ fn Storage.scatter(edit self, contents: [u8]) -> PagePlace {
   PagePlace(@frames + @scattered.size - 1)
 }
 
+pub fn Storage.is_scattered(self, place: PagePlace) -> Bool { place >= @frames }
+
+// Returns the slot of one of a page's sectors.
+pub inline fn Storage.slot_in(self, place: PagePlace, offset: Size) -> Slot {
+  if @is_scattered(place) { return @scattered[place - @frames][offset] }
+  Slot(Int(place) * frame_slots + offset)
+}
+
 // Ends a page's use of its place, and returns its slots, which are then released one at a time.
 pub fn Storage.split_page(edit self, place: PagePlace) -> [Slot; page_sectors] {
-  if place >= @frames {
-    @unused_places.push(place)
-    return @scattered[place - @frames]
-  }
-
   var slots = [Slot(0); page_sectors]
-  for offset in 0..page_sectors { slots[offset] = Slot(Int(place) * frame_slots + offset) }
+  for offset in 0..page_sectors { slots[offset] = @slot_in(place, offset) }
+  if @is_scattered(place) { @unused_places.push(place) }
   slots
 }
 
 pub fn Storage.release_sector(edit self, slot: Slot) { @space.release_slot(slot) }
 
 pub fn Storage.release_page(edit self, place: PagePlace) {
-  if place < @frames {
-    @space.release_frame(place)
-  } else {
-    for slot in @split_page(place) { @space.release_slot(slot) }
-  }
+  if not @is_scattered(place) { return @space.release_frame(place) }
+  for slot in @split_page(place) { @space.release_slot(slot) }
 }
 
 // Starts loading a page that's about to be read. The processor fetches the rest by itself.
@@ -104,20 +105,8 @@ pub fn Storage.prefetch_page(self, place: PagePlace) {
   }
 }
 
-pub fn Storage.read_sector(self, slot: Slot, edit buffer: [u8]) {
-  lines.load(edit buffer, @bytes.chunk(slot, @slot_size))
-}
-
-// Fills the buffer with a page's sectors, after skipping some.
-pub fn Storage.read_page(self, place: PagePlace, skipped: Size, edit buffer: [u8]) {
-  if place < @frames {
-    start = (Int(place) * frame_slots + skipped) * @slot_size
-    lines.load(edit buffer, @bytes[start..start + buffer.size])
-    return
-  }
-
-  slots = @scattered[place - @frames]
-  for offset in 0..buffer.size / @slot_size {
-    @read_sector(slots[skipped + offset], edit buffer.chunk(offset, @slot_size))
-  }
+// Returns the bytes in some slots that are in a row.
+pub inline fn Storage.contents(self, first: Slot, count: Size = 1) -> [u8] {
+  start = Int(first) * @slot_size
+  @bytes[start..start + count * @slot_size]
 }

@@ -1,7 +1,5 @@
-fn Storage.page_bytes(self, place: PagePlace, skipped: Size, size: Size) -> List<u8> {
-  var buffer = List.filled(size, u8(0))
-  @read_page(place, skipped, edit buffer)
-  buffer
+fn Storage.page_bytes(self, place: PagePlace, skipped: Size, count: Size) -> List<u8> {
+  List.filled_by(count, offset => @contents(@slot_in(place, skipped + offset))[0])
 }
 
 test "the log runs to its end before it reuses a released frame" {
@@ -15,14 +13,13 @@ test "the log runs to its end before it reuses a released frame" {
 }
 
 test "a released slot is used again" {
-  var storage = Storage.new(2, 3), buffer = [u8(0); 2]
+  var storage = Storage.new(2, 3)
   expect storage.add_sector("aa") == 0 and storage.add_sector("bb") == 1
   storage.release_sector(0)
   expect storage.free_slots() == 2
   expect storage.add_sector("cc") == 0 and storage.add_sector("dd") == 2
   expect storage.free_slots() == 0 and storage.bytes == "ccbbdd".bytes
-  storage.read_sector(1, edit buffer)
-  expect buffer == ['b', 'b']
+  expect storage.contents(1) == "bb".bytes and storage.contents(1, 2) == "bbdd".bytes
 }
 
 test "a page is scattered when no frame is whole" {
