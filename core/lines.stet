@@ -5,14 +5,24 @@
 
 const line = 64  // The bytes in a cache line.
 
+// The bytes that a load copies in one pass. Fewer instructions let more lines be on their way.
+const stride = 8 * line
+
 // How far ahead of itself a store asks for its lines, in bytes.
 const lead = 16 * line
+
+inline fn line_at(bytes: [u8], at: Size) -> [u8; line] {
+  require at + line <= bytes.size
+
+  var row = [u8(0); line]
+  for k in 0..line { row[k] = bytes[at + k] }
+  row
+}
 
 inline fn copy_line(edit to: [u8], from: [u8], at: Size) {
   require at + line <= from.size, at + line <= to.size
 
-  var row = [u8(0); line]
-  for k in 0..line { row[k] = from[at + k] }
+  row = line_at(from, at)
   for k in 0..line { to[at + k] = row[k] }
 }
 
@@ -22,9 +32,9 @@ pub simd fn load(edit to: [u8], from: [u8]) {
   tested claim to == from
 
   var at: Size = 0
-  while at + line <= from.size {
-    copy_line(edit to, from, at)
-    at += line
+  while at + stride <= from.size {
+    for k in 0..stride / line { copy_line(edit to, from, at + k * line) }
+    at += stride
   }
 
   if at < from.size { to[at..].copy_from(from[at..]) }
@@ -35,11 +45,9 @@ pub simd fn append(edit to: List<u8>, from: [u8]) {
   tested claim to == old to + from
 
   var at: Size = 0
-  while at + line <= from.size {
-    var row = [u8(0); line]
-    for k in 0..line { row[k] = from[at + k] }
-    to.extend(row)
-    at += line
+  while at + stride <= from.size {
+    for k in 0..stride / line { to.extend(line_at(from, at + k * line)) }
+    at += stride
   }
 
   if at < from.size { to.extend(from[at..]) }

@@ -15,9 +15,16 @@ pub type PagePlace = u32
 
 const head_start = 512  // The bytes of a frame that are worth prefetching.
 
+// A large list's items begin 64 bytes into a page of memory. The padding lines frames of 4 KiB up
+// with those pages, where the processor's prefetching stops. Only speed depends on it.
+const large = 1 << 22
+const large_padding = 4096 - 64
+
 pub type Storage {
   slot_size: Size,
   frames: Size,
+  // The number of unused bytes before the first slot.
+  padding: Size,
   bytes: List<u8>,
   space: Space,
   scattered: List<[Slot; page_sectors]> = [],
@@ -29,11 +36,15 @@ pub fn Storage.new(slot_size: Size, capacity: Size) -> Storage {
   // Spare capacity gets huge pages, and a list of zeros doesn't. Both take memory only once
   // written.
   var bytes = List<u8>()
-  bytes.reserve_exact(slot_size * capacity)
-  Storage { slot_size, frames: capacity / frame_slots, bytes, space: Space.new(capacity) }
+  padding = if slot_size * capacity >= large { large_padding } else { 0 }
+  bytes.reserve_exact(padding + slot_size * capacity)
+  bytes.grow_by(padding, 0)
+  Storage { slot_size, frames: capacity / frame_slots, padding, bytes, space: Space.new(capacity) }
 }
 
 pub fn Storage.free_slots(self) -> Size { @space.free_slots }
+
+inline fn Storage.start_of(self, slot: Int) -> Int { @padding + slot * @slot_size }
 
 pub fn Storage.add_sector(edit self, contents: [u8]) -> Slot {
   slot = @space.take_slot()
@@ -49,7 +60,7 @@ pub fn Storage.add_page(edit self, contents: [u8]) -> PagePlace {
 }
 
 fn Storage.put(edit self, slot: Size, contents: [u8]) {
-  start = slot * @slot_size
+  start = @start_of(slot)
   end = start + contents.size
   if start == @bytes.size {
     lines.append(edit @bytes, contents)
@@ -99,14 +110,14 @@ pub fn Storage.release_page(edit self, place: PagePlace) {
 
 // Starts loading a page that's about to be read. The processor fetches the rest by itself.
 pub fn Storage.prefetch_page(self, place: PagePlace) {
-  size = frame_slots * @slot_size
-  if @bytes.slice(Int(place) * size, Int(place) * size + min(size, head_start)) is some(head) {
+  start = @start_of(Int(place) * frame_slots)
+  if @bytes.slice(start, start + min(frame_slots * @slot_size, head_start)) is some(head) {
     lines.prefetch(head)
   }
 }
 
 // Returns the bytes in some slots that are in a row.
 pub inline fn Storage.contents(self, first: Slot, count: Size = 1) -> [u8] {
-  start = Int(first) * @slot_size
+  start = @start_of(first)
   @bytes[start..start + count * @slot_size]
 }

@@ -35,3 +35,13 @@ test "a page is scattered when no frame is whole" {
     expect storage.free_slots() == 8 and storage.scattered.size == 1
   }
 }
+
+test "large storage holds every slot after its padding" {
+  size = large / 9 + 1
+  var storage = Storage.new(size, 9)
+  place = storage.add_page(List.filled(8 * size, u8(1)))
+  slot = storage.add_sector(List.filled(size, u8(2)))
+  expect storage.bytes.size == large_padding + 9 * size
+  expect storage.contents(storage.slot_in(place, 0))[0] == 1 and storage.contents(slot)[0] == 2
+  expect storage.contents(storage.slot_in(place, 7))[size - 1] == 1
+}
