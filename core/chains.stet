@@ -203,7 +203,7 @@ inline fn position(versions: [Version], moment: Size) -> Size? {
 }
 
 // The id may be out of range.
-pub fn Chains.prefetch(self, id: Size) { @chains.prefetch(id) }
+pub fn Chains.prefetch(self, id: Int) { @chains.prefetch(id) }
 
 // Starts loading what `find` and `remove` will search.
 pub fn Chains.prefetch_older(self, id: Size) {

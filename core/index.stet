@@ -84,7 +84,8 @@ pub fn Index.versions(self, sector: Size) -> List<Version> {
   versions
 }
 
-pub fn Index.prefetch_page(self, page: Size) { @pages.prefetch(page) }
+// Starts loading a page's entry, so that other work can overlap the wait. Any page may be named.
+pub fn Index.prefetch_page(self, page: Int) { @pages.prefetch(page) }
 
 // Starts loading what `page_at` will search. The page may be past the end of the disk.
 pub fn Index.prefetch_search(self, page: Size, moment: Size) {

@@ -11,7 +11,7 @@ import ./queues { Queues }
 
 // Versions are given up this many at a time, if there are enough, so that the cache misses of
 // removing them overlap.
-pub const batch = 64
+pub const batch = 256
 
 pub type Retention {
   grid: Grid = Grid.new(),

@@ -117,3 +117,13 @@ test "a busy sector and a busy page give the plain version's answers" (seed: u32
   var pair = Pair.new(16, 400, 1, Int(seed % 400), seed)
   pair.live(600, (edit choices) => if choices.below(4) == 0 { (8, 8) } else { (3, 1) })
 }
+
+// Most of these pages are split, so one cut can leave several batches of versions unused.
+test "long runs on a larger disk give the plain version's answers" (seed: u32) {
+  var pair = Pair.new(600, 1500, 1, Int(seed % 1000), seed)
+  for first in 0..500 by 8 { pair.write(first, 1) }
+  pair.live(60, (edit choices) => {
+    first = choices.below(100)
+    (first, if choices.below(3) == 0 { 400 + choices.below(100) } else { 1 + choices.below(9) })
+  })
+}

@@ -49,5 +49,8 @@ test "a view's reads are checked like the disk's" {
   var disk = Device.new(Layout { sectors: 3, spare: 1 }), buffer = [u8(0); 100]
   view = disk.open_view(0)
   expect disk.read_view(view, 2, 2) fails OutOfRange { first: 2, count: 2, sectors: 3 }
+  first = each(Int.min_value(), -9, Int.max_value())
+  expect disk.read_view(view, first) fails OutOfRange { first, count: 1, sectors: 3 }
+  expect disk.read_view_into(view, first, edit buffer[..0]) fails OutOfRange { first, .. }
   expect disk.read_view_into(view, 0, edit buffer) fails PartialSector { size: 100, .. }
 }
