@@ -29,7 +29,7 @@ inline fn copy_line(edit to: [u8], from: [u8], at: Size) {
 // Copies from memory that's cold.
 pub simd fn load(edit to: [u8], from: [u8]) {
   require to.size == from.size
-  tested claim to == from
+  claim to == from
 
   var at: Size = 0
   while at + stride <= from.size {
@@ -42,7 +42,7 @@ pub simd fn load(edit to: [u8], from: [u8]) {
 
 // Adds to a list from memory that's cold.
 pub simd fn append(edit to: List<u8>, from: [u8]) {
-  tested claim to == old to + from
+  claim to == old to + from
 
   var at: Size = 0
   while at + stride <= from.size {
@@ -56,7 +56,7 @@ pub simd fn append(edit to: List<u8>, from: [u8]) {
 // Copies to memory that's cold. Stores wait for their lines in turn, unless those were prefetched.
 pub simd fn store(edit to: [u8], from: [u8]) {
   require to.size == from.size
-  tested claim to == from
+  claim to == from
 
   prefetch(to.first_items(lead))
   var at: Size = 0

@@ -69,9 +69,9 @@ pub fn Retention.retire(edit self, version: Retired) { @queues.push_back(version
 // those in `unneeded`. If that many can't be had, it changes nothing. It returns how many slots it
 // found.
 pub fn Retention.reclaim(edit self, wanted: Size, since: Size, now: Size) -> Size {
-  tested claim if result < wanted { identical(@grid, old @grid) }
-  tested claim if result >= wanted {
-    every version in @unneeded { not @pins.needs(version) }
+  claim if result < wanted { identical(@grid, old @grid) }
+  claim if result >= wanted {
+    every version in @unneeded { not (old @pins).needs(version) }
   }
 
   claim every moment: Size { @pins.holders(moment) == (old @pins).holders(moment) }
@@ -82,6 +82,8 @@ pub fn Retention.reclaim(edit self, wanted: Size, since: Size, now: Size) -> Siz
   @taken.clear()
   var found: Size = 0, level: Level = 0
   while found < wanted or @taken.size < batch {
+    invariant every taken in @taken { taken.holder is not none or not @pins.needs(taken.version) }
+
     if not @has_unused(level) {
       // A batch is filled only from what's unused already, so it costs no moment.
       next = @unused_level()
@@ -103,6 +105,8 @@ pub fn Retention.reclaim(edit self, wanted: Size, since: Size, now: Size) -> Siz
   @shortfalls.clear()
   @unneeded.clear()
   for taken in @taken {
+    invariant every version in @unneeded { not (old @pins).needs(version) }
+
     if taken.holder is some(holder) {
       @pins.park(holder, taken.version)
     } else {
