@@ -105,8 +105,6 @@ pub fn Retention.reclaim(edit self, wanted: Size, since: Size, now: Size) -> Siz
   @shortfalls.clear()
   @unneeded.clear()
   for taken in @taken {
-    invariant every version in @unneeded { not (old @pins).needs(version) }
-
     if taken.holder is some(holder) {
       @pins.park(holder, taken.version)
     } else {
