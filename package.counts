@@ -1,0 +1,104 @@
+@./core/chains
+=Chains_add#d2bfe19c 139f8021 2097152 3f5e8086b98000007900028010dd80585b7c000280988c01090b80000080000001
+=Chains_count#7a890184 00000000 2097152 000080
+=Chains_dense#3f936873 757d4307 1 0001801b74a4bb34a42a3280
+=Chains_grow#19c3e795 336e35c6 524288 4479807f0e80000201988c01463f01121601f0800100010110dd01000101000101345001d46d01000001
+=Chains_inherit#05e95a73 cbb3154d 8192 cacd80
+=Chains_move_block#74a8dcbb 31de5b80 1048576 44798043af7f0e888067317f000080
+=Chains_prefetch#74d8f6cb 4f99c18e 8388608 2a3280
+=Chains_prefetch_end#e4cd555e 70dc1849 2097152 860b80
+=Chains_prefetch_older#fae43ec5 a0b17f2a 2097152 174f80988c01463f801030801b7484f02f84bb3483000080
+=Chains_remove#e74c9580 e1c3500e 2097152 174f80988c01463f80cb10800001801b7486cb1086bb3483bb34860001800001691b746f8ea26e37766c00016e000169c06d8000018000010110dd80000280000101278980000280a3b880000001000280585b0172398059cd7a000180000080000001
+=Chains_split#22cb09c3 cbb3154d 1024 cacd80
+=Chains_take_block#cecb4e73 32cd9f4b 524288 b3f580f0807f00017b10dd8000007f2a0e7b
+@./core/grid
+=Grid_drop_before#70fd220e 7b82a096 8192 75c28043af6f000080
+=Grid_first_from#8d0835db a60f0492 524288 3e808000007e00017ecb1088177888cb1088cb1088c78a8854b3881b7401cb1001d029018cd101090301bb3401000101f080010001881b7401cb1001d029018cd101090301bb340100010110dd01f08001bb34019a55881b7488bb348800007e
+=Grid_keeps#ed0507dd a20dd75e 524288 10dd800e6680000080
+=Grid_last_up_to#61ff26c1 d586e9fb 65536 000180cb108cc0858c00006b1b748cbb348c000080
+=Grid_raise#4a98cca3 42e60823 8192 000180cb1086140086bb3486000080
+=Grid_start#1581f041 00000000 2097152 000080
+=highest_level#3cda46bc 09b890d9 2097152 09a080b78280000001
+@./core/index
+=Index_add_page#42817bcc 2fa28543 2097152 abc3806c3f8000007a
+=Index_add_sector#806de94f 2fa28543 524288 abc3806c3f80000001
+=Index_prefetch_end#ebfb6259 4f99c18e 2097152 2a3280
+=Index_prefetch_page#e2e17699 4f99c18e 4194304 2a3280
+=Index_prefetch_removals#969e62a8 c758d3b3 16384 0001801b748e00038e9e0e8d9e0e8abb348e0000010001801b748e00038e9e0e8d9e0e8abb348e000001000080
+=Index_prefetch_search#541f049e c9c57d88 2097152 8771801b7480585b7c000080
+=Index_remove#5730ce3c 636d7372 2097152 000380baeb7fbaeb7c000001
+=Index_split#fdffb417 9943810f 1024 0001801b7486b56e8693be860000012a3280
+=Index_versions#45b2682d 4b0630f1 65536 263f80988c01463f8000028000017c1b747f00017f00010110dd80174f7c988c01463f7c00017c0001801b74868e5285bb348510dd80000180bb34011b7401cedf010001011b7480000180000080
+=Retired_slots#29141b57 59304aae 2097152 10dd8000007f00007c
+@./core/lines
+=append#b42cdb5a b04c238a 262144 00018093a2861b748cbc938c1b74983f7e98bb348cbb34861b7480000101000080
+=load#49365b6b fb4951ed 4194304 00018093a2861b748cbc938c1b74983f7e9800018c1b74983f7e98bb348cbb34861b7480000101000080
+=store#c22593f2 c4d0a3a5 2097152 1030801b7488f02f88bb348700018093a28b34508b9c278a00018b1b74973f7e9700018b1b74973f7e97bb348b1b7480000101000080
+@./core/pins
+=Pins_add#a4ba4c7e dc650634 256 abc38000017c82517f00017f93a280b78280000001000001
+=Pins_first_from#0bd05396 a066def5 262144 43af80abc380000080000001
+=Pins_holder#f2739a4e 865fadc1 2097152 70f6808e3f80cb107d00007a00007b00007f000001
+=Pins_last_up_to#30952b86 c6fdcb03 2097152 ba8a80abc38000007d00007f
+=Pins_park#be25c426 226fa55c 262144 abc380000080000001
+=Pins_remove#6994c2db d9ef6f6e 256 abc38070f68075698000007c2a327f000001000001
+@./core/queue
+=Queue_first#4a58a730 8269ee8d 2097152 0011801b748093a280f0805f00018010dd8000018000015d000080000001
+=Queue_pop_front#e2fdf9cd cb4e6712 2097152 00118082518010dd801b7470585b70000080000001000001
+=Queue_push_back#662d1270 ae8cae56 2097152 70f68000118010dd8043af708ef6802a3280000001000001000001
+=Queue_push_front#4202a5d7 05fae6ac 262144 00118010dd8043af70abc3802a3280000001000001
+=new_piece#c178eff2 62aef67a 8192 30fd80
+@./core/queues
+=Queues_level_for#24135b6c ad875f3b 2097152 1b74801aff80cb1080585b5d000080000001
+=Queues_pop_front#30fc955f 5db0e0ff 2097152 8d26808d268000018000015d10dd80000180000080000001
+=Queues_push_back#7ddd7fe7 6dddf6d3 2097152 28b48000015f000080
+=Queues_push_front#d1ee3cbd 02f79e7d 262144 dc6c80
+@./core/recent
+=Recent_add#12572acb 515ed269 2097152 585b801b7482abc380d905803d0c8000000100000196a580b78280000001
+=Recent_since_after#9ed7c975 9bc3ac77 2097152 bb34801b74821b7480abc3807bff8000000193a280b78280000001
+@./core/retention
+=Retention_first_from#da23199d b1552bf5 524288 abc38000007eabc37ea2197e000001
+=Retention_has_unused#60c1c3f8 90887938 2097152 cb10801b748074b780000001
+=Retention_last_up_to#b403b6e4 eb8e4552 65536 825180f2e769000080
+=Retention_most_overdue#92d64fc0 3571a429 8192 0001801b74891b74899a7d8710dd863d5e86cb10800ad880cdcb80bb3489000001000001000080
+=Retention_oldest#0769747f 712182d3 4 10dd80000101cb1080585b010001801b7489000289000101000289cdcb017d9789000289000187bb348900018010dd80cb1080cb1080b78280000001000001000001
+=Retention_reclaim#28583a93 e6b15f80 16384 abc3801b74010000010001801b748e1b748e3e808eabc381cb108010dd8000017eabc37e00017e00018082518ec6418e00018e0001011b740177b4012a3201585b801b748e10dd8e585b8900018ebb348e000080
+=Retention_retire#c0a3f94e 4f99c18e 2097152 2a3280
+=Retention_thin#c2b92241 50d00e16 8192 abc380000180585b6a10dd80825180000080000001000001
+=Retention_unpin#45f1f52e c9ccd4ce 256 43af801b7494c64194000080
+=Retention_unused_level#9949ef1b 40a964f6 32768 0001801b7488cb1088d4128800007ebb348800000100007e
+@./core/space
+=Space_break_frame#56bb9634 d34f3b30 65536 abc38093a280ffa18000000110dd01000001ebc501000080
+=Space_list_broken#9165d114 acc45b9d 524288 5c3f8000017c3f5280
+=Space_next_frame#a8745001 349af739 4194304 1b74806c3f7b1b747ff0807f00017000007f
+=Space_release_frame#cfe0d0bf a6cece4b 1048576 93a280b78280000001
+=Space_release_slot#4785cc73 d3b633d8 524288 9da28086b980c93b7a585b80000080000001
+=Space_take_frame#86e1240b f9e3a6f2 2097152 abc3801b7480bb347b1b747ff0807f00010100017f70f680b78280000001000067
+=Space_take_slot#143e2189 8d09094a 524288 0001801b7481701780af207cf0807c00010100017c10dd80585b7a055b80ef6a80000001
+@./core/storage
+=Storage_add_page#e021660c 9fb685f1 2097152 abc380755480585b800000802a3268
+=Storage_add_sector#ecffceaf 291b42ba 524288 a44180
+=Storage_free_slots#bdb63312 00000000 2097152 000080
+=Storage_is_scattered#7b115dbb e5712446 8388608 b5b680
+=Storage_prefetch_page#072768c6 d77261db 4194304 f68780cb1080cb108000018000017910dd800001801b7486f02f86bb3485000180000080
+=Storage_put#dd4c5439 40fd79b2 2097152 7fcd80585b7b1b7480725d70585b80000080
+=Storage_release_page#98c25c69 40e5995a 1048576 3e8080585b671b746dc6416d0000672a3280
+=Storage_release_sector#6318f6c2 4f99c18e 524288 2a3280
+=Storage_scatter#5ead6dd5 a096024c 512 0001801b748604bf861b7480f0807e00017e10dd80defd7e7b8e7e
+=Storage_split_page#89b66e3c 8759a8d1 1024 0001801b74863e8086cfce82c11785bb34863e808000017c000080
+@./rewind
+=Device_changes#20f74bbc 1295b3cd 65536 abc380585b801b74867e34861b7486cb1085f11f86cdcb86bb3486000001000080000001
+=Device_check_open#d0533f4c 226fa55c 1048576 abc380000080000001
+=Device_check_range#ad63c513 20397039 4194304 1b74801b748054c880000001000080
+=Device_check_retained#6ac5074b 3841e116 65536 cb1080cb1080cd49802a328000006f000001
+=Device_fill_at#14075918 0fe7a560 2097152 abc380abc3800001801b7483257481585b7f96388100028100016f1b7481000181000101000181cb107d1b740100010100010100027d988c01463f7dcb107d00017d1b7483cb1082bb3480bb348200017d0001651b746a8ea269377668000169000165c06d7d00017d00017410dd7d00027d00000100017d00017410dd7d00017d00017410dd81ddde74585b01000174bb347410dd813e80813e8081937001c117813e4081674581000101bb348110dd6f0001681b746e2acb6ecfce6e22af013e406e67456e0001013f7e6e10dd6f00016f1b7475da0f751b7401000101000101000275988c01463f75cb10750001751b747ccb107cbb3479bb347c0001750001011b74018ea201377601000101000101c06d7500017500010110dd750002750000010001750001010003753e4075674575000101bb3475ddde01585b01000101bb3401bb347500000100016f000181bb3481000001000080000001000001
+=Device_look_ahead#a14077ef 8a2966f5 2097152 93a28044578000027f0001701b747f00017f00010100017fcb107c1b740100010100010100027c988c01463f7ccb107c00017c1b7480cb107fbb347ebb347f00017c0001621b74678ea266377664000166000162c06d7c00017c00010110dd7c00027c00000100017c00010110dd7c00017c00010110dd80585b80000080000001
+=Device_make_room#f0137bcc 1c9fd10e 2097152 d15a800000807ec272f9e5010001721b7480e8fb800f357284d980585b7f585b7cbb3480000001000072
+=Device_moments#b15f77dd 8090ebd9 8 43af801b74859c278571fc80cb10a41b74a4bb34a4000080
+=Device_open_view#fc1d6469 ee428c18 65536 abc380cb106e6f946e000001000080
+=Device_read_into#f86e5fe0 226fa55c 1048576 abc380000080000001
+=Device_read_view_into#aac811d1 2b629e12 1048576 398680abc380000080000201000101000101000001000001
+=Device_store_piece#5815a128 42f360cb 2097152 174f8000017c1b747f00017f00017910dd8010dd7ffd097f585b7f00007f10dd6943af6910dd01585b0100016900017c1b747e39d47c8e3f7c585b7cbb347c00000100007c000001
+=Device_store_run#5d2a6d5a ed49eaf4 2097152 0001801b7482ed3980000080
+=Device_whole_sectors#1fa680fd 80a576c3 4194304 e4c480000001984c80
+=Device_write#72a1cafe f760a9bd 2097152 abc380abc38010dd800000013986807e34806f9480000001000001000001000001
+=Piece_first#684f6bcd 9654b4fc 524288 b56e80b78280000001
