@@ -51,20 +51,33 @@ If the first two leave no room, a write fails with `Full` until a view is closed
 removed. With none of those, a write of up to `spare` sectors always fits.
 
 ## Speed
-Each sector has its own list of versions in time order, so a read of the past is one binary search
-and never replays the log. Thinning is done a little at each write, and moves no data.
+The disk is divided into *pages*, which are aligned runs of eight sectors. Each page has its own list
+of versions in time order, so a read of the past is one search and never replays the log. Thinning
+is done a few hundred versions at a time, and moves no data.
 
-bench/main.stet times a 512 MiB disk with 1 GiB of spare, over 9 million writes of 512 bytes. On one
-core, these were the means:
+Writing whole pages is fastest. The first write to only a part of a page gives each of its sectors a
+list of its own, for good. That changes no answer, but the page then costs more time and memory.
+
+bench/database.stet times a database's 1 GiB disk with 1 GiB of spare: 3 million writes, 4 million
+reads of 4 KiB, and ten reads of a whole past disk. On one core it takes about 6 s, mostly to copy
+the bytes, and its peak memory is 47 MiB above the 2 GiB of storage.
+
+bench/main.stet times a 512 MiB disk with 1 GiB of spare, over 9 million writes of one 512-byte
+sector. These were the means:
 
 | | Sequential | Scattered | One busy sector |
 |-|-:|-:|-:|
-| Write, with thinning | 0.3 µs | 1.0 µs | 1.0 µs |
-| Read the present | 0.07 µs | 0.15 µs | 0.02 µs |
-| Read from 8 million writes ago | 0.08 µs | 0.34 µs | 0.08 µs |
+| Write, with thinning | 0.24 µs | 0.5 µs | 1.0 µs |
+| Read the present | 0.06 µs | 0.24 µs | 0.02 µs |
+| Read from 8 million writes ago | 0.07 µs | 0.35 µs | 0.09 µs |
 
-The indexes took about 100 bytes for each stored sector, on top of the storage. A single write can
-take much longer than the mean: one that had to pass over 2 million bookmarked versions took 70 ms.
+There the indexes took about 90 bytes for each stored sector, on top of the storage. A single write
+can take much longer than the mean: one that had to pass over 2 million bookmarked versions took 40
+to 70 ms.
+
+package.counts holds branch counts from the database's load, which only affect speed. After changing
+the busiest code, take them again with
+`stet build bench/database.stet -o tmp/load --profile --for-package -- tmp/load`.
 
 ## What's proved, and what's tested
 Proved:
@@ -74,10 +87,14 @@ Proved:
 - A write that's refused changes no stored sector, no index entry and no view or bookmark, and thins
   no moment. When a write is refused is only tested.
 - A write of any sectors that succeeds makes exactly one moment.
+- The loops that copy bytes into and out of storage copy them exactly. Which bytes they are given is
+  only tested.
 
 Only tested, against a model that copies the whole disk at every moment, and by replaying three
 million writes: that a view shows exactly the writes up to its moment, that recent writes are kept,
 that `Lost` names the nearest moments, that `changes` is right, and that thinning waits until space
-runs out. Other tests check that intervals widen with age. Speed is only measured.
+runs out. Other tests check that intervals widen with age, and that every answer, including which
+moments are thinned, is the same as that of a plain version that works a sector at a time. Speed is
+only measured.
 
 Indexes and arithmetic that the compiler couldn't prove safe are checked at run time.
