@@ -97,7 +97,7 @@
 =Device_open_view#fc1d6469 ee428c18 65536 abc380cb106e6f946e000001000080
 =Device_read_into#f86e5fe0 226fa55c 1048576 abc380000080000001
 =Device_read_view_into#aac811d1 2b629e12 1048576 398680abc380000080000201000101000101000001000001
-=Device_store_piece#5815a128 42f360cb 2097152 174f8000017c1b747f00017f00017910dd8010dd7ffd097f585b7f00007f10dd6943af6910dd01585b0100016900017c1b747e39d47c8e3f7c585b7cbb347c00000100007c000001
+=Device_store_piece#5815a128 38acf67e 2097152 174f8000017c1b747f00017f00017910dd8010dd7feb377f585b7f00007f10dd6943af6910dd01585b0100016900017c1b747e7cf37c8e3f7c585b7cbb347c00000100007c000001
 =Device_store_run#5d2a6d5a ed49eaf4 2097152 0001801b7482ed3980000080
 =Device_whole_sectors#1fa680fd 80a576c3 4194304 e4c480000001984c80
 =Device_write#72a1cafe f760a9bd 2097152 abc380abc38010dd800000013986807e34806f9480000001000001000001000001

@@ -47,12 +47,16 @@ pub fn Storage.free_slots(self) -> Size { @space.free_slots }
 inline fn Storage.start_of(self, slot: Int) -> Int { @padding + slot * @slot_size }
 
 pub fn Storage.add_sector(edit self, contents: [u8]) -> Slot {
+  require contents.size == @slot_size
+
   slot = @space.take_slot()
   @put(slot, contents)
   slot
 }
 
 pub fn Storage.add_page(edit self, contents: [u8]) -> PagePlace {
+  require contents.size == page_sectors * @slot_size
+
   frame = @space.take_frame() else return @scatter(contents)
   @put(Int(frame) * frame_slots, contents)
   if @space.next_frame() is some(next) { @prefetch_page(next) }
