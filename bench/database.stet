@@ -114,7 +114,7 @@ fn Database.read_past_disk(edit self, turn: Int) {
 }
 
 // Runs the load, logs its times, and returns a summary of its answers.
-pub fn run_load() -> Text {
+fn run_load() -> Text {
   start = Clock.monotonic()
   var disk = Device.new(Layout { sectors, spare: sectors, sector_size })
   view = disk.open_view(0)
