@@ -6,6 +6,8 @@ import rewind { Change, Device, Full, Layout, Lost, View }
 // A sector holds the moment of its last write and then its own address, so no two are alike.
 const sector_size = 3
 
+const page = 8  // The device stores an aligned run of this many sectors as one version.
+
 type Model {
   sectors: Int,
   capacity: Int,
@@ -128,13 +130,17 @@ fn Model.check(self, edit disk: Device) {
 }
 
 // Each number picks one of the choices that there are at that point.
-type Step = write(u8, u8) | open(u8) | close(u8) | mark(u8) | unmark(u8)
+type Step = write(u8, u8) | write_pages(u8, u8) | open(u8) | close(u8) | mark(u8) | unmark(u8)
 
 fn Model.take_step(edit self, edit disk: Device, step: Step) {
   match step {
     :write(where_from, size) => {
       first = Int(where_from) % @sectors
       @write(edit disk, first, 1 + Int(size) % (@sectors - first))
+    }
+    :write_pages(where_from, size) => {
+      first = Int(where_from) % @sectors.ceil_div(page) * page
+      @write(edit disk, first, min(page * (1 + Int(size) % 3), @sectors - first))
     }
     :open(pick) => @views.push(disk.open_view(@moments[Int(pick) % @moments.size]))
     :close(pick) => if not @views.is_empty() {
@@ -158,8 +164,11 @@ fn Model.take_step(edit self, edit disk: Device, step: Step) {
 type Shape { sectors: Int, spare: Int, recent: Int }
   where 1 <= sectors <= 8 and 1 <= spare <= 24 and 0 <= recent <= spare
 
-fn compare(shape: Shape, steps: [Step], check_every: Int) {
-  Shape { sectors, spare, recent } = shape
+// A disk of several pages, the last of which may be partial.
+type WideShape { sectors: Int, spare: Int, recent: Int }
+  where 9 <= sectors <= 44 and 1 <= spare <= 96 and 0 <= recent <= spare
+
+fn compare(sectors: Int, spare: Int, recent: Int, steps: [Step], check_every: Int) {
   var disk = Device.new(Layout { sectors, spare, sector_size, recent })
   var model = Model { sectors, capacity: sectors + spare, recent, disks: [List.filled(sectors, 0)] }
   for at, step in steps {
@@ -171,7 +180,14 @@ fn compare(shape: Shape, steps: [Step], check_every: Int) {
 }
 
 test "the device agrees with the model after every step" (shape: Shape, steps: List<Step>) {
-  compare(shape, steps, 1)
+  compare(shape.sectors, shape.spare, shape.recent, steps, 1)
+}
+
+test "a disk of several pages agrees with the model after every step" (
+  shape: WideShape,
+  steps: List<Step>,
+) {
+  compare(shape.sectors, shape.spare, shape.recent, steps, 1)
 }
 
 // Generated lists are too short for much thinning, so this makes long ones that mostly write.
@@ -192,7 +208,29 @@ test "the device agrees with the model over a long life" (seed: u32) {
     }
   })
 
-  compare(shape, steps, 50)
+  compare(shape.sectors, shape.spare, shape.recent, steps, 50)
+}
+
+// Only the first two pages are written in part until late on. So whole pages compete with single
+// sectors for storage and get scattered, and then they are split with a history behind them.
+test "a disk of several pages agrees with the model over a long life" (seed: u32) {
+  var rng = random.new(seed)
+  (sectors, spare) = (24 + rng.below(21), 8 + rng.below(89))
+  steps = List.filled_by(160, at => {
+    pick = u8(rng.below(256))
+    match rng.below(30) {
+      0 => Step.open(pick)
+      1 => :mark(pick)
+      2 | 3 => :close(pick)
+      4 | 5 => :unmark(pick)
+      6..=8 => :write_pages(pick, u8(rng.below(256)))
+      9..=17 => :write_pages(pick, 0)
+      18..=23 if at >= 120 => :write(pick, u8(rng.below(12)))
+      else => :write(pick % (2 * page), 0)
+    }
+  })
+
+  compare(sectors, spare, rng.below(spare + 1), steps, 40)
 }
 
 test "intervals only widen with age, and writes within spare always fit" (shape: Shape, seed: u32) {
