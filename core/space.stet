@@ -68,6 +68,7 @@ spec fn Space.is_whole(self, frame: Int) -> Bool {
 
 // Whether a slot has been handed out, and hasn't come back.
 pub spec fn Space.is_taken(self, slot: Int) -> Bool {
+  opaque
   (frame, offset) = (slot / frame_slots, slot % frame_slots)
   0 <= slot < @capacity
     and not @is_whole(frame)

@@ -3,7 +3,10 @@
 // The log is written from start to end, and then goes on in the slots that have been released.
 // Nothing is ever moved, so a write costs just one copy of its own bytes.
 
+part proofs/storage
+
 import ./lines
+import ./sectors { sector_in }
 import ./space { Frame, Slot, Space, frame_slots }
 
 // A page is an aligned run of sectors that fills a frame.
@@ -13,6 +16,11 @@ pub const page_sectors = frame_slots
 // past the last frame stand for the entries of `scattered`.
 pub type PagePlace = u32
 
+pub type Offset = Int where 0 <= it < page_sectors
+
+// Where one version of a sector is: in a slot of its own, or in a page.
+pub spec type Location = slot(Slot) | page(PagePlace, Offset)
+
 const head_start = 512  // The bytes of a frame that are worth prefetching.
 
 // A large list's items begin 64 bytes into a page of memory. The padding lines frames of 4 KiB up
@@ -21,7 +29,7 @@ const large = 1 << 22
 const large_padding = 4096 - 64
 
 pub type Storage {
-  slot_size: Size,
+  pub readonly slot_size: Size,
   frames: Size,
   // The number of unused bytes before the first slot.
   padding: Size,
@@ -30,9 +38,76 @@ pub type Storage {
   scattered: List<[Slot; page_sectors]> = [],
   // The places whose entries in `scattered` are no longer in use.
   unused_places: List<PagePlace> = [],
+  // What has been added, and not released since.
+  single_slots: ProofOnly<SpecSet<Slot>> = proof_only(SpecSet()),
+  pages: ProofOnly<SpecSet<PagePlace>> = proof_only(SpecSet()),
+}
+  claim @frames == @space.capacity / frame_slots and @padding <= @bytes.size
+  // No two locations share a slot, and none has a slot that could be handed out.
+  claim every a: Location {
+    every b: Location {
+      if @is_used(a) and @is_used(b) and @slot_of(a) == @slot_of(b) { a == b }
+    }
+  }
+  claim every at: Location {
+    if @is_used(at) { @space.is_taken(@slot_of(at)) and @is_written(@slot_of(at)) }
+  }
+  // Every slot is either free or in use.
+  claim @space.free_slots + @single_slots.size() + page_sectors * @pages.size() == @space.capacity
+  claim every place: PagePlace {
+    if @pages.has(place) { place < @frames + @scattered.size }
+  }
+  claim every j, place in @unused_places {
+    @frames <= place < @frames + @scattered.size
+      and not @pages.has(place)
+      and every i in 0..j { @unused_places[i] != place }
+  }
+  claim every method {
+    @slot_size == old @slot_size and @capacity() == (old self).capacity()
+  }
+
+// The bytes at a location, or none if it isn't in use.
+pub spec fn Storage.holding(self, at: Location) -> [u8]? {
+  if @is_used(at) { @in_slot(@slot_of(at)) } else { none }
+}
+
+pub spec fn Storage.capacity(self) -> Int { @space.capacity }
+
+spec fn Storage.is_used(self, at: Location) -> Bool {
+  match at {
+    :slot(slot) => @single_slots.has(slot)
+    :page(place, _) => @pages.has(place)
+  }
+}
+
+pub spec fn Storage.slot_of(self, at: Location) -> Int {
+  match at {
+    :slot(slot) => slot
+    :page(place, offset) => {
+      if @scattered.get(place - @frames) is some(slots) {
+        Int(slots[offset])
+      } else {
+        place * frame_slots + offset
+      }
+    }
+  }
+}
+
+pub spec fn Storage.in_slot(self, slot: Int) -> [u8] {
+  sector_in(log_of(@bytes, @padding), slot, @slot_size)
+}
+
+pub spec fn Storage.is_written(self, slot: Int) -> Bool {
+  fits(log_of(@bytes, @padding).size, slot, @slot_size)
 }
 
 pub fn Storage.new(slot_size: Size, capacity: Size) -> Storage {
+  proved require capacity <= 1 << 32
+  claim result.slot_size == slot_size
+    and result.free_slots() == capacity
+    and result.capacity() == capacity
+  claim every at: Location { result.holding(at) is none }
+
   // Spare capacity gets huge pages, and a list of zeros doesn't. Both take memory only once
   // written.
   var bytes = List<u8>()
@@ -48,68 +123,194 @@ inline fn Storage.start_of(self, slot: Int) -> Int { @padding + slot * @slot_siz
 
 pub fn Storage.add_sector(edit self, contents: [u8]) -> Slot {
   require contents.size == @slot_size
+  proved require @free_slots() > 0
+  claim @free_slots() == (old self).free_slots() - 1
+  claim (old self).holding(:slot(result)) is none and @holding(:slot(result)) == contents
+  claim every at: Location {
+    at == :slot(result) or @holding(at) == (old self).holding(at)
+  }
 
   slot = @space.take_slot()
-  @put(slot, contents)
+  put(edit @bytes, @padding, @slot_size, slot, 1, contents)
+  @single_slots = proof_only(@single_slots.with_key(slot))
   slot
 }
 
 pub fn Storage.add_page(edit self, contents: [u8]) -> PagePlace {
   require contents.size == page_sectors * @slot_size
+  proved require @free_slots() >= page_sectors
+  claim @has_added_page(old self, result, contents)
 
   frame = @space.take_frame() else return @scatter(contents)
-  @put(Int(frame) * frame_slots, contents)
+  put(edit @bytes, @padding, @slot_size, Int(frame) * frame_slots, frame_slots, contents)
+  prove not (old self).is_used(:page(frame, 0))
+  @pages = proof_only(@pages.with_key(frame))
   if @space.next_frame() is some(next) { @prefetch_page(next) }
   frame
 }
 
-fn Storage.put(edit self, slot: Size, contents: [u8]) {
-  start = @start_of(slot)
+// Whether a page was stored in a place that wasn't in use, and nothing else has changed.
+pub spec fn Storage.has_added_page(
+  self,
+  before: Storage,
+  place: PagePlace,
+  contents: [u8],
+) -> Bool {
+  @free_slots() == before.free_slots() - page_sectors and every at: Location {
+    if at is :page(each, offset) and each == place {
+      before.holding(at) is none and @holding(at) == sector_in(contents, offset, @slot_size)
+    } else {
+      @holding(at) == before.holding(at)
+    }
+  }
+}
+
+// Writes `count` slots in a row.
+fn put(edit bytes: List<u8>, padding: Size, size: Size, first: Size, count: Size, contents: [u8]) {
+  spec before = log_of(old bytes, padding)
+  proved require padding <= bytes.size and contents.size == count * size
+  claim padding <= bytes.size
+  claim every slot: Int {
+    if first <= slot < first + count {
+      fits(log_of(bytes, padding).size, slot, size)
+        and sector_in(log_of(bytes, padding), slot, size) == sector_in(contents, slot - first, size)
+    } else if fits(before.size, slot, size) {
+      fits(log_of(bytes, padding).size, slot, size)
+        and sector_in(log_of(bytes, padding), slot, size) == sector_in(before, slot, size)
+    } else {
+      true
+    }
+  }
+
+  start = padding + first * size
   end = start + contents.size
-  if start == @bytes.size {
-    lines.append(edit @bytes, contents)
+  if start == bytes.size {
+    lines.append(edit bytes, contents)
   } else {
-    @bytes.grow_to(end, 0)
-    lines.store(edit @bytes[start..end], contents)
+    bytes.grow_to(end, 0)
+    lines.store(edit bytes[start..end], contents)
   }
 }
 
 fn Storage.scatter(edit self, contents: [u8]) -> PagePlace {
+  proved require contents.size == page_sectors * @slot_size and @free_slots() >= page_sectors
+  claim @has_added_page(old self, result, contents)
+
   var slots = [Slot(0); page_sectors]
   for offset in 0..page_sectors {
+    invariant @slot_size == old @slot_size and @capacity() == (old self).capacity()
+    invariant @free_slots() == (old self).free_slots() - offset
+    invariant every j in 0..offset {
+      (old self).holding(:slot(slots[j])) is none
+        and @holding(:slot(slots[j])) == sector_in(contents, j, @slot_size)
+        and every i in 0..j { slots[i] != slots[j] }
+    }
+
+    invariant every at: Location {
+      at is :slot(slot) and slots[..offset].has(slot) or @holding(at) == (old self).holding(at)
+    }
+
     slots[offset] = @add_sector(contents.chunk(offset, @slot_size))
   }
 
-  if @unused_places.pop() is some(place) {
-    @scattered[place - @frames] = slots
-    return place
-  }
-
-  @scattered.push(slots)
-  PagePlace(@frames + @scattered.size - 1)
+  place = @unused_places.pop() else PagePlace(@frames + @scattered.size)
+  @scattered.grow_to(place - @frames + 1, slots)
+  @scattered[place - @frames] = slots
+  @single_slots = proof_only(without_all(@single_slots, slots))
+  @pages = proof_only(@pages.with_key(place))
+  place
 }
 
 pub fn Storage.is_scattered(self, place: PagePlace) -> Bool { place >= @frames }
 
 // Returns the slot of one of a page's sectors.
 pub inline fn Storage.slot_in(self, place: PagePlace, offset: Size) -> Slot {
+  claim if offset < page_sectors { result == @slot_of(:page(place, offset)) }
+
   if @is_scattered(place) { return @scattered[place - @frames][offset] }
   Slot(Int(place) * frame_slots + offset)
 }
 
 // Ends a page's use of its place, and returns its slots, which are then released one at a time.
 pub fn Storage.split_page(edit self, place: PagePlace) -> [Slot; page_sectors] {
+  proved require @holding(:page(place, 0)) is not none
+  claim @free_slots() == (old self).free_slots()
+  claim every offset in 0..page_sectors {
+    (old self).holding(:slot(result[offset])) is none
+      and @holding(:slot(result[offset])) == (old self).holding(:page(place, offset))
+      and every other in 0..offset { result[other] != result[offset] }
+  }
+
+  claim every at: Location {
+    match at {
+      :slot(slot) => result.has(slot) or @holding(at) == (old self).holding(at)
+      :page(each, _) => @holding(at) == if each == place { none } else { (old self).holding(at) }
+    }
+  }
+
   var slots = [Slot(0); page_sectors]
-  for offset in 0..page_sectors { slots[offset] = @slot_in(place, offset) }
+  for offset in 0..page_sectors {
+    invariant every done in 0..offset { slots[done] == @slot_of(:page(place, done)) }
+
+    slots[offset] = @slot_in(place, offset)
+  }
+
+  prove every offset, slot in slots {
+    not @is_used(:slot(slot)) and every other in 0..offset { slots[other] != slot }
+  }
+
   if @is_scattered(place) { @unused_places.push(place) }
+  @pages = proof_only(@pages.without(place))
+  @single_slots = proof_only(with_all(@single_slots, slots))
   slots
 }
 
-pub fn Storage.release_sector(edit self, slot: Slot) { @space.release_slot(slot) }
+pub fn Storage.release_sector(edit self, slot: Slot) {
+  proved require @holding(:slot(slot)) is not none
+  claim @free_slots() == (old self).free_slots() + 1
+  claim every at: Location {
+    @holding(at) == if at == :slot(slot) { none } else { (old self).holding(at) }
+  }
+
+  @space.release_slot(slot)
+  @single_slots = proof_only(@single_slots.without(slot))
+}
 
 pub fn Storage.release_page(edit self, place: PagePlace) {
-  if not @is_scattered(place) { return @space.release_frame(place) }
-  for slot in @split_page(place) { @space.release_slot(slot) }
+  proved require @holding(:page(place, 0)) is not none
+  claim @free_slots() == (old self).free_slots() + page_sectors
+  claim every at: Location {
+    @holding(at)
+      == if at is :page(each, _) and each == place { none } else { (old self).holding(at) }
+  }
+
+  if @is_scattered(place) {
+    slots = @split_page(place)
+    spec split = self
+    for offset, slot in slots {
+      invariant @slot_size == old @slot_size and @capacity() == (old self).capacity()
+      invariant @free_slots() == (old self).free_slots() + offset
+      invariant every at: Location {
+        @holding(at)
+          == if at is :slot(each) and slots[..offset].has(each) { none } else { split.holding(at) }
+      }
+
+      @release_sector(slot)
+    }
+  } else {
+    prove every offset in 0..page_sectors { @space.is_taken(@slot_of(:page(place, offset))) }
+    prove every at: Location {
+      if @is_used(at) and @slot_of(at) / frame_slots == place {
+        at == :page(place, @slot_of(at) % frame_slots)
+      }
+    } by {
+      spec own = Location.page(place, @slot_of(at) % frame_slots)
+      prove @is_used(own) and @slot_of(own) == @slot_of(at)
+    }
+
+    @space.release_frame(place)
+    @pages = proof_only(@pages.without(place))
+  }
 }
 
 // Starts loading a page that's about to be read. The processor fetches the rest by itself.
@@ -122,6 +323,11 @@ pub fn Storage.prefetch_page(self, place: PagePlace) {
 
 // Returns the bytes in some slots that are in a row.
 pub inline fn Storage.contents(self, first: Slot, count: Size = 1) -> [u8] {
+  claim result.size == count * @slot_size
+  claim every offset in 0..count {
+    sector_in(result, offset, @slot_size) == @in_slot(first + offset)
+  }
+
   start = @start_of(first)
   @bytes[start..start + count * @slot_size]
 }
