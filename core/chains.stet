@@ -3,6 +3,8 @@
 // Most chains are short, so their older versions share one list, in blocks whose sizes are powers
 // of two. A list for each would take more memory, and miss in the TLB at nearly every use.
 
+part proofs/chains
+
 const max_block = 32
 const block_sizes = 6  // They are 1, 2, 4 and so on up to `max_block`.
 
@@ -43,9 +45,72 @@ pub type Chains {
   long: List<LongChain> = [],
   free_long: List<Size> = [],
 }
+  claim @free_blocks.size == block_sizes
+  claim every chain in @chains { chain.is_sound(@blocks.size, @long.size) }
+  // No two chains share a block or a long list, and none has one that's free.
+  claim every a, first in @chains {
+    every b, second in @chains { a == b or first.is_apart_from(second) }
+  }
+  claim every class, starts in @free_blocks {
+    every start in starts {
+      start + size_of(class) <= @blocks.size and every chain in @chains {
+        are_apart(start, size_of(class), chain.start, chain.block_size)
+      }
+    }
+  }
+  claim every start in @free_long {
+    start < @long.size and every chain in @chains { not chain.is_long or chain.start != start }
+  }
+  // Nothing is free twice over.
+  claim every a, firsts in @free_blocks {
+    every b, seconds in @free_blocks {
+      every i, first in firsts {
+        every j, second in seconds {
+          a == b and i == j or are_apart(first, size_of(a), second, size_of(b))
+        }
+      }
+    }
+  }
+  claim every j, start in @free_long {
+    every i in 0..j { @free_long[i] != start }
+  }
+  // Each chain is in time order.
+  claim every id, chain in @chains {
+    every j, version in @replaced(id) {
+      0 < version.written_at < chain.written_at
+        and every i in 0..j { @replaced(id)[i].written_at < version.written_at }
+    }
+  }
+  claim every method { @count() == (old self).count() }
+
+// The place of the version that was written at exactly this moment, if the chain has it.
+pub spec fn Chains.place(self, id: Int, written_at: Int) -> u32? {
+  chain = try @chains.get(id)
+  if written_at == chain.written_at and chain.number > 0 {
+    chain.place
+  } else {
+    place_in(@replaced(id), written_at)
+  }
+}
+
+// When the latest version was written, or 0 if there's none.
+pub spec fn Chains.last_write(self, id: Int) -> Int { @chains.get(id)?.written_at else 0 }
+
+pub spec fn Chains.has_ended(self, id: Int) -> Bool { @chains.get(id)?.is_split else false }
+
+// No version is later than the latest, and that one is always there.
+pub proof fn Chains.ends_at_last_write(self, id: Int) {
+  claim every written_at: Int {
+    if @place(id, written_at) is not none { 0 < written_at <= @last_write(id) }
+  }
+
+  claim @last_write(id) == 0 or @place(id, @last_write(id)) is not none
+}
 
 // Makes chains that will mostly be used. `room` is how many older versions to reserve memory for.
 pub fn Chains.dense(count: Size, room: Size) -> Chains {
+  claim result.count() == count and result.is_blank()
+
   // Reserved memory gets huge pages, and a list that's made of zeros doesn't.
   var chains = List<Chain>(), blocks = List<Version>()
   chains.reserve_exact(count)
@@ -55,33 +120,81 @@ pub fn Chains.dense(count: Size, room: Size) -> Chains {
 }
 
 // Makes chains that take memory only where they are used, since a blank chain is all zeros.
-pub fn Chains.sparse(count: Size) -> Chains { Chains { chains: List.filled(count, Chain {}) } }
+pub fn Chains.sparse(count: Size) -> Chains {
+  claim result.count() == count and result.is_blank()
+
+  Chains { chains: List.filled(count, Chain {}) }
+}
+
+pub spec fn Chains.is_blank(self) -> Bool {
+  every id: Int { @last_write(id) == 0 and not @has_ended(id) }
+}
 
 pub fn Chains.count(self) -> Size { @chains.size }
 
 // Starts a blank chain from a version that another chain had.
 pub fn Chains.inherit(edit self, id: Size, latest: Version) {
+  proved require (latest.number == 0) == (latest.written_at == 0)
+  claim @differs_only_in(id, old self) and @last_write(id) == latest.written_at
+  claim every moment: Int {
+    @place(id, moment)
+      == if moment == latest.written_at and moment > 0 { some(latest.place) } else { none }
+  }
+
   @chains[id] = Chain { written_at: latest.written_at, number: latest.number, place: latest.place }
 }
 
 pub inline fn Chains.latest(self, id: Size) -> Version {
+  claim result.written_at == @last_write(id) and (result.number == 0) == (result.written_at == 0)
+  claim result.number == 0 or @place(id, result.written_at) == result.place
+
   Chain { written_at, number, place, .. } = @chains[id]
   Version { written_at, number, place }
 }
 
 // Ends a chain, whose latest version lives on in the ones that inherit it.
-pub fn Chains.split(edit self, id: Size) { @chains[id].is_split = true }
+pub fn Chains.split(edit self, id: Size) {
+  claim every each: Int {
+    @has_ended(each) == ((old self).has_ended(each) or each == id)
+      and @last_write(each) == (old self).last_write(each)
+      and every moment: Int { @place(each, moment) == (old self).place(each, moment) }
+  }
+
+  @chains[id].is_split = true
+}
+
+pub spec fn Chains.differs_only_in(self, id: Int, before: Chains) -> Bool {
+  every other: Int {
+    if other != id {
+      @has_ended(other) == before.has_ended(other)
+        and @last_write(other) == before.last_write(other)
+        and every moment: Int { @place(other, moment) == before.place(other, moment) }
+    }
+  }
+}
 
 pub inline fn Chains.is_split(self, id: Size) -> Bool { @chains[id].is_split }
 
 // Returns the versions that have been replaced, oldest first. Some may be marked as removed.
 pub inline fn Chains.older(self, id: Size) -> [Version] {
+  claim result == @replaced(id)
+
   Chain { start, size, is_long, .. } = @chains[id]
   if is_long { @long[start].older } else { @blocks[start..start + size] }
 }
 
 // Adds a chain's newest version, and returns when the one that it replaces was written.
 pub fn Chains.add(edit self, id: Size, written_at: Size, place: u32) -> Size? {
+  spec last = (old self).last_write(id)
+  proved require written_at > last
+  claim result == if last > 0 { some(last) } else { none }
+  claim @differs_only_in(id, old self) and @has_ended(id) == (old self).has_ended(id)
+  claim @last_write(id) == written_at
+  claim every moment: Int {
+    @place(id, moment)
+      == if moment == written_at { some(place) } else { (old self).place(id, moment) }
+  }
+
   replaced = @latest(id)
   @chains[id] = Chain { ..@chains[id], written_at, number: replaced.number + 1, place }
   if replaced.number == 0 { return none }
@@ -95,18 +208,38 @@ pub fn Chains.add(edit self, id: Size, written_at: Size, place: u32) -> Size? {
     chain.size += 1
   }
 
+  prove @replaced(id) == (old self).replaced(id) + [replaced]
+  prove every other in 0..@count() {
+    other == id or @replaced(other) == (old self).replaced(other)
+  }
+
+  proof appending((old self).replaced(id), replaced, written_at)
   replaced.written_at
+}
+
+// Whether the chain's last version up to the moment was written then. If it has none, that's 0.
+pub spec fn Chains.is_last(self, id: Int, written_at: Int, moment: Int) -> Bool {
+  0 <= written_at <= moment
+    and (written_at == 0 or @place(id, written_at) is not none)
+    and every later: Int {
+      if written_at < later <= moment { @place(id, later) is none }
+    }
 }
 
 // Returns the place of the last version that was written up to the moment, or none if there was no
 // write yet. The moment has to be one whose versions are all still here.
 pub inline fn Chains.find(self, id: Size, moment: Size) -> u32? {
+  claim every written_at: Int {
+    if @is_last(id, written_at, moment) { result == @place(id, written_at) }
+  }
+
   latest = @latest(id)
   if latest.written_at <= moment {
     return if latest.number > 0 { latest.place } else { none }
   }
 
   older = @older(id)
+  proof finding(older, latest.written_at)
   version = older[try position(older, moment)]
   if version.is_removed { panic("a retained moment's versions are never removed") }
   version.place
@@ -114,18 +247,29 @@ pub inline fn Chains.find(self, id: Size, moment: Size) -> u32? {
 
 // Forgets a version that has been replaced, and returns its place.
 pub fn Chains.remove(edit self, id: Size, written_at: Size) -> u32 {
+  claim (old self).place(id, written_at) == result and written_at < @last_write(id)
+  claim @differs_only_in(id, old self) and @has_ended(id) == (old self).has_ended(id)
+  claim @last_write(id) == (old self).last_write(id)
+  claim every moment: Int {
+    @place(id, moment) == if moment == written_at { none } else { (old self).place(id, moment) }
+  }
+
   at = position(@older(id), written_at) else panic("a retired version is in its chain")
   version = @older(id)[at]
   if version.is_removed or version.written_at != written_at {
     panic("a version is removed only once")
   }
 
+  proof finding(@replaced(id), @last_write(id))
   Chain { start, size, block_size, is_long, .. } = @chains[id]
   if is_long {
     @remove_from_long(id, at)
   } else {
     @blocks.copy_items(start + at + 1, start + at, Int(size) - at - 1)
     @chains[id].size -= 1
+    prove @replaced(id) == (old self).replaced(id).without(at)
+    prove @has_same_others(id, old self)
+    proof closing_gap((old self).replaced(id), at, @last_write(id))
     if size - 1 == block_size / 4 { @move_block(id, (size - 1) * 2) }
   }
 
@@ -133,6 +277,12 @@ pub fn Chains.remove(edit self, id: Size, written_at: Size) -> u32 {
 }
 
 fn Chains.remove_from_long(edit self, id: Size, at: Size) {
+  spec before = (old self).replaced(id)
+  proved require @chains.get(id)?.is_long == true and at < before.size
+  claim @has_same_others(id, old self) and @has_same_head(id, old self)
+  claim lacks_only(@replaced(id), before, before[at].written_at)
+
+  proof marking(before, at, @last_write(id))
   start = @chains[id].start
   edit long = @long[start]
   long.older[at].is_removed = true
@@ -140,12 +290,13 @@ fn Chains.remove_from_long(edit self, id: Size, at: Size) {
   if long.removed * 2 < long.older.size { return }
 
   // This makes a new list, so that a sector that was once busy gives its memory back.
+  proof compacting(long.older, @chains[id].written_at)
   long = LongChain { older: long.older.filter(version => not version.is_removed) }
   if long.older.size > max_block { return }
 
   older = long.older.take()
-  @free_long.push(start)
   block = @take_block(max_block)
+  @free_long.push(start)
   @blocks[block..block + older.size].copy_from(older)
   @chains[id] = Chain {
     ..@chains[id],
@@ -158,6 +309,13 @@ fn Chains.remove_from_long(edit self, id: Size, at: Size) {
 
 // Makes room in a chain whose block is full.
 fn Chains.grow(edit self, id: Size) {
+  proved require @chains.get(id) is some(chain)
+    and not chain.is_long
+    and chain.size == chain.block_size
+    and chain.number > 0
+  claim @has_same_versions(id, old self)
+  claim @chains[id].is_long or @chains[id].size < @chains[id].block_size
+
   size = @chains[id].size
   if size < max_block { return @move_block(id, max(1, size * 2)) }
 
@@ -172,6 +330,11 @@ fn Chains.grow(edit self, id: Size) {
 
 // Moves a short chain to a block of another size. An empty chain needs none, which is size 0.
 fn Chains.move_block(edit self, id: Size, block_size: u8) {
+  proved require @chains.get(id) is some(was) and not was.is_long and was.size <= block_size
+  proved require block_size == 0 or is_block_size(block_size)
+  claim @has_same_versions(id, old self)
+  claim @chains[id] == Chain { ..(old @chains)[id], start: @chains[id].start, block_size }
+
   chain = @chains[id]
   start = if block_size > 0 { @take_block(block_size) } else { 0 }
   @blocks.copy_items(chain.start, start, chain.size)
@@ -184,6 +347,16 @@ fn Chains.move_block(edit self, id: Size, block_size: u8) {
 
 fn Chains.take_block(edit self, block_size: u8) -> Size {
   require block_size.is_power_of_two()
+  proved require is_block_size(block_size)
+  claim @chains == old @chains and @long == old @long and @free_long == old @free_long
+  claim every id in 0..@count() { @replaced(id) == (old self).replaced(id) }
+
+  // The block is no chain's, and can't be handed out again.
+  claim result + block_size <= @blocks.size
+  claim every chain in @chains { are_apart(result, block_size, chain.start, chain.block_size) }
+  claim every class, starts in @free_blocks {
+    every start in starts { are_apart(result, block_size, start, size_of(class)) }
+  }
 
   if @free_blocks[block_size.trailing_zeros()].pop() is some(start) { return start }
   @blocks.grow_by(block_size, Version {})
@@ -192,6 +365,14 @@ fn Chains.take_block(edit self, block_size: u8) -> Size {
 
 // Returns where the last version is that was written up to the moment.
 inline fn position(versions: [Version], moment: Size) -> Size? {
+  proved require is_rising(versions)
+  claim if result is some(found) { found < versions.size }
+  claim every at, version in versions {
+    (version.written_at <= moment) == (result is some(found) and at <= found)
+  }
+
+  proof counting(versions, moment)
+
   // A count's loads don't wait for each other, as a binary search's do.
   written = if versions.size <= few {
     versions.count(version => version.written_at <= moment)
