@@ -6,10 +6,17 @@
 
 import ./chains { Chains, Version }
 import ./space { Slot }
-import ./storage { PagePlace, page_sectors }
+import ./storage { Location, PagePlace, page_sectors }
 
 // Names a chain, by the number of its page or its sector.
 pub type Track = page(u32) | sector(u32)
+
+pub spec fn Track.covers(self, sector: Int) -> Bool {
+  match self {
+    :page(page) => sector >= 0 and sector / page_sectors == page
+    :sector(only) => sector == only
+  }
+}
 
 // A version that a later write has replaced. It shows in the moments `written_at..replaced_at`.
 pub data Retired { track: Track, written_at: Size, replaced_at: Size }
@@ -24,8 +31,94 @@ pub fn Retired.slots(self) -> Size {
 pub type Page = blank | whole(PagePlace) | split
 
 pub type Index { pages: Chains, sectors: Chains }
+  // A sector's chain is blank until its page is split, and then takes over from the page's.
+  claim every sector: Size {
+    if @is_split(sector / page_sectors) {
+      @sectors.last_write(sector) >= @whole_write(sector / page_sectors) and every moment: Int {
+        moment >= @whole_write(sector / page_sectors) or @sectors.place(sector, moment) is none
+      }
+    } else {
+      @sectors.last_write(sector) == 0
+    }
+  }
+
+pub spec fn Index.is_split(self, page: Int) -> Bool { @pages.has_ended(page) }
+
+// When a page was last written as one version, or 0 if it never was.
+pub spec fn Index.whole_write(self, page: Int) -> Int { @pages.last_write(page) }
+
+// When a sector was last written, or 0 if it's blank.
+pub spec fn Index.last_write(self, sector: Size) -> Int {
+  page = sector / page_sectors
+  if @is_split(page) { @sectors.last_write(sector) } else { @whole_write(page) }
+}
+
+// Where the version is that a sector was given at exactly this moment, if the index has it.
+pub spec fn Index.location(self, sector: Size, written_at: Int) -> Location? {
+  opaque
+  page = sector / page_sectors
+  if @is_split(page) and written_at >= @whole_write(page) {
+    :slot(try @sectors.place(sector, written_at))
+  } else {
+    :page(try @pages.place(page, written_at), sector % page_sectors)
+  }
+}
+
+// Whether the index has a sector's version of `written_at`, and knows of no later write to it up to
+// the moment. A sector that's still blank counts as written at 0.
+pub spec fn Index.is_last(self, sector: Size, written_at: Int, moment: Int) -> Bool {
+  0 <= written_at <= moment
+    and (written_at == 0 or @location(sector, written_at) is not none)
+    and not written_at < @whole_write(sector / page_sectors) <= moment
+    and every later: Int {
+      if written_at < later <= moment { @location(sector, later) is none }
+    }
+}
+
+// Whether the only change is a new latest version of each sector in the track.
+pub spec fn Index.has_added(self, before: Index, track: Track, now: Size, place: u32) -> Bool {
+  every sector: Size {
+    @last_write(sector) == (if track.covers(sector) { now } else { before.last_write(sector) })
+      and every moment: Int {
+        @location(sector, moment)
+          == if track.covers(sector) and moment == now {
+            some(track.location(sector, place))
+          } else {
+            before.location(sector, moment)
+          }
+      }
+  }
+}
+
+pub spec fn Index.has_same_pages(self, before: Index) -> Bool {
+  every page: Int {
+    @is_split(page) == before.is_split(page) and @whole_write(page) == before.whole_write(page)
+  }
+}
+
+// Where one of a track's sectors is, in a version that has this place.
+pub spec fn Track.location(self, sector: Size, place: u32) -> Location {
+  if self is :page(_) { :page(place, sector % page_sectors) } else { :slot(place) }
+}
+
+// No version is later than a sector's last write, and that one is always there.
+pub proof fn Index.ends_at_last_write(self, sector: Size) {
+  require sector >= 0
+  claim every moment: Int {
+    if @location(sector, moment) is not none { 0 < moment <= @last_write(sector) }
+  }
+
+  claim @last_write(sector) == 0 or @location(sector, @last_write(sector)) is not none
+
+  @pages.ends_at_last_write(sector / page_sectors)
+  @sectors.ends_at_last_write(sector)
+}
 
 pub fn Index.new(sectors: Size, spare: Size) -> Index {
+  claim every sector: Size {
+    result.last_write(sector) == 0 and result.whole_write(sector / page_sectors) == 0
+  }
+
   // Blocks are about half full, so this is room for a history of whole pages.
   room = 2 * (spare / page_sectors)
   pages = sectors.ceil_div(page_sectors)
@@ -33,6 +126,12 @@ pub fn Index.new(sectors: Size, spare: Size) -> Index {
 }
 
 pub inline fn Index.page(self, page: Size) -> Page {
+  claim match result {
+    :blank => not @is_split(page) and @whole_write(page) == 0
+    :whole(place) => not @is_split(page) and @pages.place(page, @whole_write(page)) == place
+    :split => @is_split(page)
+  }
+
   latest = @pages.latest(page)
   if @pages.is_split(page) { return :split }
   if latest.number > 0 { :whole(latest.place) } else { :blank }
@@ -40,30 +139,131 @@ pub inline fn Index.page(self, page: Size) -> Page {
 
 // The moment has to be one whose versions are all still here.
 pub inline fn Index.page_at(self, page: Size, moment: Size) -> Page {
+  claim if result is :split { @is_split(page) and moment >= @whole_write(page) }
+  claim every sector: Size {
+    every written_at: Int {
+      if sector / page_sectors == page and @is_last(sector, written_at, moment) {
+        match result {
+          :blank => written_at == 0
+          :whole(place) => @location(sector, written_at) == :page(place, sector % page_sectors)
+          :split => true
+        }
+      }
+    }
+  }
+
+  proof @pages.ends_at_last_write(page)
+  prove every sector: Size {
+    every written_at: Int {
+      if sector / page_sectors == page
+          and @is_last(sector, written_at, moment)
+          and moment < @whole_write(page) {
+        @pages.is_last(page, written_at, moment)
+      }
+    }
+  }
+
   if @pages.latest(page).written_at <= moment { return @page(page) }
   if @pages.find(page, moment) is some(place) { :whole(place) } else { :blank }
 }
 
 // Returns none if the sector was still blank then.
 pub inline fn Index.sector_at(self, sector: Size, moment: Size) -> Slot? {
+  proved require @is_split(sector / page_sectors) and moment >= @whole_write(sector / page_sectors)
+  claim every written_at: Int {
+    if @is_last(sector, written_at, moment) {
+      if result is some(slot) {
+        @location(sector, written_at) == :slot(slot)
+      } else {
+        written_at == 0
+      }
+    }
+  }
+
+  proof @sectors.ends_at_last_write(sector)
+  prove every written_at: Int {
+    if @is_last(sector, written_at, moment) { @sectors.is_last(sector, written_at, moment) }
+  }
+
   @sectors.find(sector, moment)
 }
 
 // Records the newest version of a page that isn't split, and returns the one that it replaces.
 pub fn Index.add_page(edit self, page: Size, now: Size, place: PagePlace) -> Retired? {
+  spec last = (old self).whole_write(page)
+  proved require page < 1 << 32 and not @is_split(page) and now > last
+  claim @has_added(old self, :page(u32(page)), now, place)
+  claim every each: Int {
+    @is_split(each) == (old self).is_split(each)
+      and @whole_write(each) == if each == page { now } else { (old self).whole_write(each) }
+  }
+
+  claim if result is some(retired) {
+    retired.track == :page(u32(page))
+      and retired.written_at == last
+      and last > 0
+      and retired.replaced_at == now
+  } else {
+    last == 0
+  }
+
   written_at = try @pages.add(page, now, place)
   Retired { track: :page(u32(page)), written_at, replaced_at: now }
 }
 
 // Records the newest version of a split page's sector, and returns the one that it replaces.
 pub fn Index.add_sector(edit self, sector: Size, now: Size, slot: Slot) -> Retired? {
+  spec last = (old self).last_write(sector)
+  proved require sector < 1 << 32 and @is_split(sector / page_sectors) and now > last
+  claim @has_added(old self, :sector(u32(sector)), now, slot) and @has_same_pages(old self)
+  claim if result is some(retired) {
+    retired.track == :sector(u32(sector))
+      and retired.written_at == last
+      and last > 0
+      and retired.replaced_at == now
+  } else {
+    last == 0
+  }
+
   written_at = try @sectors.add(sector, now, slot)
   Retired { track: :sector(u32(sector)), written_at, replaced_at: now }
 }
 
 // Splits a page whose latest version is in these slots.
 pub fn Index.split(edit self, page: Size, slots: [Slot; page_sectors]) {
+  spec last = (old self).whole_write(page)
+  proved require not @is_split(page)
+  claim every each: Int {
+    @is_split(each) == ((old self).is_split(each) or each == page)
+      and @whole_write(each) == (old self).whole_write(each)
+  }
+
+  claim every sector: Size {
+    @last_write(sector) == (old self).last_write(sector) and every moment: Int {
+      @location(sector, moment)
+        == if sector / page_sectors == page and moment == last and last > 0 {
+          some(:slot(slots[sector % page_sectors]))
+        } else {
+          (old self).location(sector, moment)
+        }
+    }
+  }
+
+  proof @pages.ends_at_last_write(page)
   for offset, slot in slots {
+    invariant every sector: Int {
+      if page * page_sectors <= sector < page * page_sectors + offset {
+        @sectors.last_write(sector) == last and every moment: Int {
+          @sectors.place(sector, moment)
+            == if moment == last and last > 0 { some(slots[sector % page_sectors]) } else { none }
+        }
+      } else {
+        @sectors.last_write(sector) == (old @sectors).last_write(sector) and every moment: Int {
+          @sectors.place(sector, moment) == (old @sectors).place(sector, moment)
+        }
+      }
+    }
+
     @sectors.inherit(page * page_sectors + offset, Version { ..@pages.latest(page), place: slot })
   }
 
@@ -117,6 +317,18 @@ pub fn Index.prefetch_removals(self, versions: [Retired]) {
 
 // Forgets a version, and returns the page's place or the sector's slot.
 pub fn Index.remove(edit self, version: Retired) -> u32 {
+  claim @has_same_pages(old self)
+  claim every sector: Size {
+    @last_write(sector) == (old self).last_write(sector) and every moment: Int {
+      if version.track.covers(sector) and moment == version.written_at {
+        @location(sector, moment) is none
+          and (old self).location(sector, moment) == version.track.location(sector, result)
+      } else {
+        @location(sector, moment) == (old self).location(sector, moment)
+      }
+    }
+  }
+
   match version.track {
     :page(page) => @pages.remove(page, version.written_at)
     :sector(sector) => @sectors.remove(sector, version.written_at)
