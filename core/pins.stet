@@ -7,12 +7,26 @@ type Pin { holders: Size = 0, parked: List<Retired> = [] }
 
 pub type Pins { by_moment: SortedMap<Size, Pin> }
   claim @by_moment.is_valid()
+  claim every moment: Size {
+    if @by_moment.get(moment) is some(pin) { pin.holders > 0 }
+  }
 
-pub fn Pins.new() -> Pins { Pins { by_moment: SortedMap.new() } }
+pub fn Pins.new() -> Pins {
+  claim every moment: Size { result.holders(moment) == 0 }
+  claim every version: Retired { not result.has_parked(version) }
+
+  Pins { by_moment: SortedMap.new() }
+}
 
 pub spec fn Pins.holders(self, moment: Size) -> Int { @by_moment.get(moment)?.holders else 0 }
 
 pub spec fn Pins.has(self, moment: Size) -> Bool { @by_moment.has(moment) }
+
+pub spec fn Pins.has_parked(self, version: Retired) -> Bool {
+  any moment: Size {
+    @by_moment.get(moment) is some(pin) and pin.parked.has(version)
+  }
+}
 
 // Whether some pinned moment shows this version.
 pub spec fn Pins.needs(self, version: Retired) -> Bool {
@@ -24,6 +38,8 @@ pub fn Pins.add(edit self, moment: Size) {
     @holders(other) == (old self).holders(other) + Int(other == moment)
   }
 
+  claim every version: Retired { @has_parked(version) == (old self).has_parked(version) }
+
   @by_moment.get_or_insert(moment, Pin {}).holders += 1
 }
 
@@ -31,6 +47,10 @@ pub fn Pins.add(edit self, moment: Size) {
 pub fn Pins.remove(edit self, moment: Size) -> List<Retired> {
   claim every other: Size {
     @holders(other) == (old self).holders(other) - Int(other == moment)
+  }
+
+  claim every version: Retired {
+    (old self).has_parked(version) == (@has_parked(version) or result.has(version))
   }
 
   edit pin = @by_moment.get(moment) else panic("each view and bookmark has a pin")
@@ -55,6 +75,9 @@ pub fn Pins.holder(self, version: Retired) -> Size? {
 pub fn Pins.park(edit self, holder: Size, version: Retired) {
   claim every moment: Size { @holders(moment) == (old self).holders(moment) }
   claim every moment: Size { @has(moment) == (old self).has(moment) }
+  claim every each: Retired {
+    @has_parked(each) == ((old self).has_parked(each) or each == version)
+  }
 
   edit pin = @by_moment.get(holder) else panic("a version's holder is pinned")
   pin.parked.push(version)

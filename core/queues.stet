@@ -1,6 +1,6 @@
 // The replaced versions that are waiting to be thinned, in a queue for each level of the grid.
 
-import ./grid { Level, highest_level }
+import ./grid { Level, highest_level, level_of }
 import ./index { Retired }
 import ./queue { Queue }
 
@@ -12,22 +12,52 @@ pub type Queues {
   // When each queue's first version was replaced. Thinning scans these, often at every write.
   pub readonly ends: List<Int> = [],
 }
+  claim @ends.size == @by_level.size
+  claim every level, queue in @by_level {
+    @ends.get(level) == (queue.items().first()?.replaced_at else no_end)
+      and every version in queue.items() { is_within(version, level) }
+  }
 
-pub fn Queues.new() -> Queues { Queues {} }
+pub spec fn Queues.has(self, version: Retired) -> Bool {
+  any queue in @by_level { queue.items().has(version) }
+}
+
+// Whether each moment that shows the version is on this level or a lower one.
+pub spec fn is_within(version: Retired, level: Int) -> Bool {
+  opaque
+  version.written_at > 0 and every moment in version.written_at..version.replaced_at {
+    moment > 0 and level_of(moment) <= level
+  }
+}
+
+pub fn Queues.new() -> Queues {
+  claim every version: Retired { not result.has(version) }
+
+  Queues {}
+}
 
 pub fn Queues.push_back(edit self, version: Retired) {
+  claim every each: Retired { @has(each) == ((old self).has(each) or each == version) }
+
   level = @level_for(version)
   @by_level[level].push_back(version)
   if @ends[level] == no_end { @ends[level] = version.replaced_at }
 }
 
 pub fn Queues.push_front(edit self, version: Retired) {
+  claim every each: Retired { @has(each) == ((old self).has(each) or each == version) }
+
   level = @level_for(version)
   @by_level[level].push_front(version)
   @ends[level] = version.replaced_at
 }
 
 pub fn Queues.pop_front(edit self, level: Level) -> Retired {
+  claim (old self).has(result)
+    and is_within(result, level)
+    and (old @ends).get(level) == result.replaced_at
+  claim every each: Retired { (old self).has(each) == (@has(each) or each == result) }
+
   version = @by_level[level].pop_front() else panic("only a queue that has an end is popped")
   @ends[level] = @by_level[level].first()?.replaced_at else no_end
   version
@@ -35,6 +65,9 @@ pub fn Queues.pop_front(edit self, level: Level) -> Retired {
 
 // Returns the version's level, and adds its queue if there's none yet.
 fn Queues.level_for(edit self, version: Retired) -> Level {
+  claim is_within(version, result) and result < @ends.size
+  claim every each: Retired { @has(each) == (old self).has(each) }
+
   level = highest_level(version.written_at, version.replaced_at)
   while @ends.size <= level {
     @by_level.push(Queue.new())

@@ -8,14 +8,38 @@ pub type Recent {
   total: Size = 0,
   // The moment just before the oldest recent write.
   pub readonly since: Size = 0,
+  // The number of sectors in every write so far.
+  pub readonly all_sizes: ProofOnly<List<Size>> = proof_only([]),
+}
+  claim @since + @sizes.size == @all_sizes.size
+  claim every at, size in @sizes { @all_sizes.get(@since + at) == size }
+  claim @total == sum_from(@all_sizes, @since)
+  // No older write would fit, and the last one is recent even if it doesn't.
+  claim @since == 0 or sum_from(@all_sizes, @since - 1) > @limit and @sizes.size > 0
+  claim @total <= @limit or @sizes.size == 1
+
+// The number of sectors that have been written since a moment.
+pub spec fn sum_from(sizes: [Size], moment: Int) -> Int {
+  if 0 <= moment <= sizes.size { sizes[moment..].sum() } else { 0 }
 }
 
-pub fn Recent.new(limit: Size) -> Recent { Recent { limit } }
+pub fn Recent.new(limit: Size) -> Recent {
+  claim result.limit == limit and result.since == 0 and result.all_sizes.is_empty()
+
+  Recent { limit }
+}
 
 // Returns what `since` would be after a write of this many sectors.
 pub fn Recent.since_after(self, size: Size) -> Size {
+  claim @since <= result <= @all_sizes.size
+  claim result == @all_sizes.size or sum_from(@all_sizes, result) + size <= @limit
+  claim result == 0 or sum_from(@all_sizes, result - 1) + size > @limit
+
   var total = @total + size, expired = 0
   while total > @limit and expired < @sizes.size {
+    invariant total == sum_from(@all_sizes, @since + expired) + size
+    invariant @since + expired == 0 or sum_from(@all_sizes, @since + expired - 1) + size > @limit
+
     total -= @sizes[expired]
     expired += 1
   }
@@ -24,12 +48,19 @@ pub fn Recent.since_after(self, size: Size) -> Size {
 }
 
 pub fn Recent.add(edit self, size: Size) {
+  claim @all_sizes == old @all_sizes + [size] and @limit == old @limit
+  claim @since == (old self).since_after(size)
+
   since = @since_after(size)
-  for _ in @since..since {
+  for moment in @since..since {
+    invariant @total == sum_from(@all_sizes, moment) and moment + @sizes.size == @all_sizes.size
+    invariant every at, each in @sizes { @all_sizes.get(moment + at) == each }
+
     @total -= @sizes.pop_front() else panic("only recent writes expire")
   }
 
   @since = since
   @sizes.push_back(u32(size))
   @total += size
+  @all_sizes = proof_only(@all_sizes + [size])
 }

@@ -7,7 +7,7 @@
 import ./grid { Grid, Level, top_level }
 import ./index { Retired }
 import ./pins { Pins }
-import ./queues { Queues }
+import ./queues { Queues, is_within }
 
 // Versions are given up this many at a time, if there are enough, so that the cache misses of
 // removing them overlap.
@@ -29,13 +29,56 @@ pub type Retention {
 // A version that has left its queue, and the pinned moment that still needs it, if any.
 type Taken { version: Retired, holder: Size? }
 
+spec fn Taken.slots_freed(self) -> Int {
+  if @holder is none { @version.slots() } else { 0 }
+}
+
+// Whether the grid keeps no moment that shows the version.
+spec fn is_off(grid: Grid, version: Retired) -> Bool {
+  every moment: Size { not (grid.keeps(moment) and version.shows_at(moment)) }
+}
+
+// Whether no moment has come back, and none has gone from `since` on.
+spec fn only_thins_before(since: Size, before: Grid, after: Grid) -> Bool {
+  after.start(0) <= max(before.start(0), since) and every moment: Size {
+    if after.keeps(moment) { before.keeps(moment) }
+  }
+}
+
 // A step of thinning, which drops the moments before `end` on this level and the lower ones.
 type Cut { level: Level, end: Size }
 
-pub fn Retention.new() -> Retention { Retention {} }
+// Whether a moment can still be opened, or could be if the disk had reached it.
+pub spec fn Retention.remains(self, moment: Size) -> Bool {
+  @grid.keeps(moment) or @pins.has(moment)
+}
+
+// Whether a version has been retired, and not yet given up.
+pub spec fn Retention.holds(self, version: Retired) -> Bool {
+  @queues.has(version) or @pins.has_parked(version)
+}
+
+pub spec fn Retention.holds_no_more_than(self, before: Retention) -> Bool {
+  every version: Retired {
+    if @holds(version) { before.holds(version) }
+  }
+}
+
+pub fn Retention.new() -> Retention {
+  claim result.unthinned_from() == 1
+  claim every moment: Size { result.pins.holders(moment) == 0 }
+  claim every version: Retired { not result.holds(version) }
+
+  Retention {}
+}
 
 // Returns the earliest moment that remains, from this one on.
 pub fn Retention.first_from(self, moment: Size) -> Size {
+  claim result >= moment and @remains(result)
+  claim every other: Size {
+    if moment <= other < result { not @remains(other) }
+  }
+
   kept = @grid.first_from(moment)
   if kept == moment { return moment }
   if @pins.first_from(moment) is some(pinned) { min(kept, pinned) } else { kept }
@@ -43,27 +86,68 @@ pub fn Retention.first_from(self, moment: Size) -> Size {
 
 // Returns the latest moment that remains, up to this one.
 pub fn Retention.last_up_to(self, moment: Size) -> Size {
+  claim result <= moment and @remains(result)
+  claim every other: Size {
+    if result < other <= moment { not @remains(other) }
+  }
+
   kept = @grid.last_up_to(moment)
   if @pins.last_up_to(moment) is some(pinned) { max(kept, pinned) } else { kept }
 }
 
 // Every moment remains from this one on.
-pub fn Retention.unthinned_from(self) -> Size { @grid.start(0) }
+pub fn Retention.unthinned_from(self) -> Size {
+  claim result >= 1
+  claim every moment: Size {
+    if moment >= result { @remains(moment) }
+  }
+
+  @grid.start(0)
+}
 
 // Holds a moment, which has to be one that remains.
 pub fn Retention.pin(edit self, moment: Size) {
+  proved require @remains(moment)
+  claim @has_same_grid(old self) and @holds_no_more_than(old self)
+  claim every other: Size {
+    @remains(other) == (old self).remains(other)
+      and @pins.holders(other) == (old @pins).holders(other) + Int(other == moment)
+  }
+
   @shortfalls.clear()
   @pins.add(moment)
 }
 
 pub fn Retention.unpin(edit self, moment: Size) {
+  claim @has_same_grid(old self) and @holds_no_more_than(old self)
+  claim every other: Size {
+    @pins.holders(other) == (old @pins).holders(other) - Int(other == moment)
+  }
+
+  claim every other: Size {
+    if @remains(other) {
+      (old self).remains(other)
+    } else {
+      other == moment or not (old self).remains(other)
+    }
+  }
+
   @shortfalls.clear()
 
   // The grid is done with a parked version, so it's the first to go unless another pin needs it.
-  for version in @pins.remove(moment) { @queues.push_front(version) }
+  for version in @pins.remove(moment) {
+    invariant @holds_no_more_than(old self)
+
+    @queues.push_front(version)
+  }
 }
 
-pub fn Retention.retire(edit self, version: Retired) { @queues.push_back(version) }
+pub fn Retention.retire(edit self, version: Retired) {
+  claim @has_same_grid(old self) and identical(@pins, old @pins)
+  claim every each: Retired { @holds(each) == ((old self).holds(each) or each == version) }
+
+  @queues.push_back(version)
+}
 
 // Thins the history before `since` until the versions in `wanted` slots are of no use, and leaves
 // those in `unneeded`. If that many can't be had, it changes nothing. It returns how many slots it
@@ -75,6 +159,15 @@ pub fn Retention.reclaim(edit self, wanted: Size, since: Size, now: Size) -> Siz
   }
 
   claim every moment: Size { @pins.holders(moment) == (old @pins).holders(moment) }
+  claim @holds_no_more_than(old self) and only_thins_before(since, old @grid, @grid)
+
+  // What's given up had been retired, and no moment that remains shows it.
+  claim if result >= wanted {
+    @unneeded.sum(version => version.slots()) == result and every version in @unneeded {
+      (old self).holds(version)
+        and every moment: Size { not (@remains(moment) and version.shows_at(moment)) }
+    }
+  }
 
   if @shortfalls.get(since) is some(available) and available < wanted { return available }
 
@@ -83,6 +176,12 @@ pub fn Retention.reclaim(edit self, wanted: Size, since: Size, now: Size) -> Siz
   var found: Size = 0, level: Level = 0
   while found < wanted or @taken.size < batch {
     invariant every taken in @taken { taken.holder is not none or not @pins.needs(taken.version) }
+    invariant every taken in @taken {
+      (old self).holds(taken.version) and is_off(@grid, taken.version)
+    }
+
+    invariant found == @taken.sum(taken => taken.slots_freed())
+    invariant @holds_no_more_than(old self) and only_thins_before(since, old @grid, @grid)
 
     if not @has_unused(level) {
       // A batch is filled only from what's unused already, so it costs no moment.
@@ -90,7 +189,12 @@ pub fn Retention.reclaim(edit self, wanted: Size, since: Size, now: Size) -> Siz
       if next is none and found >= wanted { break }
       level = next else @thin(since, now) else {
         @grid = grid_before
-        for taken in reverse @taken.take() { @queues.push_front(taken.version) }
+        for taken in reverse @taken.take() {
+          invariant @holds_no_more_than(old self)
+
+          @queues.push_front(taken.version)
+        }
+
         @shortfalls[since] = found
         return found
       }
@@ -104,7 +208,11 @@ pub fn Retention.reclaim(edit self, wanted: Size, since: Size, now: Size) -> Siz
 
   @shortfalls.clear()
   @unneeded.clear()
-  for taken in @taken {
+  for at, taken in @taken {
+    invariant @holds_no_more_than(old self)
+    invariant @unneeded.sum(version => version.slots())
+      == @taken[..at].sum(each => each.slots_freed())
+
     if taken.holder is some(holder) {
       @pins.park(holder, taken.version)
     } else {
@@ -118,12 +226,17 @@ pub fn Retention.reclaim(edit self, wanted: Size, since: Size, now: Size) -> Siz
 // Drops enough moments that some queue's head is unused, and returns its level. It returns none if
 // no moment can go.
 fn Retention.thin(edit self, since: Size, now: Size) -> Level? {
+  claim only_thins_before(since, old @grid, @grid)
+  claim if result is some(level) { @has_unused(level) }
+
   cut = try (@most_overdue(since, now) else @oldest(since))
   @grid.drop_before(cut.end, cut.level)
   @unused_level() else panic("each cut is chosen to free a queue's head")
 }
 
 fn Retention.unused_level(self) -> Level? {
+  claim if result is some(level) { @has_unused(level) }
+
   for level, end in @queues.ends {
     if end <= @grid.start(level) { return level }
   }
@@ -139,6 +252,8 @@ fn Retention.has_unused(self, level: Level) -> Bool {
 // Dropping a moment on level n merges the intervals on either side, which are 2^n wide. This picks
 // the interval that's oldest for its width, so that widths stay in proportion to age.
 fn Retention.most_overdue(self, since: Size, now: Size) -> Cut? {
+  claim if result is some(cut) { cut.end <= since }
+
   var best: Cut? = none
   for level, replaced_at in @queues.ends {
     if replaced_at > since { continue }
