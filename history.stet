@@ -13,7 +13,7 @@ pub data Change {
 // Lists the writes to a sector that some remaining moment shows, oldest first.
 pub fn Device.changes(self, sector: Int) -> List<Change> fails OutOfRange {
   @check_range(sector, 1)
-  versions = @index.versions(sector)
+  versions = @archive.index.versions(sector)
   var changes = List<Change>(), last_number = 0
   changes.reserve_exact(versions.size)
   for at, version in versions {

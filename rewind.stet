@@ -5,13 +5,13 @@
 
 pub module
 
-part bookmarks, failures, history, runs, views
+part bookmarks, failures, history, views
 
+import ./core/archive { Archive }
 import ./core/index { Index }
-import ./core/lines
 import ./core/recent { Recent }
-import ./core/retention { Retention, batch }
-import ./core/storage { Storage, page_sectors }
+import ./core/retention { Retention }
+import ./core/storage { page_sectors }
 
 const max_slots = 1 << 32  // A slot's number is a u32.
 const max_bytes = 1 << 48  // No list can be longer.
@@ -33,8 +33,7 @@ pub unique type Device {
   pub readonly sector_size: Size,
   // The present moment.
   pub readonly now: Size = 0,
-  storage: Storage,
-  index: Index,
+  archive: Archive,
   recent: Recent,
   retention: Retention = Retention.new(),
   views: Set<View> = Set(),
@@ -64,8 +63,7 @@ pub fn Device.new(layout: Layout) -> Device fails BadLayout {
   Device {
     sectors,
     sector_size,
-    storage: Storage.new(sector_size, capacity),
-    index: Index.new(sectors, spare),
+    archive: Archive.new(sectors, spare, sector_size),
     recent: Recent.new(recent),
   }
 }
@@ -86,42 +84,29 @@ pub fn Device.write(edit self, first: Int, contents: [u8]) -> ignorable Size
   }
 
   // A write that's refused costs no history.
-  claim if fails { @now == old @now and identical(@storage, old @storage) }
-  claim if fails {
-    identical(@index, old @index) and @retention.has_same_grid(old @retention)
-  }
+  claim if fails { @now == old @now and identical(@archive, old @archive) }
+  claim if fails { @retention.has_same_grid(old @retention) }
 
   count = @whole_sectors(contents.size)
   @check_range(first, count)
   if count == 0 { return @now }
-  @index.prefetch_page(first / page_sectors)
+  @archive.index.prefetch_page(first / page_sectors)
   @make_room(count)
 
   @recent.add(count)
   @now += 1
-  @store_run(first, count, contents)
+  @archive.store_run(@now, first, count, contents, edit @retention)
   @now
 }
 
 // Frees enough storage for a write of `count` sectors, or else fails and frees none.
 fn Device.make_room(edit self, count: Size) {
-  free = @storage.free_slots()
+  free = @archive.free_slots()
   if count <= free { return }
 
   found = @retention.reclaim(count - free, @recent.since_after(count), @now)
   if free + found < count { fail Full { needed: count, available: free + found } }
-
-  for at, version in @retention.unneeded {
-    if at % batch == 0 {
-      @index.prefetch_removals(@retention.unneeded[at..].first_items(batch))
-    }
-
-    place = @index.remove(version)
-    match version.track {
-      :page(_) => @storage.release_page(place)
-      :sector(_) => @storage.release_sector(place)
-    }
-  }
+  @archive.remove_all(@retention.unneeded)
 }
 
 // Returns `count` sectors as they are now.
@@ -136,26 +121,13 @@ pub fn Device.read_into(self, first: Int, edit buffer: [u8]) fails OutOfRange | 
 
 fn Device.read_at(self, moment: Size, first: Int, count: Int) -> List<u8> {
   @check_range(first, count)
-  @index.prefetch_page(first / page_sectors)
-  var buffer = List<u8>()
-  buffer.reserve_exact(count * @sector_size)
-  @load_run(moment, first, count, (size, stored) => match stored {
-    some(bytes) => lines.append(edit buffer, bytes)
-    none => buffer.grow_by(size, 0)
-  })
-
-  buffer
+  @archive.read(moment, first, count)
 }
 
 fn Device.fill_at(self, moment: Size, first: Int, edit buffer: [u8]) {
   count = @whole_sectors(buffer.size)
   @check_range(first, count)
-  var filled: Size = 0
-  @load_run(moment, first, count, (size, stored) => {
-    edit target = buffer[filled..filled + size]
-    if stored is some(bytes) { lines.load(edit target, bytes) } else { target.fill(0) }
-    filled += size
-  })
+  @archive.fill(moment, first, count, edit buffer)
 }
 
 fn Device.whole_sectors(self, size: Size) -> Size {

@@ -34,7 +34,7 @@ pub fn Device.open_views(self) -> List<View> { @views.keys().sorted_by(view => v
 // Returns `count` sectors as they stood at the view's moment.
 pub fn Device.read_view(self, view: View, first: Int, count: Int = 1) -> List<u8>
     fails OutOfRange | ViewNotOpen {
-  @index.prefetch_page(first / page_sectors)
+  @archive.index.prefetch_page(first / page_sectors)
   @check_open(view)
   @read_at(view.moment, first, count)
 }
@@ -42,7 +42,7 @@ pub fn Device.read_view(self, view: View, first: Int, count: Int = 1) -> List<u8
 // Fills a buffer of whole sectors from a view, without allocating.
 pub fn Device.read_view_into(self, view: View, first: Int, edit buffer: [u8])
     fails OutOfRange | PartialSector | ViewNotOpen {
-  @index.prefetch_page(first / page_sectors)
+  @archive.index.prefetch_page(first / page_sectors)
   @check_open(view)
   @fill_at(view.moment, first, edit buffer)
 }
