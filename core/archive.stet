@@ -1,15 +1,95 @@
 // The versions that are stored: the index that finds them, and the storage that holds their bytes.
 // Runs of sectors are read and written a page at a time.
 
+part proofs/archive
+
 import ./index { Index, Retired }
 import ./lines
 import ./retention { Retention, batch }
+import ./sectors { blank_sectors, sector_in, slicing }
 import ./storage { Storage, page_sectors }
+import ./timeline { Timeline, Write }
 
-pub type Archive { pub readonly index: Index, storage: Storage }
+pub type Archive {
+  pub readonly index: Index,
+  storage: Storage,
+  pub readonly timeline: ProofOnly<Timeline>,
+}
+  claim @timeline.sector_size == @storage.slot_size
+  // Each version in the index was written, and storage has the bytes that it was given.
+  claim every sector: Size {
+    every moment: Int {
+      if @index.location(sector, moment) is some(at) {
+        @timeline.wrote(sector, moment) and @storage.holding(at) == @timeline.given(sector, moment)
+      }
+    }
+  }
+  claim every sector: Size {
+    moment = @index.whole_write(sector / page_sectors)
+    moment == 0 or @timeline.wrote(sector, moment)
+  }
+  // No two versions are in the same location.
+  claim every a: Size {
+    every b: Size {
+      every a_at: Int {
+        every b_at: Int {
+          if @has(a, a_at) and @index.location(a, a_at) == @index.location(b, b_at) {
+            a == b and a_at == b_at
+          }
+        }
+      }
+    }
+  }
+
+// Whether the version that a sector was given at this moment is stored.
+spec fn Archive.has(self, sector: Size, moment: Int) -> Bool {
+  @index.location(sector, moment) is not none
+}
+
+spec fn Archive.has_sector_at(self, sector: Size, moment: Int) -> Bool {
+  written_at = @timeline.last_write(sector, moment)
+  written_at == 0 or @has(sector, written_at)
+}
+
+// Whether every version that a moment shows is stored.
+pub spec fn Archive.is_complete_at(self, moment: Int) -> Bool {
+  every sector: Size { @has_sector_at(sector, moment) }
+}
+
+// Whether a version's recorded lifetime is its real one, for each of its sectors.
+pub spec fn is_true(version: Retired, timeline: Timeline) -> Bool {
+  every sector: Size {
+    if version.track.covers(sector) {
+      timeline.wrote(sector, version.replaced_at)
+        and timeline.last_write(sector, version.replaced_at - 1) == version.written_at
+    }
+  }
+}
+
+// Whether all that has changed is that some versions were retired, with their real lifetimes.
+pub spec fn has_retired(after: Retention, before: Retention, timeline: Timeline) -> Bool {
+  after.has_same_grid(before) and identical(after.pins, before.pins) and every version: Retired {
+    if after.holds(version) { before.holds(version) or is_true(version, timeline) }
+  }
+}
 
 pub fn Archive.new(sectors: Size, spare: Size, sector_size: Size) -> Archive {
-  Archive { storage: Storage.new(sector_size, sectors + spare), index: Index.new(sectors, spare) }
+  proved require sectors + spare <= 1 << 32
+  claim result.timeline == Timeline { sector_size, writes: [] }
+  claim result.free_slots() == sectors + spare
+
+  index = Index.new(sectors, spare)
+  prove every sector: Size {
+    every moment: Int { index.location(sector, moment) is none }
+  } by {
+    index.ends_at_last_write(sector)
+  }
+
+  Archive {
+    timeline: proof_only(Timeline { sector_size, writes: [] }),
+    storage: Storage.new(sector_size, sectors + spare),
+    index,
+  }
 }
 
 pub fn Archive.free_slots(self) -> Size { @storage.free_slots() }
@@ -34,10 +114,30 @@ pub fn Archive.store_run(
   contents: [u8],
   edit retention: Retention,
 ) {
+  proved require now == @timeline.now() + 1 and @is_complete_at(now - 1)
+  proved require first + count <= 1 << 32 and count <= @free_slots()
+  proved require contents.size == count * @timeline.sector_size
+  claim @timeline == (old @timeline).then(Write { first, count, contents })
+  claim @free_slots() == (old self).free_slots() - count
+  claim @is_complete_at(now)
+  claim every moment: Size {
+    if moment < now and (old self).is_complete_at(moment) { @is_complete_at(moment) }
+  }
+
+  claim has_retired(retention, old retention, @timeline)
+
+  proof @timeline.goes_on(Write { first, count, contents })
+  @timeline = proof_only(@timeline.then(Write { first, count, contents }))
+  spec begun = self
+  prove every sector in first..first + count { @awaits(sector) }
   size = @storage.slot_size
   var done: Size = 0
   while done < count {
+    invariant done <= count and @has_stored(begun, first, done)
+    invariant has_retired(retention, old retention, @timeline)
+
     piece = first_piece(first + done, count - done)
+    proof slicing(contents, done, piece.count, size)
     @store_piece(now, piece, contents[done * size..(done + piece.count) * size], edit retention)
     done += piece.count
   }
@@ -50,52 +150,170 @@ fn Archive.store_piece(
   contents: [u8],
   edit retention: Retention,
 ) {
-  match @index.page(piece.page) {
-    :split => {}
-    _ if piece.count == page_sectors => {
-      @index.prefetch_end(piece.page)
-      place = @storage.add_page(contents)
-      if @index.add_page(piece.page, now, place) is some(replaced) { retention.retire(replaced) }
-      return
+  proved require piece.count > 0 and piece.skipped + piece.count <= page_sectors
+  proved require @can_store(now, piece.first(), piece.count, contents)
+  claim @has_stored(old self, piece.first(), piece.count)
+  claim has_retired(retention, old retention, @timeline)
+
+  if @index.page(piece.page) is not :split {
+    if piece.count == page_sectors {
+      return @store_page(now, piece.page, contents, edit retention)
     }
-    :whole(place) => @index.split(piece.page, @storage.split_page(place))
-    :blank => @index.split(piece.page, [0; page_sectors])
+
+    @split(piece.page)
   }
 
   for offset in 0..piece.count {
-    slot = @storage.add_sector(contents.chunk(offset, @storage.slot_size))
-    if @index.add_sector(piece.first() + offset, now, slot) is some(replaced) {
-      retention.retire(replaced)
+    invariant @has_stored(old self, piece.first(), offset) and @index.is_split(piece.page)
+    invariant has_retired(retention, old retention, @timeline)
+
+    proof slicing(contents, offset, 1, @storage.slot_size)
+    @store_sector(
+      now,
+      piece.first() + offset,
+      contents.chunk(offset, @storage.slot_size),
+      edit retention,
+    )
+  }
+}
+
+fn Archive.store_page(edit self, now: Size, page: Size, contents: [u8], edit retention: Retention) {
+  spec first = page * page_sectors
+  proved require @can_store(now, first, page_sectors, contents) and not @index.is_split(page)
+  claim @has_stored(old self, first, page_sectors)
+  claim has_retired(retention, old retention, @timeline)
+
+  prove every sector in first..first + page_sectors {
+    @index.whole_write(page) == @timeline.last_write(sector, now - 1)
+  } by {
+    @replaces_last_write(sector)
+  }
+
+  proof @replaces_last_write(first)
+
+  @index.prefetch_end(page)
+  place = @storage.add_page(contents)
+  if @index.add_page(page, now, place) is some(replaced) { retention.retire(replaced) }
+}
+
+fn Archive.store_sector(
+  edit self,
+  now: Size,
+  sector: Size,
+  contents: [u8],
+  edit retention: Retention,
+) {
+  proved require @can_store(now, sector, 1, contents) and @index.is_split(sector / page_sectors)
+  claim @has_stored(old self, sector, 1) and @index.is_split(sector / page_sectors)
+  claim has_retired(retention, old retention, @timeline)
+
+  proof @replaces_last_write(sector)
+  prove sector_in(contents, 0, @storage.slot_size) == contents
+  slot = @storage.add_sector(contents)
+  if @index.add_sector(sector, now, slot) is some(replaced) { retention.retire(replaced) }
+}
+
+fn Archive.split(edit self, page: Size) {
+  proved require not @index.is_split(page) and page < 1 << 32
+  claim @has_stored(old self, 0, 0) and @index.is_split(page)
+
+  match @index.page(page) {
+    :whole(place) => {
+      prove @index.location(page * page_sectors, @index.whole_write(page)) == :page(place, 0)
+      prove every sector: Size {
+        every moment: Int {
+          if @index.location(sector, moment) is some(:page(each, offset)) {
+            (each == place)
+                == (sector / page_sectors == page and moment == @index.whole_write(page))
+              and offset == sector % page_sectors
+          }
+        }
+      } by {
+        prove @index.location(page * page_sectors + sector % page_sectors, @index.whole_write(page))
+          == :page(place, sector % page_sectors)
+      }
+
+      @index.split(page, @storage.split_page(place))
     }
+    else => @index.split(page, [0; page_sectors])
   }
 }
 
 // Removes versions from the index, and frees their slots.
 pub fn Archive.remove_all(edit self, versions: [Retired]) {
-  for at, version in versions {
-    if at % batch == 0 { @index.prefetch_removals(versions[at..].first_items(batch)) }
+  proved require every version in versions { is_true(version, @timeline) }
+  claim @timeline == old @timeline
+  claim @free_slots() == (old self).free_slots() + versions.sum(version => version.slots())
+  claim every moment: Size {
+    if (old self).is_complete_at(moment)
+        and every version in versions { not version.shows_at(moment) } {
+      @is_complete_at(moment)
+    }
+  }
 
-    place = @index.remove(version)
-    match version.track {
-      :page(_) => @storage.release_page(place)
-      :sector(_) => @storage.release_sector(place)
+  for at, version in versions {
+    invariant @timeline == old @timeline
+    invariant @free_slots() == (old self).free_slots() + versions[..at].sum(each => each.slots())
+    invariant every moment: Size {
+      if (old self).is_complete_at(moment)
+          and every each in versions { not each.shows_at(moment) } {
+        @is_complete_at(moment)
+      }
+    }
+
+    if at % batch == 0 { @index.prefetch_removals(versions[at..].first_items(batch)) }
+    @remove(version)
+  }
+}
+
+fn Archive.remove(edit self, version: Retired) {
+  proved require is_true(version, @timeline)
+  claim @timeline == old @timeline and @free_slots() == (old self).free_slots() + version.slots()
+  claim every moment: Size {
+    if (old self).is_complete_at(moment) and not version.shows_at(moment) {
+      @is_complete_at(moment)
+    }
+  }
+
+  place = @index.remove(version)
+  match version.track {
+    :page(page) => {
+      prove every offset in 0..page_sectors {
+        (old @index).location(page * page_sectors + offset, version.written_at)
+          == :page(place, offset)
+      }
+
+      prove (old @index).location(page * page_sectors, version.written_at) == :page(place, 0)
+      @storage.release_page(place)
+    }
+    :sector(sector) => {
+      prove (old @index).location(sector, version.written_at) == :slot(place)
+      @storage.release_sector(place)
     }
   }
 }
 
 // Returns what a run held at a moment, which has to be one whose versions are all still here.
 pub fn Archive.read(self, moment: Size, first: Size, count: Size) -> List<u8> {
+  proved require @is_complete_at(moment) and first + count <= 1 << 32
+  claim @timeline.shows(moment, first, count, result)
+
   size = @storage.slot_size
   @index.prefetch_page(first / page_sectors)
   var buffer = List<u8>(), done: Size = 0
   buffer.reserve_exact(count * size)
   while done < count {
+    invariant done <= count and @timeline.shows(moment, first, done, buffer)
+
     stretch = @first_stretch(moment, first + done, count - done)
+    spec before = buffer
+    proof @timeline.shows_joined(moment, first, done, before, stretch.count, stretch.contents(size))
     match stretch.bytes {
       some(bytes) => lines.append(edit buffer, bytes)
       none => buffer.grow_by(stretch.count * size, 0)
     }
 
+    prove buffer == before + stretch.contents(size)
     done += stretch.count
   }
 
@@ -104,12 +322,23 @@ pub fn Archive.read(self, moment: Size, first: Size, count: Size) -> List<u8> {
 
 // The same as `read`, into a buffer of that size.
 pub fn Archive.fill(self, moment: Size, first: Size, count: Size, edit buffer: [u8]) {
+  proved require @is_complete_at(moment) and first + count <= 1 << 32
+  proved require buffer.size == count * @timeline.sector_size
+  claim @timeline.shows(moment, first, count, buffer)
+
   size = @storage.slot_size
   var done: Size = 0
   while done < count {
+    invariant done <= count
+      and done * size <= buffer.size
+      and @timeline.shows(moment, first, done, buffer[..done * size])
+
     stretch = @first_stretch(moment, first + done, count - done)
+    spec before = buffer[..done * size]
+    proof @timeline.shows_joined(moment, first, done, before, stretch.count, stretch.contents(size))
     edit target = buffer[done * size..(done + stretch.count) * size]
     if stretch.bytes is some(bytes) { lines.load(edit target, bytes) } else { target.fill(0) }
+    prove buffer[..(done + stretch.count) * size] == before + stretch.contents(size)
     done += stretch.count
   }
 }
@@ -117,9 +346,20 @@ pub fn Archive.fill(self, moment: Size, first: Size, count: Size, edit buffer: [
 // Sectors of one page that lie in a row in storage, or else are blank.
 type Stretch { count: Size, bytes: [u8]? }
 
+spec fn Stretch.contents(self, sector_size: Size) -> [u8] {
+  @bytes else repeated_byte(0, @count * sector_size)
+}
+
 // Finds the start of what a run held at a moment.
 inline fn Archive.first_stretch(self, moment: Size, first: Size, count: Size) -> Stretch {
+  proved require @is_complete_at(moment) and count > 0 and first + count <= 1 << 32
+  claim 0 < result.count <= count
+  claim @timeline.shows(moment, first, result.count, result.contents(@storage.slot_size))
+
+  proof @finds_last_write(moment)
   piece = first_piece(first, count)
+  proof blank_sectors(piece.count, @storage.slot_size)
+  proof blank_sectors(1, @storage.slot_size)
   if piece.skipped == 0 and piece.count < count { @look_ahead(piece.page, moment) }
   match @index.page_at(piece.page, moment) {
     :blank => Stretch { count: piece.count, bytes: none }

@@ -6,3 +6,32 @@ pub spec fn sector_in(bytes: [u8], number: Int, size: Int) -> [u8] {
   start = number * size
   if 0 <= start <= start + size <= bytes.size { bytes[start..start + size] } else { [] }
 }
+
+// The sectors of a slice are those of the bytes that it was cut from.
+pub proof fn slicing(bytes: [u8], first: Int, count: Int, size: Int) {
+  require first >= 0, count >= 0, size >= 0, (first + count) * size <= bytes.size
+  claim every number in 0..count {
+    sector_in(bytes[first * size..(first + count) * size], number, size)
+      == sector_in(bytes, first + number, size)
+  }
+}
+
+// Whole sectors that are joined keep their bytes.
+pub proof fn joining(front: [u8], fronts: Int, back: [u8], backs: Int, size: Int) {
+  require fronts >= 0, backs >= 0, size >= 0, front.size == fronts * size, back.size == backs * size
+  claim every number in 0..fronts + backs {
+    sector_in(front + back, number, size)
+      == if number < fronts {
+        sector_in(front, number, size)
+      } else {
+        sector_in(back, number - fronts, size)
+      }
+  }
+}
+
+pub proof fn blank_sectors(count: Int, size: Int) {
+  require count >= 0, size >= 0
+  claim every number in 0..count {
+    sector_in(repeated_byte(0, count * size), number, size) == repeated_byte(0, size)
+  }
+}
