@@ -31,9 +31,16 @@ pub fn Device.changes(self, sector: Int) -> List<Change> fails OutOfRange {
 
 // Lists every moment that can be opened, oldest first.
 pub fn Device.moments(self) -> List<Size> {
+  claim every moment: Size { result.has(moment) == @remains(moment) }
+  claim every at in 1..result.size { result[at - 1] < result[at] }
+
   unthinned = @retention.unthinned_from()
   var moments: List<Size> = [0], moment = @retention.first_from(1)
   while moment < unthinned {
+    invariant moment <= unthinned and @retention.remains(moment)
+    invariant every each: Size { moments.has(each) == (each < moment and @remains(each)) }
+    invariant every at in 1..moments.size { moments[at - 1] < moments[at] }
+
     moments.push(moment)
     moment = @retention.first_from(moment + 1)
   }

@@ -5,13 +5,14 @@
 
 pub module
 
-part bookmarks, failures, history, views
+part bookmarks, failures, history, rules, views
 
-import ./core/archive { Archive }
-import ./core/index { Index }
-import ./core/recent { Recent }
+import ./core/archive { Archive, extends_truth, is_true }
+import ./core/index { Index, Retired }
+import ./core/recent { Recent, sum_from }
 import ./core/retention { Retention }
 import ./core/storage { page_sectors }
+import ./core/timeline { Timeline, Write }
 
 const max_slots = 1 << 32  // A slot's number is a u32.
 const max_bytes = 1 << 48  // No list can be longer.
@@ -47,9 +48,48 @@ pub unique type Device {
       == @views.count(view => view.moment == moment)
         + @bookmarked.count((_, held) => held == moment)
   }
+  claim @sectors <= max_slots and @sector_size > 0
+  claim @archive.timeline.now() == @now and @archive.timeline.sector_size == @sector_size
+  // Each moment that remains has all of its versions.
+  claim every moment: Size {
+    if moment <= @now and @retention.remains(moment) { @archive.is_complete_at(moment) }
+  }
+  claim every moment: Size {
+    if @retention.pins.has(moment) { moment <= @now }
+  }
+  // Thinning knows the real lifetime of each version that it may remove.
+  claim every version: Retired {
+    if @retention.holds(version) { is_true(version, @archive.timeline) }
+  }
+  // Thinning hasn't reached the recent writes.
+  claim @recent.all_sizes.size == @now
+  claim every at, write in @archive.timeline.writes { @recent.all_sizes.get(at) == write.count }
+  claim @retention.unthinned_from() <= max(1, @recent.since)
+  claim every method {
+    @sectors == old @sectors
+      and @sector_size == old @sector_size
+      and @recent_limit() == (old self).recent_limit()
+  }
+  // Only a write changes what's stored.
+  claim every method except [write] { @now == old @now and identical(@archive, old @archive) }
 
 // Makes a disk whose sectors are all zeros.
 pub fn Device.new(layout: Layout) -> Device fails BadLayout {
+  claim succeeds
+    == (layout.sectors >= 1
+      and layout.sector_size >= 1
+      and layout.spare >= 1
+      and 0 <= (layout.recent else 0) <= layout.spare
+      and layout.sectors + layout.spare <= max_slots
+      and (layout.sectors + layout.spare) * layout.sector_size <= max_bytes)
+  claim if succeeds {
+    result.now == 0
+      and result.sectors == layout.sectors
+      and result.sector_size == layout.sector_size
+      and result.room() == layout.sectors + layout.spare
+      and result.recent_limit() == (layout.recent else (layout.spare / 2))
+  }
+
   Layout { sectors, spare, sector_size, .. } = layout
   if sectors < 1 { fail BadLayout.no_sectors }
   if sector_size < 1 { fail BadLayout.empty_sectors }
@@ -83,48 +123,128 @@ pub fn Device.write(edit self, first: Int, contents: [u8]) -> ignorable Size
     result == @now and @now == old @now + Int(not contents.is_empty())
   }
 
+  spec given = contents.size / (old @sector_size)
+  spec is_valid = contents.size % (old @sector_size) == 0 and (old self).has_run(first, given)
+  claim @timeline()
+    == if succeeds and given > 0 {
+      (old self).timeline().then(Write { first, count: given, contents })
+    } else {
+      (old self).timeline()
+    }
+
+  // While there's room, a valid write is accepted and nothing is thinned.
+  claim if is_valid { succeeds or fails Full } else { fails OutOfRange or fails PartialSector }
+  claim if is_valid and given <= (old self).room() {
+    succeeds and @room() == (old self).room() - given and @has_kept_all_but(none, old self)
+  }
+
+  claim if fails Full(full) {
+    (old self).room() <= full.available < full.needed and full.needed == given
+  }
+
   // A write that's refused costs no history.
   claim if fails { @now == old @now and identical(@archive, old @archive) }
-  claim if fails { @retention.has_same_grid(old @retention) }
+  claim if fails {
+    @retention.has_same_grid(old @retention) and @has_kept_all_but(none, old self)
+  }
 
   count = @whole_sectors(contents.size)
   @check_range(first, count)
   if count == 0 { return @now }
   @archive.index.prefetch_page(first / page_sectors)
-  @make_room(count)
+  prove every view in @views { @retention.pins.has(view.moment) }
+  prove every _, moment in @bookmarked { @retention.pins.has(moment) }
+  make_room(edit @archive, edit @retention, @recent, count, @now)
 
+  spec since = @recent.next_since(count)
+  prove since <= @now
+  prove @retention.unthinned_from() <= max(1, since)
+  prove @retention.remains(@now) and @archive.is_complete_at(@now)
+  proof extends_truth(@archive.timeline, Write { first, count, contents })
   @recent.add(count)
+  prove @recent.since == since
   @now += 1
   @archive.store_run(@now, first, count, contents, edit @retention)
   @now
 }
 
 // Frees enough storage for a write of `count` sectors, or else fails and frees none.
-fn Device.make_room(edit self, count: Size) {
-  free = @archive.free_slots()
+fn make_room(
+  edit archive: Archive,
+  edit retention: Retention,
+  recent: Recent,
+  count: Size,
+  now: Size,
+) {
+  proved require every version: Retired {
+    if retention.holds(version) { is_true(version, archive.timeline) }
+  }
+
+  claim before Index.remove(_, version) { not (old retention).pins.needs(version) }
+  claim archive.timeline == (old archive).timeline and retention.holds_no_more_than(old retention)
+  claim every moment: Size {
+    retention.pins.holders(moment) == (old retention).pins.holders(moment)
+      and if retention.remains(moment) {
+        (old retention).remains(moment)
+          and (archive.is_complete_at(moment) or not (old archive).is_complete_at(moment))
+      } else {
+        true
+      }
+  }
+
+  claim if succeeds {
+    archive.free_slots() >= count
+      and retention.unthinned_from()
+        <= max((old retention).unthinned_from(), recent.next_since(count))
+  }
+
+  claim if fails {
+    identical(archive, old archive) and retention.has_same_grid(old retention)
+  }
+
+  claim if count <= (old archive).free_slots() {
+    succeeds and identical(archive, old archive) and identical(retention, old retention)
+  }
+
+  claim if fails Full(full) {
+    (old archive).free_slots() <= full.available < count and full.needed == count
+  }
+
+  free = archive.free_slots()
   if count <= free { return }
 
-  found = @retention.reclaim(count - free, @recent.since_after(count), @now)
+  found = retention.reclaim(count - free, recent.since_after(count), now)
   if free + found < count { fail Full { needed: count, available: free + found } }
-  @archive.remove_all(@retention.unneeded)
+  archive.remove_all(retention.unneeded)
 }
 
 // Returns `count` sectors as they are now.
 pub fn Device.read(self, first: Int, count: Int = 1) -> List<u8> fails OutOfRange {
+  claim succeeds == @has_run(first, count)
+  claim if succeeds { @timeline().shows(@now, first, count, result) }
+
   @read_at(@now, first, count)
 }
 
 // Fills a buffer of whole sectors, without allocating.
 pub fn Device.read_into(self, first: Int, edit buffer: [u8]) fails OutOfRange | PartialSector {
+  spec count = (old buffer).size / @sector_size
+  claim succeeds == (buffer.size % @sector_size == 0 and @has_run(first, count))
+  claim if succeeds { @timeline().shows(@now, first, count, buffer) } else { buffer == old buffer }
+
   @fill_at(@now, first, edit buffer)
 }
 
 fn Device.read_at(self, moment: Size, first: Int, count: Int) -> List<u8> {
+  proved require @remains(moment)
+
   @check_range(first, count)
   @archive.read(moment, first, count)
 }
 
 fn Device.fill_at(self, moment: Size, first: Int, edit buffer: [u8]) {
+  proved require @remains(moment)
+
   count = @whole_sectors(buffer.size)
   @check_range(first, count)
   @archive.fill(moment, first, count, edit buffer)

@@ -66,6 +66,14 @@ pub spec fn is_true(version: Retired, timeline: Timeline) -> Bool {
   }
 }
 
+pub proof fn extends_truth(timeline: Timeline, write: Write) {
+  claim every version: Retired {
+    if is_true(version, timeline) { is_true(version, timeline.then(write)) }
+  }
+
+  timeline.goes_on(write)
+}
+
 // Whether all that has changed is that some versions were retired, with their real lifetimes.
 pub spec fn has_retired(after: Retention, before: Retention, timeline: Timeline) -> Bool {
   after.has_same_grid(before) and identical(after.pins, before.pins) and every version: Retired {
@@ -242,6 +250,7 @@ fn Archive.split(edit self, page: Size) {
 // Removes versions from the index, and frees their slots.
 pub fn Archive.remove_all(edit self, versions: [Retired]) {
   proved require every version in versions { is_true(version, @timeline) }
+  claim before Index.remove(_, version) { versions.has(version) }
   claim @timeline == old @timeline
   claim @free_slots() == (old self).free_slots() + versions.sum(version => version.slots())
   claim every moment: Size {

@@ -23,6 +23,24 @@ pub spec fn sum_from(sizes: [Size], moment: Int) -> Int {
   if 0 <= moment <= sizes.size { sizes[moment..].sum() } else { 0 }
 }
 
+// The earlier the moment, the more has been written since.
+pub proof fn sums_fall(sizes: [Size], moment: Int) {
+  require moment <= sizes.size
+  claim every earlier in 0..=moment { sum_from(sizes, earlier) >= sum_from(sizes, moment) }
+}
+
+// The earliest moment since which the writes would fit, with one more of this size.
+pub spec fn Recent.next_since(self, size: Size) -> Int {
+  opaque
+
+  claim 0 <= result <= @all_sizes.size
+  claim result == @all_sizes.size or sum_from(@all_sizes, result) + size <= @limit
+  claim every earlier in 0..result { sum_from(@all_sizes, earlier) + size > @limit }
+
+  range_list(0, @all_sizes.size).find_where(moment => sum_from(@all_sizes, moment) + size <= @limit)
+    else @all_sizes.size
+}
+
 pub fn Recent.new(limit: Size) -> Recent {
   claim result.limit == limit and result.since == 0 and result.all_sizes.is_empty()
 
@@ -31,9 +49,7 @@ pub fn Recent.new(limit: Size) -> Recent {
 
 // Returns what `since` would be after a write of this many sectors.
 pub fn Recent.since_after(self, size: Size) -> Size {
-  claim @since <= result <= @all_sizes.size
-  claim result == @all_sizes.size or sum_from(@all_sizes, result) + size <= @limit
-  claim result == 0 or sum_from(@all_sizes, result - 1) + size > @limit
+  claim result == @next_since(size) and result >= @since
 
   var total = @total + size, expired = 0
   while total > @limit and expired < @sizes.size {
@@ -44,12 +60,13 @@ pub fn Recent.since_after(self, size: Size) -> Size {
     expired += 1
   }
 
+  proof sums_fall(@all_sizes, @since + expired - 1)
   @since + expired
 }
 
 pub fn Recent.add(edit self, size: Size) {
   claim @all_sizes == old @all_sizes + [size] and @limit == old @limit
-  claim @since == (old self).since_after(size)
+  claim @since == (old self).next_since(size) and @since >= old @since
 
   since = @since_after(size)
   for moment in @since..since {

@@ -1,0 +1,61 @@
+// The terms in which the device's claims are stated, and the rules that hold of every disk.
+part of rewind
+
+// Every write that the disk has taken.
+spec fn Device.timeline(self) -> Timeline { @archive.timeline }
+
+// Whether a moment can be opened.
+spec fn Device.remains(self, moment: Int) -> Bool {
+  0 <= moment <= @now and @retention.remains(moment)
+}
+
+// The sectors of storage that hold no version.
+spec fn Device.room(self) -> Int { @archive.free_slots() }
+
+spec fn Device.recent_limit(self) -> Int { @recent.limit }
+
+spec fn Device.is_open(self, view: View) -> Bool { @views.has(view) }
+
+// Whether this is a new view, and the others are as they were.
+spec fn Device.has_opened(self, view: View, before: Device) -> Bool {
+  not before.is_open(view)
+    and every each: View { @is_open(each) == (before.is_open(each) or each == view) }
+}
+
+spec fn Device.bookmark(self, name: Str) -> Size? { @bookmarked.get(name) }
+
+spec fn Device.has_run(self, first: Int, count: Int) -> Bool {
+  0 <= first <= first + count <= @sectors
+}
+
+// Whether a refusal names a lost moment, and the nearest ones that remain on each side of it.
+spec fn Device.has_lost(self, lost: Lost) -> Bool {
+  lost.before < lost.moment < lost.after
+    and @remains(lost.before)
+    and @remains(lost.after)
+    and every between in lost.before + 1..lost.after { not @remains(between) }
+}
+
+// Whether no moment has gone, except perhaps this one.
+spec fn Device.has_kept_all_but(self, moment: Int?, before: Device) -> Bool {
+  every each: Size {
+    if before.remains(each) and each != moment { @remains(each) }
+  }
+}
+
+// The moments of open views and bookmarks remain, and so do the blank disk and the present.
+pub proof fn Device.keeps_what_is_held(self) {
+  claim @remains(0) and @remains(@now)
+  claim every view in @views { @remains(view.moment) }
+  claim every _, moment in @bookmarked { @remains(moment) }
+}
+
+// One can go back to just before the last write, and past as many as fit in the recent limit.
+pub proof fn Device.keeps_recent_writes(self, moment: Size) {
+  require 0 <= moment <= @now
+
+  spec written_since = @timeline().writes[moment..].sum(write => write.count)
+  claim if moment >= @now - 1 or written_since <= @recent_limit() { @remains(moment) }
+
+  prove written_since == sum_from(@recent.all_sizes, moment)
+}
