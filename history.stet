@@ -39,7 +39,6 @@ pub fn Device.moments(self) -> List<Size> {
   while moment < unthinned {
     invariant moment <= unthinned and @retention.remains(moment)
     invariant every each: Size { moments.has(each) == (each < moment and @remains(each)) }
-    invariant every at in 1..moments.size { moments[at - 1] < moments[at] }
 
     moments.push(moment)
     moment = @retention.first_from(moment + 1)

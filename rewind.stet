@@ -124,6 +124,7 @@ pub fn Device.write(edit self, first: Int, contents: [u8]) -> ignorable Size
     result == @now and @now == old @now + Int(not contents.is_empty())
   }
 
+  // The timeline, which every read is held to, gains just the writes that succeed.
   spec given = contents.size / (old @sector_size)
   spec is_valid = contents.size % (old @sector_size) == 0 and (old self).has_run(first, given)
   claim @timeline()
@@ -157,6 +158,7 @@ pub fn Device.write(edit self, first: Int, contents: [u8]) -> ignorable Size
   prove every _, moment in @bookmarked { @retention.pins.has(moment) }
   make_room(edit @archive, edit @retention, @recent, count, @now)
 
+  // Thinning stopped short of the recent writes, so the present is still there to build on.
   spec since = @recent.next_since(count)
   prove since <= @now
   prove @retention.unthinned_from() <= max(1, since)
@@ -185,12 +187,14 @@ fn make_room(
   claim archive.timeline == (old archive).timeline and retention.holds_no_more_than(old retention)
   claim every moment: Size {
     retention.pins.holders(moment) == (old retention).pins.holders(moment)
-      and if retention.remains(moment) {
-        (old retention).remains(moment)
-          and (archive.is_complete_at(moment) or not (old archive).is_complete_at(moment))
-      } else {
-        true
-      }
+  }
+
+  // A moment that still remains has lost no version.
+  claim every moment: Size {
+    if retention.remains(moment) {
+      (old retention).remains(moment)
+        and (archive.is_complete_at(moment) or not (old archive).is_complete_at(moment))
+    }
   }
 
   claim if succeeds {
@@ -233,7 +237,6 @@ pub fn Device.read_into(self, first: Int, edit buffer: [u8]) fails OutOfRange | 
   spec count = (old buffer).size / @sector_size
   claim succeeds == (buffer.size % @sector_size == 0 and @has_run(first, count))
   claim if succeeds { @timeline().shows(@now, first, count, buffer) } else { buffer == old buffer }
-
   claim cost.steps() <= steps_to_read(count, buffer.size)
 
   @fill_at(@now, first, edit buffer)

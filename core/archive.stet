@@ -25,6 +25,7 @@ pub type Archive {
       }
     }
   }
+  // A page's latest version was written too, even if its sectors have since given it up.
   claim every sector: Size {
     moment = @index.whole_write(sector / page_sectors)
     moment == 0 or @timeline.wrote(sector, moment)
@@ -67,12 +68,11 @@ pub spec fn is_true(version: Retired, timeline: Timeline) -> Bool {
   }
 }
 
+// A later write changes no lifetime that has ended.
 pub proof fn extends_truth(timeline: Timeline, write: Write) {
   claim every version: Retired {
     if is_true(version, timeline) { is_true(version, timeline.then(write)) }
   }
-
-  timeline.goes_on(write)
 }
 
 // Whether all that has changed is that some versions were retired, with their real lifetimes.
@@ -90,8 +90,6 @@ pub fn Archive.new(sectors: Size, spare: Size, sector_size: Size) -> Archive {
   index = Index.new(sectors, spare)
   prove every sector: Size {
     every moment: Int { index.location(sector, moment) is none }
-  } by {
-    index.ends_at_last_write(sector)
   }
 
   Archive {
@@ -143,7 +141,6 @@ pub fn Archive.store_run(
   var done: Size = 0
   while done < count {
     invariant done <= count and @has_stored(begun, first, done)
-    invariant has_retired(retention, old retention, @timeline)
 
     piece = first_piece(first + done, count - done)
     proof slicing(contents, done, piece.count, size)
@@ -174,7 +171,6 @@ fn Archive.store_piece(
 
   for offset in 0..piece.count {
     invariant @has_stored(old self, piece.first(), offset) and @index.is_split(piece.page)
-    invariant has_retired(retention, old retention, @timeline)
 
     proof slicing(contents, offset, 1, @storage.slot_size)
     @store_sector(
@@ -229,6 +225,8 @@ fn Archive.split(edit self, page: Size) {
   match @index.page(page) {
     :whole(place) => {
       prove @index.location(page * page_sectors, @index.whole_write(page)) == :page(place, 0)
+
+      // Only the page's latest version is in that place, so no other one moves.
       prove every sector: Size {
         every moment: Int {
           if @index.location(sector, moment) is some(:page(each, offset)) {
@@ -262,15 +260,6 @@ pub fn Archive.remove_all(edit self, versions: [Retired]) {
   }
 
   for at, version in versions {
-    invariant @timeline == old @timeline
-    invariant @free_slots() == (old self).free_slots() + versions[..at].sum(each => each.slots())
-    invariant every moment: Size {
-      if (old self).is_complete_at(moment)
-          and every each in versions { not each.shows_at(moment) } {
-        @is_complete_at(moment)
-      }
-    }
-
     if at % batch == 0 { @index.prefetch_removals(versions[at..].first_items(batch)) }
     @remove(version)
   }
@@ -314,6 +303,7 @@ pub fn Archive.read(self, moment: Size, first: Size, count: Size) -> List<u8> {
   var buffer = List<u8>(), done: Size = 0
   buffer.reserve_exact(count * size)
   while done < count {
+    // What has been read so far is right, and each stretch carries on from it.
     invariant done <= count and @timeline.shows(moment, first, done, buffer)
 
     stretch = @first_stretch(moment, first + done, count - done)
@@ -324,7 +314,6 @@ pub fn Archive.read(self, moment: Size, first: Size, count: Size) -> List<u8> {
       none => buffer.grow_by(stretch.count * size, 0)
     }
 
-    prove buffer == before + stretch.contents(size)
     done += stretch.count
   }
 
@@ -374,7 +363,6 @@ inline fn Archive.first_stretch(self, moment: Size, first: Size, count: Size) ->
   proof @finds_last_write(moment)
   piece = first_piece(first, count)
   proof blank_sectors(piece.count, @storage.slot_size)
-  proof blank_sectors(1, @storage.slot_size)
   if piece.skipped == 0 and piece.count < count { @look_ahead(piece.page, moment) }
   match @index.page_at(piece.page, moment) {
     :blank => Stretch { count: piece.count, bytes: none }

@@ -84,7 +84,6 @@ pub fn Grid.first_from(self, moment: Size) -> Size {
 
   var first = @starts[0]
   for level in 1..=top_level {
-    invariant first >= moment and @keeps(first)
     invariant every other in moment..first { level_of(other) >= level or not @keeps(other) }
 
     proof next_mark(max(moment, @starts[level]), level)

@@ -152,17 +152,6 @@ pub inline fn Index.page_at(self, page: Size, moment: Size) -> Page {
     }
   }
 
-  proof @pages.ends_at_last_write(page)
-  prove every sector: Size {
-    every written_at: Int {
-      if sector / page_sectors == page
-          and @is_last(sector, written_at, moment)
-          and moment < @whole_write(page) {
-        @pages.is_last(page, written_at, moment)
-      }
-    }
-  }
-
   if @pages.latest(page).written_at <= moment { return @page(page) }
   if @pages.find(page, moment) is some(place) { :whole(place) } else { :blank }
 }
@@ -178,11 +167,6 @@ pub inline fn Index.sector_at(self, sector: Size, moment: Size) -> Slot? {
         written_at == 0
       }
     }
-  }
-
-  proof @sectors.ends_at_last_write(sector)
-  prove every written_at: Int {
-    if @is_last(sector, written_at, moment) { @sectors.is_last(sector, written_at, moment) }
   }
 
   @sectors.find(sector, moment)

@@ -23,9 +23,6 @@ proof fn at_ends<T: Plain>(pieces: [Deque<T>]) {
   claim identical(joined(pieces), pieces[0].items() + joined(pieces[1..]))
   claim identical(joined(pieces), joined(pieces[..last]) + pieces[last].items())
   claim last > 0 or joined(pieces[1..]).is_empty()
-
-  prove identical(pieces, [pieces[0]] + pieces[1..])
-  prove identical(pieces, pieces[..last] + [pieces[last]])
 }
 
 pub fn Queue.new() -> Queue<T> {
@@ -53,7 +50,6 @@ pub fn Queue.push_back(edit self, item: T) {
   proof at_ends(before)
   prove identical(joined(before), (old self).items())
   @pieces[@pieces.size - 1].push_back(item)
-  proof at_ends(@pieces.items())
   prove identical(@pieces.items()[..@pieces.size - 1], before[..@pieces.size - 1])
 }
 
@@ -63,7 +59,6 @@ pub fn Queue.push_front(edit self, item: T) {
   if @pieces[0].size == piece_size { @pieces.push_front(new_piece<T>()) }
   spec before = @pieces.items()
   proof at_ends(before)
-  prove identical(joined(before), (old self).items())
   @pieces[0].push_front(item)
   proof at_ends(@pieces.items())
   prove identical(@pieces.items()[1..], before[1..])

@@ -54,7 +54,6 @@ pub fn Recent.since_after(self, size: Size) -> Size {
   var total = @total + size, expired = 0
   while total > @limit and expired < @sizes.size {
     invariant total == sum_from(@all_sizes, @since + expired) + size
-    invariant @since + expired == 0 or sum_from(@all_sizes, @since + expired - 1) + size > @limit
 
     total -= @sizes[expired]
     expired += 1

@@ -135,11 +135,7 @@ pub fn Retention.unpin(edit self, moment: Size) {
   @shortfalls.clear()
 
   // The grid is done with a parked version, so it's the first to go unless another pin needs it.
-  for version in @pins.remove(moment) {
-    invariant @holds_no_more_than(old self)
-
-    @queues.push_front(version)
-  }
+  for version in @pins.remove(moment) { @queues.push_front(version) }
 }
 
 pub fn Retention.retire(edit self, version: Retired) {
@@ -189,11 +185,7 @@ pub fn Retention.reclaim(edit self, wanted: Size, since: Size, now: Size) -> Siz
       if next is none and found >= wanted { break }
       level = next else @thin(since, now) else {
         @grid = grid_before
-        for taken in reverse @taken.take() {
-          invariant @holds_no_more_than(old self)
-
-          @queues.push_front(taken.version)
-        }
+        for taken in reverse @taken.take() { @queues.push_front(taken.version) }
 
         @shortfalls[since] = found
         return found

@@ -16,19 +16,6 @@ pub proof fn slicing(bytes: [u8], first: Int, count: Int, size: Int) {
   }
 }
 
-// Whole sectors that are joined keep their bytes.
-pub proof fn joining(front: [u8], fronts: Int, back: [u8], backs: Int, size: Int) {
-  require fronts >= 0, backs >= 0, size >= 0, front.size == fronts * size, back.size == backs * size
-  claim every number in 0..fronts + backs {
-    sector_in(front + back, number, size)
-      == if number < fronts {
-        sector_in(front, number, size)
-      } else {
-        sector_in(back, number - fronts, size)
-      }
-  }
-}
-
 pub proof fn blank_sectors(count: Int, size: Int) {
   require count >= 0, size >= 0
   claim every number in 0..count {

@@ -198,7 +198,6 @@ fn Storage.scatter(edit self, contents: [u8]) -> PagePlace {
 
   var slots = [Slot(0); page_sectors]
   for offset in 0..page_sectors {
-    invariant @slot_size == old @slot_size and @capacity() == (old self).capacity()
     invariant @free_slots() == (old self).free_slots() - offset
     invariant every j in 0..offset {
       (old self).holding(:slot(slots[j])) is none

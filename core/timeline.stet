@@ -1,7 +1,7 @@
 // What the disk should hold at each moment, said as plainly as it can be: a list of every write.
 // Only claims use this, so none of it is stored.
 
-import ./sectors { joining, sector_in }
+import ./sectors { sector_in }
 
 pub spec data Write { first: Int, count: Int, contents: List<u8> }
 
@@ -62,8 +62,6 @@ pub proof fn Timeline.shows_joined(
   require fronts >= 0, backs >= 0, @sector_size >= 0
   require @shows(moment, first, fronts, front), @shows(moment, first + fronts, backs, back)
   claim @shows(moment, first, fronts + backs, front + back)
-
-  joining(front, fronts, back, backs, @sector_size)
 }
 
 // A write makes the next moment, and changes no earlier one.

@@ -5,7 +5,6 @@ proof fn level_is_within(from: Size, moment: Size, to: Size) {
   require 0 < from <= moment < to <= 1 << top_level
   claim level_of(moment) < (u64(from - 1) ^ u64(to - 1)).bit_width()
 
-  unfold level_of(moment)
   prove u64(moment).trailing_zeros() < (u64(from - 1) ^ u64(to - 1)).bit_width() by bits
 }
 
@@ -26,12 +25,8 @@ proof fn next_mark(moment: Size, level: Level) {
   claim moment <= mark <= 1 << top_level and level_of(mark) >= level
   claim every other in moment..mark { level_of(other) < level }
 
-  prove mark <= 1 << top_level by { cases level }
   level_divides(mark, level)
-  prove every other in moment..mark { level_of(other) < level } by {
-    level_divides(other, level)
-    cases level
-  }
+  prove every other in moment..mark { level_of(other) < level }
 }
 
 // Rounding down gives the last moment that's on this level or above, or else 0.
@@ -42,10 +37,8 @@ proof fn last_mark(moment: Size, level: Level) {
   claim 0 <= mark <= moment and (mark == 0 or level_of(mark) >= level)
   claim every other in mark + 1..=moment { level_of(other) < level }
 
-  prove mark % (1 << level) == 0 and 0 <= mark <= moment < mark + (1 << level) by { cases level }
   if mark > 0 { level_divides(mark, level) }
   prove every other in mark + 1..=moment { level_of(other) < level } by {
     level_divides(other, level)
-    cases level
   }
 }
