@@ -83,3 +83,41 @@ pub proof fn Timeline.goes_on(self, write: Write) {
     }
   }
 }
+
+// These last two check the terms above, which every claim about a read rests on. What a moment
+// shows is a single answer, down to the last byte.
+pub proof fn Timeline.shows_one_thing(self, moment: Int, first: Int, count: Int, a: [u8], b: [u8]) {
+  require @sector_size > 0, @shows(moment, first, count, a), @shows(moment, first, count, b)
+  claim a == b
+
+  prove every at in 0..a.size { a[at] == b[at] } by {
+    spec number = at / @sector_size
+    prove 0 <= number < count
+    prove sector_in(a, (first + number) - first, @sector_size)
+      == sector_in(b, (first + number) - first, @sector_size)
+    prove a[at] == sector_in(a, number, @sector_size)[at % @sector_size]
+    prove b[at] == sector_in(b, number, @sector_size)[at % @sector_size]
+  }
+}
+
+// A write shows at its own moment. It shows at no earlier one, and in no other sector.
+pub proof fn Timeline.shows_a_write(
+  self,
+  write: Write,
+  moment: Int,
+  first: Int,
+  count: Int,
+  bytes: [u8],
+) {
+  require write.contents.size == write.count * @sector_size,
+    @shows(moment, first, count, bytes),
+    moment <= @now()
+
+  spec next = @then(write)
+  spec is_apart = first + count <= write.first or write.first + write.count <= first
+  claim next.shows(next.now(), write.first, write.count, write.contents)
+  claim next.shows(moment, first, count, bytes)
+  claim if moment == @now() and is_apart { next.shows(next.now(), first, count, bytes) }
+
+  @goes_on(write)
+}
