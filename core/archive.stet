@@ -42,6 +42,7 @@ pub type Archive {
       }
     }
   }
+  claim every method { @storage.capacity() == (old @storage).capacity() }
 
 // Whether the version that a sector was given at this moment is stored.
 spec fn Archive.has(self, sector: Size, moment: Int) -> Bool {
@@ -85,7 +86,7 @@ pub spec fn has_retired(after: Retention, before: Retention, timeline: Timeline)
 pub fn Archive.new(sectors: Size, spare: Size, sector_size: Size) -> Archive {
   proved require sectors + spare <= 1 << 32
   claim result.timeline == Timeline { sector_size, writes: [] }
-  claim result.free_slots() == sectors + spare
+  claim result.free_slots() == sectors + spare and result.storage.capacity() == sectors + spare
 
   index = Index.new(sectors, spare)
   prove every sector: Size {

@@ -42,7 +42,10 @@ pub type Storage {
   single_slots: ProofOnly<SpecSet<Slot>> = proof_only(SpecSet()),
   pages: ProofOnly<SpecSet<PagePlace>> = proof_only(SpecSet()),
 }
-  claim @frames == @space.capacity / frame_slots and @padding <= @bytes.size
+  claim @frames == @space.capacity / frame_slots
+  // The log never outgrows its space.
+  claim @padding <= large_padding
+    and @padding <= @bytes.size <= @padding + @space.capacity * @slot_size
   // No two locations share a slot, and none has a slot that could be handed out.
   claim every a: Location {
     every b: Location {
@@ -169,16 +172,16 @@ pub spec fn Storage.has_added_page(
 fn put(edit bytes: List<u8>, padding: Size, size: Size, first: Size, count: Size, contents: [u8]) {
   spec before = log_of(old bytes, padding)
   proved require padding <= bytes.size and contents.size == count * size
-  claim padding <= bytes.size
+  claim bytes.size == max((old bytes).size, padding + (first + count) * size)
+  claim every slot in first..first + count {
+    fits(log_of(bytes, padding).size, slot, size)
+      and sector_in(log_of(bytes, padding), slot, size) == sector_in(contents, slot - first, size)
+  }
+
   claim every slot: Int {
-    if first <= slot < first + count {
-      fits(log_of(bytes, padding).size, slot, size)
-        and sector_in(log_of(bytes, padding), slot, size) == sector_in(contents, slot - first, size)
-    } else if fits(before.size, slot, size) {
+    if fits(before.size, slot, size) and not first <= slot < first + count {
       fits(log_of(bytes, padding).size, slot, size)
         and sector_in(log_of(bytes, padding), slot, size) == sector_in(before, slot, size)
-    } else {
-      true
     }
   }
 
