@@ -1,3 +1,15 @@
+@./core/archive
+=Archive_fill#fdeebf6b add6d0b1 2097152 0001801b7483de1a811b7481585b7fd078810002810001751b7481000181000101000181cb107d1b740100010100010100027d988c01463f7dcb107d00017d1b7483cb1082bb3480bb348200017d0001651b746a8ea269377668000169000165c06d7d00017d00017410dd7d00027d00000100017d00017410dd7d00017d0001740004810001743e80810001813e8081cfce6ec11781a48681d078751b7401000101000101000275988c01463f75cb10750001751b747ccb107cbb3479bb347c0001750001011b74018ea201377601000101000101c06d7500017500010110dd75000275000001000175000101000375a48675000101529981585b81000174bb3481000001000001000080
+=Archive_free_slots#113598b8 4f99c18e 2097152 2a3280
+=Archive_look_ahead#afae3417 8a2966f5 2097152 93a28044578000027f0001701b747f00017f00010100017fcb107c1b740100010100010100027c988c01463f7ccb107c00017c1b7480cb107fbb347ebb347f00017c0001621b74678ea266377664000166000162c06d7c00017c00010110dd7c00027c00000100017c00010110dd7c00017c00010110dd80585b80000080000001
+=Archive_remove#7c10f93a d78dfcf1 2097152 84d980585b7f585b7c000080000001
+=Archive_remove_all#a3cba728 018a86b2 16384 0001801b748ee8fb8e0f3580c6418e000080
+=Archive_split#38e2ccd9 e7fac4f7 1024 174f800001011b748000018000010100028043af80585b01000080
+=Archive_store_page#215e497d a7941606 2097152 eb3780585b80000080
+=Archive_store_piece#fe3d9567 87659773 2097152 174f8000017c1b747f00017f00017910dd8010dd7f2a327f585b6900017c1b747e7e347c85f97c00000100007c
+=Archive_store_run#50f3a5de aaddadc8 2097152 585b801b748293a2805b0d80000001000080
+=Archive_store_sector#0dfe12dc 5b978ee5 524288 645180585b80000080
+=Piece_first#642f4103 9654b4fc 524288 b56e80b78280000001
 @./core/chains
 =Chains_add#d2bfe19c 139f8021 2097152 3f5e8086b98000007900028010dd80585b7c000280988c01090b80000080000001
 =Chains_count#7a890184 00000000 2097152 000080
@@ -50,10 +62,10 @@
 @./core/queues
 =Queues_level_for#24135b6c ad875f3b 2097152 1b74801aff80cb1080585b5d000080000001
 =Queues_pop_front#30fc955f 5db0e0ff 2097152 8d26808d268000018000015d10dd80000180000080000001
-=Queues_push_back#7ddd7fe7 6dddf6d3 2097152 28b48000015f000080
-=Queues_push_front#d1ee3cbd 02f79e7d 262144 dc6c80
+=Queues_push_back#7ddd7fe7 c7f11ea9 2097152 d9d18000015f000080
+=Queues_push_front#d1ee3cbd 8413a643 262144 579e80
 @./core/recent
-=Recent_add#12572acb 515ed269 2097152 585b801b7482abc380d905803d0c8000000100000196a580b78280000001
+=Recent_add#12572acb 8ac5e51c 2097152 585b801b7482abc380d905803d0c8000000100000196a5806f9480000001
 =Recent_since_after#9ed7c975 9bc3ac77 2097152 bb34801b74821b7480abc3807bff8000000193a280b78280000001
 @./core/retention
 =Retention_first_from#da23199d b1552bf5 524288 abc38000007eabc37ea2197e000001
@@ -67,38 +79,34 @@
 =Retention_unpin#45f1f52e c9ccd4ce 256 43af801b7494c64194000080
 =Retention_unused_level#9949ef1b 40a964f6 32768 0001801b7488cb1088d4128800007ebb348800000100007e
 @./core/space
-=Space_break_frame#56bb9634 d34f3b30 65536 abc38093a280ffa18000000110dd01000001ebc501000080
-=Space_list_broken#9165d114 acc45b9d 524288 5c3f8000017c3f5280
+=Space_break_frame#56bb9634 0739f12d 65536 abc3803f7c8010dd01000001271401000080
 =Space_next_frame#a8745001 349af739 4194304 1b74806c3f7b1b747ff0807f00017000007f
 =Space_release_frame#cfe0d0bf a6cece4b 1048576 93a280b78280000001
-=Space_release_slot#4785cc73 d3b633d8 524288 9da28086b980c93b7a585b80000080000001
+=Space_release_slot#4785cc73 a2d221b6 524288 9da28086b980c93b7a9e0e80000080000001
 =Space_take_frame#86e1240b f9e3a6f2 2097152 abc3801b7480bb347b1b747ff0807f00010100017f70f680b78280000001000067
 =Space_take_slot#143e2189 8d09094a 524288 0001801b7481701780af207cf0807c00010100017c10dd80585b7a055b80ef6a80000001
+=list_broken#ba08a81f 622980e4 524288 00028000017c000080
 @./core/storage
-=Storage_add_page#e021660c 9fb685f1 2097152 abc380755480585b800000802a3268
-=Storage_add_sector#ecffceaf 291b42ba 524288 a44180
+=Storage_add_page#e021660c dcb8257f 2097152 abc38097a680585b800000802a3268
+=Storage_add_sector#ecffceaf ef288293 524288 b49880
 =Storage_free_slots#bdb63312 00000000 2097152 000080
 =Storage_is_scattered#7b115dbb e5712446 8388608 b5b680
 =Storage_prefetch_page#072768c6 d77261db 4194304 f68780cb1080cb108000018000017910dd800001801b7486f02f86bb3485000180000080
-=Storage_put#dd4c5439 40fd79b2 2097152 7fcd80585b7b1b7480725d70585b80000080
-=Storage_release_page#98c25c69 40e5995a 1048576 3e8080585b671b746dc6416d0000672a3280
-=Storage_release_sector#6318f6c2 4f99c18e 524288 2a3280
-=Storage_scatter#5ead6dd5 a096024c 512 0001801b748604bf861b7480f0807e00017e10dd80defd7e7b8e7e
-=Storage_split_page#89b66e3c 8759a8d1 1024 0001801b74863e8086cfce82c11785bb34863e808000017c000080
+=Storage_release_page#98c25c69 d15d00e5 1048576 3e8080585b671b746dc6416d43af80000080
+=Storage_release_sector#6318f6c2 62aef67a 524288 30fd80
+=Storage_scatter#5ead6dd5 ac72080d 512 0001801b748604bf861b7480f0807e00017e10dd8000017e1d617e99b180725d7ee99a80
+=Storage_split_page#89b66e3c 92ca19da 1024 0001801b74863e8086cfce82c11785bb34863e808000017c30fd80
+=put#a7d07c2a 40fd79b2 2097152 7fcd80585b7b1b7480725d70585b80000080
 @./rewind
 =Device_changes#20f74bbc 1295b3cd 65536 abc380585b801b74867e34861b7486cb1085f11f86cdcb86bb3486000001000080000001
 =Device_check_open#d0533f4c 226fa55c 1048576 abc380000080000001
 =Device_check_range#ad63c513 20397039 4194304 1b74801b748054c880000001000080
 =Device_check_retained#6ac5074b 3841e116 65536 cb1080cb1080cd49802a328000006f000001
-=Device_fill_at#14075918 0fe7a560 2097152 abc380abc3800001801b7483257481585b7f96388100028100016f1b7481000181000101000181cb107d1b740100010100010100027d988c01463f7dcb107d00017d1b7483cb1082bb3480bb348200017d0001651b746a8ea269377668000169000165c06d7d00017d00017410dd7d00027d00000100017d00017410dd7d00017d00017410dd81ddde74585b01000174bb347410dd813e80813e8081937001c117813e4081674581000101bb348110dd6f0001681b746e2acb6ecfce6e22af013e406e67456e0001013f7e6e10dd6f00016f1b7475da0f751b7401000101000101000275988c01463f75cb10750001751b747ccb107cbb3479bb347c0001750001011b74018ea201377601000101000101c06d7500017500010110dd750002750000010001750001010003753e4075674575000101bb3475ddde01585b01000101bb3401bb347500000100016f000181bb3481000001000080000001000001
-=Device_look_ahead#a14077ef 8a2966f5 2097152 93a28044578000027f0001701b747f00017f00010100017fcb107c1b740100010100010100027c988c01463f7ccb107c00017c1b7480cb107fbb347ebb347f00017c0001621b74678ea266377664000166000162c06d7c00017c00010110dd7c00027c00000100017c00010110dd7c00017c00010110dd80585b80000080000001
-=Device_make_room#f0137bcc 1c9fd10e 2097152 d15a800000807ec272f9e5010001721b7480e8fb800f357284d980585b7f585b7cbb3480000001000072
+=Device_fill_at#14075918 70762b0b 2097152 abc380abc3802a3280000001000001
 =Device_moments#b15f77dd 8090ebd9 8 43af801b74859c278571fc80cb10a41b74a4bb34a4000080
-=Device_open_view#fc1d6469 ee428c18 65536 abc380cb106e6f946e000001000080
+=Device_open_view#fc1d6469 9f56ef05 65536 abc3802a326e000080
 =Device_read_into#f86e5fe0 226fa55c 1048576 abc380000080000001
 =Device_read_view_into#aac811d1 2b629e12 1048576 398680abc380000080000201000101000101000001000001
-=Device_store_piece#5815a128 38acf67e 2097152 174f8000017c1b747f00017f00017910dd8010dd7feb377f585b7f00007f10dd6943af6910dd01585b0100016900017c1b747e7cf37c8e3f7c585b7cbb347c00000100007c000001
-=Device_store_run#5d2a6d5a ed49eaf4 2097152 0001801b7482ed3980000080
 =Device_whole_sectors#1fa680fd 80a576c3 4194304 e4c480000001984c80
 =Device_write#72a1cafe f760a9bd 2097152 abc380abc38010dd800000013986807e34806f9480000001000001000001000001
-=Piece_first#684f6bcd 9654b4fc 524288 b56e80b78280000001
+=make_room#b25548e8 e3015562 2097152 d15a800000807ec272f9e5012a3272
