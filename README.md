@@ -80,21 +80,44 @@ the busiest code, take them again with
 `stet build bench/database.stet -o tmp/load --profile --for-package -- tmp/load`.
 
 ## What's proved, and what's tested
-Proved:
-- Thinning never picks a version for removal if an open view or a bookmark falls between the write
-  that made it and the write that replaced it. Recording those two moments, and then removing the
-  right version from the index and storage, are only tested.
-- A write that's refused changes no stored sector, no index entry and no view or bookmark, and thins
-  no moment. When a write is refused is only tested.
-- A write of any sectors that succeeds makes exactly one moment.
-- The loops that copy bytes into and out of storage copy them exactly. Which bytes they are given is
-  only tested.
+Proved, for any layout and any sequence of calls:
+- **A view shows exactly the writes up to its moment,** and `read` shows those up to the present. Each
+  of the four read calls is held to a plain list of every write (core/timeline.stet), down to the
+  bytes in storage. A read is refused only if its view is closed, its run is out of range or its
+  buffer isn't whole sectors.
+- **The moment of an open view or a bookmark remains,** with every version that it shows. No slot of
+  storage or block of the index ever has two owners.
+- **Recent writes remain.** You can open the moment before the last write, and any moment since which
+  no more than `Layout.recent` sectors have been written.
+- **`open_view` accepts exactly the moments that `moments()` lists.** For any other past moment, it
+  fails with `Lost`, which names the nearest that remain on each side. So does `add_bookmark`, given a
+  name that's free.
+- **While storage has enough free slots, a valid write is accepted and nothing is thinned.** A new
+  disk has `sectors + spare` of them, and a write takes one for each sector. The stored bytes never
+  outgrow that space, apart from up to 4 KiB of padding.
+- **A write is made whole, as one moment, or not at all.** One that's refused changes no stored sector,
+  view or bookmark, and loses no moment. Closing a view or removing a bookmark can lose only its own
+  moment, and no other call but a write loses any.
+- **A read's work doesn't grow with the history.** It takes at most 300 steps a sector, 3 a byte and 20
+  more. That's in Stet's model of steps, which takes a hash lookup to cost the size of its key.
 
-Only tested, against a model that copies the whole disk at every moment, and by replaying three
-million writes: that a view shows exactly the writes up to its moment, that recent writes are kept,
-that `Lost` names the nearest moments, that `changes` is right, and that thinning waits until space
-runs out. Other tests check that intervals widen with age, and that every answer, including which
-moments are thinned, is the same as that of a plain version that works a sector at a time. Speed is
-only measured.
+Where the proofs stop:
+- They are about calls that return or are refused, and don't show that no call panics. Indexes and
+  arithmetic that the compiler couldn't prove safe are checked at run time. So are the package's own
+  `panic` lines, such as that a version is removed only once, and that a read never meets a removed one.
+- Once the free slots have run out, they show that thinning is safe, but not that it frees all that it
+  could, or drops no more than it has to.
 
-Indexes and arithmetic that the compiler couldn't prove safe are checked at run time.
+Only tested:
+- That a write fails with `Full` only when views, bookmarks and recent writes leave no room, what
+  `available` then says, and that nothing is thinned while every remaining moment would still fit.
+  These and `changes` are compared with a model that copies the whole disk at every moment, on disks
+  of up to 44 sectors.
+- That intervals widen with age, and that every answer, including which moments are thinned, is the
+  same as that of a plain version that works a sector at a time.
+- What `bookmarks()` and `open_views()` list, and the details in refusals other than `Lost`.
+- That opening a view, or being refused one, stays quick as the history grows. A script times it.
+- That the optimized build keeps the rules at full size. One script replays three million writes, and
+  another holds the database's load to a checksum.
+
+The speed of writes and the memory that the indexes take are only measured.
