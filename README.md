@@ -81,32 +81,30 @@ the busiest code, take them again with
 
 ## What's proved, and what's tested
 Proved, for any layout and any sequence of calls:
-- **A view shows exactly the writes up to its moment,** and `read` shows those up to the present. Each
-  of the four read calls is held to a plain list of every write (core/timeline.stet), down to the
-  bytes in storage. A read is refused only if its view is closed, its run is out of range or its
-  buffer isn't whole sectors.
+- **A view shows exactly the writes up to its moment,** and `read` shows those up to the present.
+  Each of the four read calls is held to a plain list of every write (core/timeline.stet), down to
+  the bytes in storage. A read is refused only if its view isn't open, its run is out of range or
+  its buffer isn't whole sectors.
 - **The moment of an open view or a bookmark remains,** with every version that it shows. No slot of
   storage or block of the index ever has two owners.
-- **Recent writes remain.** You can open the moment before the last write, and any moment since which
-  no more than `Layout.recent` sectors have been written.
+- **Recent writes remain.** You can open the moment before the last write, and any moment since
+  which no more than `Layout.recent` sectors have been written.
 - **`open_view` accepts exactly the moments that `moments()` lists.** For any other past moment, it
-  fails with `Lost`, which names the nearest that remain on each side. So does `add_bookmark`, given a
-  name that's free.
+  fails with `Lost`, which names the nearest that remain on each side. So does `add_bookmark`, given
+  a name that's free.
 - **While storage has enough free slots, a valid write is accepted and nothing is thinned.** A new
-  disk has `sectors + spare` of them, and a write takes one for each sector. The stored bytes never
-  outgrow that space, apart from up to 4 KiB of padding.
-- **A write is made whole, as one moment, or not at all.** One that's refused changes no stored sector,
-  view or bookmark, and loses no moment. Closing a view or removing a bookmark can lose only its own
-  moment, and no other call but a write loses any.
-- **A read's work doesn't grow with the history.** It takes at most 300 steps a sector, 3 a byte and 20
-  more. That's in Stet's model of steps, which takes a hash lookup to cost the size of its key.
+  disk has `sectors + spare` of them, and such a write takes one for each sector. The stored bytes
+  never outgrow that space, apart from up to 4 KiB of padding.
+- **A write is made whole, as one moment, or not at all.** One that's refused changes no stored
+  sector, view or bookmark, and loses no moment. Closing a view or removing a bookmark can lose only
+  its own moment, and no other call but a write loses any.
 
 Where the proofs stop:
 - They are about calls that return or are refused, and don't show that no call panics. Indexes and
   arithmetic that the compiler couldn't prove safe are checked at run time. So are the package's own
-  `panic` lines, such as that a version is removed only once, and that a read never meets a removed one.
-- Once the free slots have run out, they show that thinning is safe, but not that it frees all that it
-  could, or drops no more than it has to.
+  `panic` lines, such as that a version is removed only once, and that no read meets a removed one.
+- Once the free slots have run out, they show that thinning is safe, but not that it frees all that
+  it could, or drops no more than it has to.
 
 Only tested:
 - That a write fails with `Full` only when views, bookmarks and recent writes leave no room, what
@@ -115,9 +113,10 @@ Only tested:
   of up to 44 sectors.
 - That intervals widen with age, and that every answer, including which moments are thinned, is the
   same as that of a plain version that works a sector at a time.
+- That the past stays quick. A script fails if opening and reading a view takes over 20 times as
+  long with 1,000 times the history.
 - What `bookmarks()` and `open_views()` list, and the details in refusals other than `Lost`.
-- That opening a view, or being refused one, stays quick as the history grows. A script times it.
-- That the optimized build keeps the rules at full size. One script replays three million writes, and
-  another holds the database's load to a checksum.
+- The built program at full size. One script replays three million writes, and another holds the
+  database's load to a checksum.
 
 The speed of writes and the memory that the indexes take are only measured.

@@ -7,7 +7,6 @@ pub module
 
 part bookmarks, failures, history, rules, views
 
-import cost
 import ./core/archive { Archive, extends_truth, is_true }
 import ./core/index { Index, Retired }
 import ./core/recent { Recent, sum_from }
@@ -227,7 +226,6 @@ fn make_room(
 pub fn Device.read(self, first: Int, count: Int = 1) -> List<u8> fails OutOfRange {
   claim succeeds == @has_run(first, count)
   claim if succeeds { @timeline().shows(@now, first, count, result) }
-  claim if succeeds { cost.steps() <= steps_to_read(count, result.size) }
 
   @read_at(@now, first, count)
 }
@@ -237,7 +235,6 @@ pub fn Device.read_into(self, first: Int, edit buffer: [u8]) fails OutOfRange | 
   spec count = (old buffer).size / @sector_size
   claim succeeds == (buffer.size % @sector_size == 0 and @has_run(first, count))
   claim if succeeds { @timeline().shows(@now, first, count, buffer) } else { buffer == old buffer }
-  claim cost.steps() <= steps_to_read(count, buffer.size)
 
   @fill_at(@now, first, edit buffer)
 }

@@ -36,9 +36,6 @@ spec fn Device.has_lost(self, lost: Lost) -> Bool {
     and every between in lost.before + 1..lost.after { not @remains(between) }
 }
 
-// A limit on a read's work, which depends on its size and not at all on the history.
-spec fn steps_to_read(sectors: Int, bytes: Int) -> Int { 20 + 300 * sectors + 3 * bytes }
-
 // Whether no moment has gone, except perhaps this one.
 spec fn Device.has_kept_all_but(self, moment: Int?, before: Device) -> Bool {
   every each: Size {

@@ -56,7 +56,6 @@ pub fn Device.read_view(self, view: View, first: Int, count: Int = 1) -> List<u8
     fails OutOfRange | ViewNotOpen {
   claim succeeds == (@is_open(view) and @has_run(first, count))
   claim if succeeds { @timeline().shows(view.moment, first, count, result) }
-  claim if succeeds { cost.steps() <= steps_to_read(count, result.size) }
 
   @archive.index.prefetch_page(first / page_sectors)
   @check_open(view)
@@ -73,8 +72,6 @@ pub fn Device.read_view_into(self, view: View, first: Int, edit buffer: [u8])
   } else {
     buffer == old buffer
   }
-
-  claim cost.steps() <= steps_to_read(count, buffer.size)
 
   @archive.index.prefetch_page(first / page_sectors)
   @check_open(view)

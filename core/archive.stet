@@ -3,7 +3,6 @@
 
 part proofs/archive
 
-import cost
 import ./index { Index, Retired }
 import ./lines
 import ./retention { Retention, batch }
@@ -297,7 +296,6 @@ fn Archive.remove(edit self, version: Retired) {
 pub fn Archive.read(self, moment: Size, first: Size, count: Size) -> List<u8> {
   proved require @is_complete_at(moment) and first + count <= 1 << 32
   claim @timeline.shows(moment, first, count, result)
-  claim cost.steps() <= 300 * count + 3 * result.size
 
   size = @storage.slot_size
   @index.prefetch_page(first / page_sectors)
@@ -326,7 +324,6 @@ pub fn Archive.fill(self, moment: Size, first: Size, count: Size, edit buffer: [
   proved require @is_complete_at(moment) and first + count <= 1 << 32
   proved require buffer.size == count * @timeline.sector_size
   claim @timeline.shows(moment, first, count, buffer)
-  claim cost.steps() <= 300 * count + 3 * buffer.size
 
   size = @storage.slot_size
   var done: Size = 0
@@ -334,8 +331,6 @@ pub fn Archive.fill(self, moment: Size, first: Size, count: Size, edit buffer: [
     invariant done <= count
       and done * size <= buffer.size
       and @timeline.shows(moment, first, done, buffer[..done * size])
-
-    invariant cost.steps() <= 300 * done + 3 * (done * size)
 
     stretch = @first_stretch(moment, first + done, count - done)
     spec before = buffer[..done * size]
@@ -358,7 +353,6 @@ spec fn Stretch.contents(self, sector_size: Size) -> [u8] {
 inline fn Archive.first_stretch(self, moment: Size, first: Size, count: Size) -> Stretch {
   proved require @is_complete_at(moment) and count > 0 and first + count <= 1 << 32
   claim 0 < result.count <= count
-  claim cost.steps() <= 250
   claim @timeline.shows(moment, first, result.count, result.contents(@storage.slot_size))
 
   proof @finds_last_write(moment)

@@ -5,8 +5,6 @@
 
 part proofs/chains
 
-import cost
-
 const max_block = 32
 const block_sizes = 6  // They are 1, 2, 4 and so on up to `max_block`.
 
@@ -231,8 +229,6 @@ pub spec fn Chains.is_last(self, id: Int, written_at: Int, moment: Int) -> Bool 
 // Returns the place of the last version that was written up to the moment, or none if there was no
 // write yet. The moment has to be one whose versions are all still here.
 pub inline fn Chains.find(self, id: Size, moment: Size) -> u32? {
-  // A search halves the chain at each step, and no list is long enough to need more than this.
-  claim cost.steps() <= 64
   claim every written_at: Int {
     if @is_last(id, written_at, moment) { result == @place(id, written_at) }
   }

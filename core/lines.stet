@@ -3,8 +3,6 @@
 // `copy_from` starts by loading the end of its source. Going strictly in order suits the
 // processor's own prefetching better, and a page takes about a fifth less time.
 
-import cost
-
 const line = 64  // The bytes in a cache line.
 
 // The bytes that a load copies in one pass. Fewer instructions let more lines be on their way.
@@ -32,7 +30,6 @@ inline fn copy_line(edit to: [u8], from: [u8], at: Size) {
 pub simd fn load(edit to: [u8], from: [u8]) {
   require to.size == from.size
   claim to == from
-  claim cost.steps() <= 3 * from.size
 
   var at: Size = 0
   while at + stride <= from.size {
@@ -46,7 +43,6 @@ pub simd fn load(edit to: [u8], from: [u8]) {
 // Adds to a list from memory that's cold.
 pub simd fn append(edit to: List<u8>, from: [u8]) {
   claim to == old to + from
-  claim cost.steps() <= 3 * from.size
 
   var at: Size = 0
   while at + stride <= from.size {

@@ -1,6 +1,5 @@
-// Times a look at the past on a disk with a short history and on one with 1,000 times as much. The
-// claims limit a read's steps. This also covers opening the view and being told that a moment is
-// lost, and it goes by the clock.
+// Times a look at the past on a disk with a short history, and on one with 1,000 times as much. A
+// look asks for a moment that may be lost, opens a view, and reads it in both ways.
 import rewind { Device, Layout, Lost }
 
 const page = 8
@@ -25,7 +24,7 @@ fn disk_with_history(versions: Int) -> Device {
 
 // Returns the best of several tries, since other work on the machine can only slow one down.
 fn time_looks(versions: Int) -> Duration {
-  var disk = disk_with_history(versions), best = 1h, lost = 0
+  var disk = disk_with_history(versions), buffer = [u8(0); 2 * page], best = 1h, lost = 0
   for _ in 0..10 {
     start = Clock.monotonic()
     for look in 1..=looks {
@@ -37,6 +36,11 @@ fn time_looks(versions: Int) -> Duration {
       bytes = disk.read_view(view, 0, 2 * page)
       if bytes[0] != u8.wrap((view.moment - 1) / 2) or bytes[page] != u8.wrap(view.moment / 2 - 1) {
         panic("moment {view.moment} doesn't read as it should")
+      }
+
+      disk.read_view_into(view, 0, edit buffer)
+      if buffer[..] != bytes[..] {
+        panic("moment {view.moment} reads differently into a buffer")
       }
 
       disk.close_view(view)
