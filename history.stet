@@ -37,7 +37,6 @@ pub fn Device.moments(self) -> List<Size> {
   unthinned = @retention.unthinned_from()
   var moments: List<Size> = [0], moment = @retention.first_from(1)
   while moment < unthinned {
-    invariant moment <= unthinned and @retention.remains(moment)
     invariant every each: Size { moments.has(each) == (each < moment and @remains(each)) }
 
     moments.push(moment)

@@ -159,12 +159,10 @@ pub fn Device.write(edit self, first: Int, contents: [u8]) -> ignorable Size
 
   // Thinning stopped short of the recent writes, so the present is still there to build on.
   spec since = @recent.next_since(count)
-  prove since <= @now
   prove @retention.unthinned_from() <= max(1, since)
   prove @retention.remains(@now) and @archive.is_complete_at(@now)
   proof extends_truth(@archive.timeline, Write { first, count, contents })
   @recent.add(count)
-  prove @recent.since == since
   @now += 1
   @archive.store_run(@now, first, count, contents, edit @retention)
   @now

@@ -23,12 +23,6 @@ pub spec fn sum_from(sizes: [Size], moment: Int) -> Int {
   if 0 <= moment <= sizes.size { sizes[moment..].sum() } else { 0 }
 }
 
-// The earlier the moment, the more has been written since.
-pub proof fn sums_fall(sizes: [Size], moment: Int) {
-  require moment <= sizes.size
-  claim every earlier in 0..=moment { sum_from(sizes, earlier) >= sum_from(sizes, moment) }
-}
-
 // The earliest moment since which the writes would fit, with one more of this size.
 pub spec fn Recent.next_since(self, size: Size) -> Int {
   opaque
@@ -59,7 +53,6 @@ pub fn Recent.since_after(self, size: Size) -> Size {
     expired += 1
   }
 
-  proof sums_fall(@all_sizes, @since + expired - 1)
   @since + expired
 }
 

@@ -92,11 +92,8 @@ pub proof fn Timeline.shows_one_thing(self, moment: Int, first: Int, count: Int,
 
   prove every at in 0..a.size { a[at] == b[at] } by {
     spec number = at / @sector_size
-    prove 0 <= number < count
     prove sector_in(a, (first + number) - first, @sector_size)
       == sector_in(b, (first + number) - first, @sector_size)
-    prove a[at] == sector_in(a, number, @sector_size)[at % @sector_size]
-    prove b[at] == sector_in(b, number, @sector_size)[at % @sector_size]
   }
 }
 
@@ -118,6 +115,4 @@ pub proof fn Timeline.shows_a_write(
   claim next.shows(next.now(), write.first, write.count, write.contents)
   claim next.shows(moment, first, count, bytes)
   claim if moment == @now() and is_apart { next.shows(next.now(), first, count, bytes) }
-
-  @goes_on(write)
 }

@@ -26,7 +26,6 @@ proof fn next_mark(moment: Size, level: Level) {
   claim every other in moment..mark { level_of(other) < level }
 
   level_divides(mark, level)
-  prove every other in moment..mark { level_of(other) < level }
 }
 
 // Rounding down gives the last moment that's on this level or above, or else 0.
@@ -37,7 +36,6 @@ proof fn last_mark(moment: Size, level: Level) {
   claim 0 <= mark <= moment and (mark == 0 or level_of(mark) >= level)
   claim every other in mark + 1..=moment { level_of(other) < level }
 
-  if mark > 0 { level_divides(mark, level) }
   prove every other in mark + 1..=moment { level_of(other) < level } by {
     level_divides(other, level)
   }
