@@ -54,3 +54,16 @@ test "a view's reads are checked like the disk's" {
   expect disk.read_view_into(view, first, edit buffer[..0]) fails OutOfRange { first, .. }
   expect disk.read_view_into(view, 0, edit buffer) fails PartialSector { size: 100, .. }
 }
+
+test "another disk's view can't be read here, and closing it lets go of nothing" {
+  var live = small_disk(), mirror = small_disk(), buffer = [u8(0); 1]
+  live.write(0, "a")
+  mirror.write(0, "b")
+  (theirs, ours) = (live.open_view(1), mirror.open_view(1))
+  expect mirror.read_view(theirs, 0) fails ViewNotOpen { moment: 1 }
+  expect mirror.read_view_into(theirs, 0, edit buffer) fails ViewNotOpen { moment: 1 }
+  expect mirror.close_view(theirs) fails ViewNotOpen { moment: 1 }
+
+  for _ in 0..100 { mirror.write(0, "x") }
+  expect mirror.read_view(ours, 0) == ['b'] and live.read_view(theirs, 0) == ['a']
+}
