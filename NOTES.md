@@ -23,5 +23,6 @@
 ## Other rules that a user would notice
 - An empty write succeeds and makes no moment. A write of unchanged bytes does make one.
 - A bookmark's name can be any text, and one that's in use is refused until it's removed.
+- A view is refused with `ViewNotOpen` by every disk but the one that opened it.
 - A view that was opened from a bookmark stays open when the bookmark is removed.
 - Moment 0 always remains, so `Lost.before` may name the blank disk.

@@ -2,7 +2,8 @@
 A block device, on simulated storage, that can show you the disk as it stood at a past moment. It
 keeps every recent write, and thins older history to wider intervals to stay within its space.
 
-Add it to a Stet project with `stet add path/to/this/folder ops/rewind`, and then:
+Add it to a Stet project with `stet add path/to/this/folder ops/rewind`. Put `may use Random` below
+its entry in package.stet, since each disk draws an id that tells its views from another's. Then:
 
 ```stet
 import ops/rewind { Device, Layout }

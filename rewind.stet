@@ -7,6 +7,7 @@ pub module
 
 part bookmarks, failures, history, rules, views
 
+import clock
 import ./core/archive { Archive, extends_truth, is_true }
 import ./core/index { Index, Retired }
 import ./core/recent { Recent, sum_from }
@@ -34,6 +35,8 @@ pub unique type Device {
   pub readonly sector_size: Size,
   // The present moment.
   pub readonly now: Size = 0,
+  // Tells this disk's views from another's.
+  id: Int,
   archive: Archive,
   recent: Recent,
   retention: Retention = Retention.new(),
@@ -41,7 +44,7 @@ pub unique type Device {
   views_opened: Size = 0,
   bookmarked: Map<Text, Size> = Map(),
 }
-  claim every view in @views { view.serial < @views_opened }
+  claim every view in @views { view.disk == @id and view.serial < @views_opened }
   // A moment is pinned once for each of its views and bookmarks.
   claim every moment: Size {
     @retention.pins.holders(moment)
@@ -66,7 +69,8 @@ pub unique type Device {
   claim every at, write in @archive.timeline.writes { @recent.all_sizes.get(at) == write.count }
   claim @retention.unthinned_from() <= max(1, @recent.since)
   claim every method {
-    @sectors == old @sectors
+    @id == old @id
+      and @sectors == old @sectors
       and @sector_size == old @sector_size
       and @recent_limit() == (old self).recent_limit()
   }
@@ -74,7 +78,7 @@ pub unique type Device {
   claim every method except [write] { @now == old @now and identical(@archive, old @archive) }
 
 // Makes a disk whose sectors are all zeros.
-pub fn Device.new(layout: Layout) -> Device fails BadLayout {
+pub fn Device.new(layout: Layout) -> Device fails BadLayout uses Random.bytes {
   claim succeeds
     == (layout.sectors >= 1
       and layout.sector_size >= 1
@@ -103,6 +107,7 @@ pub fn Device.new(layout: Layout) -> Device fails BadLayout {
   Device {
     sectors,
     sector_size,
+    id: clock.random_id(Int.max_value()),
     archive: Archive.new(sectors, spare, sector_size),
     recent: Recent.new(recent),
   }

@@ -50,6 +50,13 @@ pub proof fn Device.keeps_what_is_held(self) {
   claim every _, moment in @bookmarked { @remains(moment) }
 }
 
+// No view is open on two disks, unless they drew the same id.
+pub proof fn Device.shares_no_view(self, other: Device) {
+  claim every view: View {
+    if @is_open(view) and other.is_open(view) { @id == other.id }
+  }
+}
+
 // One can go back to just before the last write, and past as many as fit in the recent limit.
 pub proof fn Device.keeps_recent_writes(self, moment: Size) {
   require 0 <= moment <= @now

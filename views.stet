@@ -1,9 +1,9 @@
 // Read-only views of past moments.
 part of rewind
 
-// A handle for an open view. Once the view is closed, every copy of its handle is refused. Use it
-// only with the disk that opened it.
-pub type View { pub readonly moment: Size, serial: Size }
+// A handle for an open view. Any other disk refuses it, and once the view is closed, every copy of
+// its handle is refused.
+pub type View { pub readonly moment: Size, disk: Int, serial: Size }
 
 View is Equal
 
@@ -27,7 +27,7 @@ fn Device.new_view(edit self, moment: Size) -> View {
     and @has_kept_all_but(none, old self)
   claim identical(@bookmarked, old @bookmarked)
 
-  view = View { moment, serial: @views_opened }
+  view = View { moment, disk: @id, serial: @views_opened }
   @views_opened += 1
   @views.add(view)
   @retention.pin(moment)
