@@ -74,6 +74,12 @@ pub unique type Device {
       and @sector_size == old @sector_size
       and @recent_limit() == (old self).recent_limit()
   }
+  // A closed view's handle never works again, so it can't read or close a later view.
+  claim every method {
+    every view: View {
+      if (old self).has_closed(view) { @has_closed(view) }
+    }
+  }
   // Only a write changes what's stored.
   claim every method except [write] { @now == old @now and identical(@archive, old @archive) }
 

@@ -16,6 +16,11 @@ spec fn Device.recent_limit(self) -> Int { @recent.limit }
 
 spec fn Device.is_open(self, view: View) -> Bool { @views.has(view) }
 
+// Whether this disk opened the view, and has closed it since.
+spec fn Device.has_closed(self, view: View) -> Bool {
+  view.disk == @id and view.serial < @views_opened and not @is_open(view)
+}
+
 // Whether this is a new view, and the others are as they were.
 spec fn Device.has_opened(self, view: View, before: Device) -> Bool {
   not before.is_open(view)

@@ -36,6 +36,7 @@ fn Device.new_view(edit self, moment: Size) -> View {
 
 pub fn Device.close_view(edit self, view: View) fails ViewNotOpen {
   claim succeeds == (old self).is_open(view) and @has_kept_all_but(view.moment, old self)
+  claim if succeeds { @has_closed(view) } else { identical(self, old self) }
   claim every each: View {
     @is_open(each) == ((old self).is_open(each) and each != view)
   }
