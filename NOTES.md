@@ -6,6 +6,15 @@
 - **How recent is "recent"?** The caller says, in sectors written, since that is what takes space.
 - **What gives way when bookmarks and views fill the space?** The spec lets neither them nor the
   recent writes go, so the new write is refused.
+- **May thinning drop more than a write needs?** It does, since it widens a whole interval at once.
+  With 1,024 sectors written in turn and 2,100 spare, write 3,125 loses moments 1 to 2,047 and
+  leaves about half of the spare unused, where losing moment 1 would have done. Smaller steps could
+  keep more history, but the intervals would no longer be regular.
+- **Should `Full` name a size that would fit?** `available` is the room for the write that was
+  refused. With a bookmark or a view, a write of that size can be refused too. The alternative is to
+  search for the largest write that fits, at each refusal.
+- **Must writes be quick too?** The spec asks that only of reads. So a write may pass over every
+  version that bookmarks and views hold, in the cases that README.md lists under Speed.
 - **Must the disk outlive the program?** We took "simulated storage" to be memory. Nothing is saved.
 - **Does "appends" forbid reusing space?** We took it to mean that a write never lands on a version
   that is still needed. Once the log reaches its end, it goes on in the slots that thinning frees.

@@ -27,7 +27,7 @@ A *moment* is a count of writes: 0 is the blank disk, and `disk.now` is the pres
 
 | Call | What it does |
 |-|-|
-| `Device.new(layout)` | Makes a disk of zeros. It reserves `sectors + spare` sectors of memory, and the program stops if the machine can't give that. |
+| `Device.new(layout)` | Makes a disk of zeros. It reserves `sectors + spare` sectors of memory and more for the indexes, and the program stops if the machine can't give that. |
 | `write(first, bytes)` | Writes one or more whole sectors as a single moment, and returns that moment. |
 | `read(first, count = 1)` | Returns sectors as they are now. `read_into(first, edit buffer)` fills your buffer. |
 | `open_view(moment)` | Opens a read-only view. If the moment was thinned away, it fails with `Lost`, whose `before` and `after` are the nearest that remain. |
@@ -47,9 +47,11 @@ failures.stet has each reason that a call can be refused.
 - **Older moments, as space allows.** Nothing is thinned until storage is full. Then every 2nd moment
   is kept, further back every 4th, and so on, and if that isn't enough, the oldest go. A moment costs
   a sector for each one that has changed by the next, so scattered writes leave few old moments.
+  An interval is widened all at once, so one small write can lose thousands of older moments.
 
 If the first two leave no room, a write fails with `Full` until a view is closed or a bookmark is
-removed. With none of those, a write of up to `spare` sectors always fits.
+removed. With none of those, a write of up to `spare` sectors always fits. A larger one may never
+fit, since it's stored beside what it replaces.
 
 ## Speed
 The disk is divided into *pages*, which are aligned runs of eight sectors. Each page has its own list
@@ -72,9 +74,15 @@ sector. These were the means:
 | Read the present | 0.06 µs | 0.24 µs | 0.02 µs |
 | Read from 8 million writes ago | 0.07 µs | 0.35 µs | 0.09 µs |
 
-There the indexes took about 90 bytes for each stored sector, on top of the storage. A single write
-can take much longer than the mean: one that had to pass over 2 million bookmarked versions took 40
-to 70 ms.
+There the indexes took about 90 bytes for each stored sector, on top of the storage. Under a load
+whose busy sectors kept moving, they leveled off at about 300.
+
+A single write can take much longer than the mean: one that had to pass over 2 million bookmarked
+versions took 40 to 70 ms. That can happen again and again in two cases:
+- While the disk is full, a refused write passes over them again if any view or bookmark has come or
+  gone since the last one. So may one of another size.
+- If bookmarks that hold the same versions are removed newest first, with writes in between, each
+  removal costs another pass. Oldest first, it doesn't.
 
 package.counts holds branch counts from the database's load, which only affect speed. After changing
 the busiest code, take them again with
@@ -88,6 +96,8 @@ Proved, for any layout and any sequence of calls:
   its buffer isn't whole sectors.
 - **The moment of an open view or a bookmark remains,** with every version that it shows. No slot of
   storage or block of the index ever has two owners.
+- **A closed view's handle never works again,** and no view is open on two disks that have different
+  ids. The ids are drawn at random from 2^63, and that they differ is only tested.
 - **Recent writes remain.** You can open the moment before the last write, and any moment since
   which no more than `Layout.recent` sectors have been written.
 - **`open_view` accepts exactly the moments that `moments()` lists.** For any other past moment, it
@@ -105,7 +115,7 @@ Where the proofs stop:
   arithmetic that the compiler couldn't prove safe are checked at run time. So are the package's own
   `panic` lines, such as that a version is removed only once, and that no read meets a removed one.
 - Once the free slots have run out, they show that thinning is safe, but not that it frees all that
-  it could, or drops no more than it has to.
+  it could, or which older moments it keeps. It often drops more than the write needs.
 
 Only tested:
 - That a write fails with `Full` only when views, bookmarks and recent writes leave no room, what

@@ -69,3 +69,22 @@ test "each refusal reports the room that there is at that time" {
   expect disk.write(0, "wxyz") fails Full { needed: 4, available: 3 }
   expect disk.write(0, "xyz") == 5
 }
+
+// These last two are the examples for open questions in NOTES.md.
+test "one step of thinning can drop far more than the write needs" {
+  var disk = Device.new(Layout { sectors: 1024, spare: 2100, sector_size: 1 })
+  for _ in 0..3124 { disk.write(disk.now % 1024, "x") }
+  expect disk.moments().size == 3125
+
+  disk.write(disk.now % 1024, "x")
+  expect disk.open_view(2047) fails Lost { moment: 2047, before: 0, after: 2048 }
+}
+
+test "a smaller write can find less room, since it leaves more writes recent" {
+  var disk = Device.new(Layout { sectors: 4, spare: 4, sector_size: 1, recent: 4 })
+  disk.add_bookmark("start", disk.write(0, "abcd"))
+  disk.write(0, "xx")
+  disk.write(0, "yy")
+  expect disk.write(0, "zzzz") fails Full { needed: 4, available: 2 }
+  expect disk.write(0, "zz") fails Full { needed: 2, available: 0 }
+}
