@@ -1,33 +1,25 @@
 # Notes
 
 ## Open questions about the spec
-- **Is a moment a time of day?** We took it to be a count of writes, since "one write earlier" has
-  to be exact and two writes can share a clock reading. The package reads no clock.
-- **How recent is "recent"?** The caller says, in sectors written, since that is what takes space.
-- **What gives way when bookmarks and views fill the space?** The spec lets neither them nor the
-  recent writes go, so the new write is refused.
-- **May thinning drop more than a write needs?** It does, since it widens a whole interval at once.
-  With 1,024 sectors written in turn and 2,100 spare, write 3,125 loses moments 1 to 2,047 and
-  leaves about half of the spare unused, where losing moment 1 would have done. Smaller steps could
-  keep more history, but the intervals would no longer be regular.
-- **Should `Full` name a size that would fit?** `available` is the room for the write that was
-  refused. With a bookmark or a view, a write of that size can be refused too. The alternative is to
-  search for the largest write that fits, at each refusal.
-- **Must writes be quick too?** The spec asks that only of reads. So a write may pass over every
-  version that bookmarks and views hold, in the cases that README.md lists under Speed.
-- **Must the disk outlive the program?** We took "simulated storage" to be memory. Nothing is saved.
-- **Does "appends" forbid reusing space?** We took it to mean that a write never lands on a version
-  that is still needed. Once the log reaches its end, it goes on in the slots that thinning frees.
+None. The owner has agreed with the answer to each earlier one, and those are under Decided.
 
 ## Rules that must always hold
-1. A view shows exactly the writes made up to its moment, whatever is written later.
+1. A view shows exactly the writes and restores made up to its moment, whatever is done later.
 2. Thinning never removes a version that a bookmark or an open view needs.
-3. I can go back to just before any recent write, and always to just before the last one.
+3. I can go back to just before any recent write or restore, and always to just before the last one.
 4. If I ask for a lost moment, I'm refused and told the nearest ones that remain on each side.
-5. The disk stays within its space. It gives up history only when that space runs out, and keeps
-   older history at wider intervals.
-6. A write is made whole or not at all, and one that is refused costs me no history.
-7. Reading the past stays quick, however many writes have been made since.
+5. The disk stays within its space, and restoring again and again doesn't make its memory grow
+   without end. It gives up history only for those two reasons, and keeps older history at wider
+   intervals.
+6. A write or a restore is made whole or not at all, and one that is refused costs me no history.
+7. Reading the past stays quick, however many writes and restores have been made since.
+8. I can always put the disk back to any moment that remains, exactly and in one step, however full
+   it is.
+9. What was put back stays exact for as long as any remaining moment shows it, whatever is later
+   written, thinned, closed or removed.
+10. The list of differences never leaves out a sector whose bytes differ.
+11. A sector's stored contents count once against the space, however many moments show them, and
+    their room can be used again once no remaining moment shows them.
 
 ## Other rules that a user would notice
 - An empty write succeeds and makes no moment. A write of unchanged bytes does make one.
@@ -35,3 +27,21 @@
 - A view is refused with `ViewNotOpen` by every disk but the one that opened it.
 - A view that was opened from a bookmark stays open when the bookmark is removed.
 - Moment 0 always remains, so `Lost.before` may name the blank disk.
+- If a restore's moment and its run are both bad, the moment is reported, even if the run is empty.
+- In `changes`, a restore is an entry of its own, even one that makes the sector unwritten. The write
+  that it put back leaves the list once its own moments are lost, though its bytes are still shown.
+
+### Decided by the owner
+- **A moment is a count of writes and restores,** and not a time of day. The package reads no clock.
+- **The caller says how recent "recent" is,** in sectors written or restored.
+- **When bookmarks, views and recent writes fill the space, the new write is refused.**
+- **Thinning may drop more than a write needs,** since it widens a whole interval at once. With 1,024
+  sectors written in turn and 2,100 spare, write 3,125 loses moments 1 to 2,047.
+- **`Full.available` is the room for the write that was refused.** With a bookmark or a view, a write
+  of that size can be refused too.
+- **Only reads have to be quick.** A write may pass over every version that bookmarks and views hold,
+  in the cases that README.md lists under Speed.
+- **The disk doesn't outlive the program.** Its simulated storage is memory, and nothing is saved.
+- **Space is used again.** A write never lands on a version that is still needed, but once the log
+  reaches its end, it goes on in the slots that thinning frees.
+- **Each disk draws a random id,** which tells its views from another's.
