@@ -5,7 +5,7 @@
 
 pub module
 
-part bookmarks, failures, history, rules, views
+part bookmarks, failures, history, restore, rules, views
 
 import clock
 import ./core/archive { Archive, extends_truth, is_true }

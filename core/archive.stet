@@ -7,6 +7,7 @@ import ./index { Index, Retired }
 import ./lines
 import ./retention { Retention, batch }
 import ./sectors { blank_sectors, sector_in, slicing }
+import ./space { Slot }
 import ./storage { Storage, page_sectors }
 import ./timeline { Timeline, Write }
 
@@ -380,4 +381,19 @@ inline fn Archive.first_stretch(self, moment: Size, first: Size, count: Size) ->
 fn Archive.look_ahead(self, page: Size, moment: Size) {
   @index.prefetch_search(page + 3, moment)
   if @index.page_at(page + 1, moment) is :whole(place) { @storage.prefetch_page(place) }
+}
+
+// Whether two moments show different writes to a sector. Each write to it that's still stored has
+// one slot, which no other has.
+pub fn Archive.differs(self, sector: Size, a: Size, b: Size) -> Bool {
+  @slot_at(sector, a) != @slot_at(sector, b)
+}
+
+// Returns none if the sector was blank then. The moment's versions all have to be here.
+fn Archive.slot_at(self, sector: Size, moment: Size) -> Slot? {
+  match @index.page_at(sector / page_sectors, moment) {
+    :blank => none
+    :whole(place) => @storage.slot_in(place, sector % page_sectors)
+    :split => @index.sector_at(sector, moment)
+  }
 }

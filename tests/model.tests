@@ -1,7 +1,7 @@
 // Compares the device with a model that keeps a whole copy of the disk for every moment. The model
 // doesn't say which moments thinning picks, only what it may and may not do.
 import random
-import rewind { Change, Device, Full, Layout, Lost, View }
+import rewind { Change, Device, Full, Layout, Lost, Run, View }
 
 // A sector holds the moment of its last write and then its own address, so no two are alike.
 const sector_size = 3
@@ -73,6 +73,18 @@ fn Model.changes(self, sector: Int) -> List<Change> {
   changes
 }
 
+fn Model.differences(self, a: Int, b: Int) -> List<Run> {
+  differs = List.filled_by(@sectors, sector => @disks[a][sector] != @disks[b][sector])
+  var runs = List<Run>()
+  for first in 0..@sectors {
+    if differs[first] and (first == 0 or not differs[first - 1]) {
+      runs.push(Run { first, count: differs[first..].find(false) else (@sectors - first) })
+    }
+  }
+
+  runs
+}
+
 fn Model.write(edit self, edit disk: Device, first: Int, count: Int) {
   moment = @now() + 1
   bytes = List.filled_by(count, offset => contents(first + offset, moment)).flatten()
@@ -123,8 +135,12 @@ fn Model.check(self, edit disk: Device) {
       view = disk.open_view(moment)
       expect disk.read_view(view, 0, @sectors) == @bytes_at(moment)
       disk.close_view(view)
+      for other in [@now(), @moments[moment % @moments.size]] {
+        expect disk.differences(moment, other) == @differences(moment, other)
+      }
     } else {
       expect disk.open_view(moment) fails Lost { moment, before, after }
+      expect disk.differences(@now(), moment) fails Lost { moment, before, after }
     }
   }
 }
