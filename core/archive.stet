@@ -275,7 +275,7 @@ fn Archive.remove(edit self, version: Retired) {
     }
   }
 
-  place = @index.remove(version)
+  place = @index.remove(version) else return
   match version.track {
     :page(page) => {
       prove every offset in 0..page_sectors {

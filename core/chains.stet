@@ -11,25 +11,37 @@ const block_sizes = 6  // They are 1, 2, 4 and so on up to `max_block`.
 // Up to this many versions are searched in a line.
 const few = 16
 
-// `number` counts the writes, from 1. `place` is a page's place in storage, or a sector's slot.
+// `number` counts the writes, from 1. `place` is a page's place in storage, or a sector's slot. A
+// blank version makes its sectors unwritten again, and has no place.
 pub data Version {
   written_at: Size = 0,
   number: Size = 0,
   place: u32 = 0,
+  is_blank: Bool = false,
   is_removed: Bool = false,
 }
 
-// The first three fields are the latest version, whose number is 0 until there has been a write.
+pub inline fn Version.stored(self) -> u32? {
+  if @is_blank { none } else { @place }
+}
+
+// Where a version is stored, which is nowhere if it's blank.
+pub spec data Place { stored: u32? }
+
+// What a chain's latest version is. A split chain has handed it on to the ones that inherit it.
+type Head = stored | blank | split
+
+// The first four fields are the latest version, whose number is 0 until there has been a write.
 // The older ones are `blocks[start..start + size]`, or `long[start]` if the chain is long. This is
 // laid out to fill half of a cache line.
 type Chain {
   written_at: Size = 0,
   number: Size = 0,
   place: u32 = 0,
+  head: Head = :stored,
   size: u8 = 0,
   block_size: u8 = 0,
   is_long: Bool = false,
-  is_split: Bool = false,
   start: Size = 0,
 }
 
@@ -84,10 +96,10 @@ pub type Chains {
   claim every method { @count() == (old self).count() }
 
 // The place of the version that was written at exactly this moment, if the chain has it.
-pub spec fn Chains.place(self, id: Int, written_at: Int) -> u32? {
+pub spec fn Chains.place(self, id: Int, written_at: Int) -> Place? {
   chain = try @chains.get(id)
   if written_at == chain.written_at and chain.number > 0 {
-    chain.place
+    Place { stored: if chain.head is :blank { none } else { some(chain.place) } }
   } else {
     place_in(@replaced(id), written_at)
   }
@@ -96,7 +108,7 @@ pub spec fn Chains.place(self, id: Int, written_at: Int) -> u32? {
 // When the latest version was written, or 0 if there's none.
 pub spec fn Chains.last_write(self, id: Int) -> Int { @chains.get(id)?.written_at else 0 }
 
-pub spec fn Chains.has_ended(self, id: Int) -> Bool { @chains.get(id)?.is_split else false }
+pub spec fn Chains.has_ended(self, id: Int) -> Bool { @chains.get(id)?.head == :split }
 
 // No version is later than the latest, and that one is always there.
 pub proof fn Chains.ends_at_last_write(self, id: Int) {
@@ -136,20 +148,26 @@ pub fn Chains.count(self) -> Size { @chains.size }
 pub fn Chains.inherit(edit self, id: Size, latest: Version) {
   proved require (latest.number == 0) == (latest.written_at == 0)
   claim @differs_only_in(id, old self) and @last_write(id) == latest.written_at
+  claim not @has_ended(id)
   claim every moment: Int {
     @place(id, moment)
-      == if moment == latest.written_at and moment > 0 { some(latest.place) } else { none }
+      == if moment == latest.written_at and moment > 0 {
+        some(Place { stored: latest.stored() })
+      } else {
+        none
+      }
   }
 
-  @chains[id] = Chain { written_at: latest.written_at, number: latest.number, place: latest.place }
+  Version { written_at, number, place, is_blank, .. } = latest
+  @chains[id] = Chain { written_at, number, place, head: if is_blank { :blank } else { :stored } }
 }
 
 pub inline fn Chains.latest(self, id: Size) -> Version {
   claim result.written_at == @last_write(id) and (result.number == 0) == (result.written_at == 0)
-  claim result.number == 0 or @place(id, result.written_at) == result.place
+  claim result.number == 0 or @place(id, result.written_at) == Place { stored: result.stored() }
 
-  Chain { written_at, number, place, .. } = @chains[id]
-  Version { written_at, number, place }
+  Chain { written_at, number, place, head, .. } = @chains[id]
+  Version { written_at, number, place, is_blank: head is :blank }
 }
 
 // Ends a chain, whose latest version lives on in the ones that inherit it.
@@ -157,10 +175,13 @@ pub fn Chains.split(edit self, id: Size) {
   claim every each: Int {
     @has_ended(each) == ((old self).has_ended(each) or each == id)
       and @last_write(each) == (old self).last_write(each)
-      and every moment: Int { @place(each, moment) == (old self).place(each, moment) }
+      and every moment: Int {
+        each == id and moment == @last_write(id)
+          or @place(each, moment) == (old self).place(each, moment)
+      }
   }
 
-  @chains[id].is_split = true
+  @chains[id].head = :split
 }
 
 pub spec fn Chains.differs_only_in(self, id: Int, before: Chains) -> Bool {
@@ -173,7 +194,7 @@ pub spec fn Chains.differs_only_in(self, id: Int, before: Chains) -> Bool {
   }
 }
 
-pub inline fn Chains.is_split(self, id: Size) -> Bool { @chains[id].is_split }
+pub inline fn Chains.is_split(self, id: Size) -> Bool { @chains[id].head is :split }
 
 // Returns the versions that have been replaced, oldest first. Some may be marked as removed.
 pub inline fn Chains.older(self, id: Size) -> [Version] {
@@ -183,20 +204,33 @@ pub inline fn Chains.older(self, id: Size) -> [Version] {
   if is_long { @long[start].older } else { @blocks[start..start + size] }
 }
 
-// Adds a chain's newest version, and returns when the one that it replaces was written.
-pub fn Chains.add(edit self, id: Size, written_at: Size, place: u32) -> Size? {
+// Adds a chain's newest version, which is blank if it has no place, and returns when the one that
+// it replaces was written.
+pub fn Chains.add(edit self, id: Size, written_at: Size, place: u32?) -> Size? {
   spec last = (old self).last_write(id)
-  proved require written_at > last
+  proved require written_at > last and not @has_ended(id)
   claim result == if last > 0 { some(last) } else { none }
   claim @differs_only_in(id, old self) and @has_ended(id) == (old self).has_ended(id)
   claim @last_write(id) == written_at
   claim every moment: Int {
     @place(id, moment)
-      == if moment == written_at { some(place) } else { (old self).place(id, moment) }
+      == if moment == written_at {
+        some(Place { stored: place })
+      } else {
+        (old self).place(id, moment)
+      }
   }
 
   replaced = @latest(id)
-  @chains[id] = Chain { ..@chains[id], written_at, number: replaced.number + 1, place }
+  head: Head = if place is none { :blank } else { :stored }
+  @chains[id] = Chain {
+    ..@chains[id],
+    written_at,
+    number: replaced.number + 1,
+    place: place else 0,
+    head,
+  }
+
   if replaced.number == 0 { return none }
 
   if not @chains[id].is_long and @chains[id].size == @chains[id].block_size { @grow(id) }
@@ -226,28 +260,31 @@ pub spec fn Chains.is_last(self, id: Int, written_at: Int, moment: Int) -> Bool 
     }
 }
 
-// Returns the place of the last version that was written up to the moment, or none if there was no
-// write yet. The moment has to be one whose versions are all still here.
+// Returns the place of the last version that was written up to the moment, or none if it's blank or
+// there was no write yet. The moment has to be one whose versions are all still here.
 pub inline fn Chains.find(self, id: Size, moment: Size) -> u32? {
   claim every written_at: Int {
-    if @is_last(id, written_at, moment) { result == @place(id, written_at) }
+    if @is_last(id, written_at, moment) {
+      result == (@place(id, written_at) else Place { stored: none }).stored
+    }
   }
 
   latest = @latest(id)
   if latest.written_at <= moment {
-    return if latest.number > 0 { latest.place } else { none }
+    return if latest.number > 0 { latest.stored() } else { none }
   }
 
   older = @older(id)
   proof finding(older, latest.written_at)
   version = older[try position(older, moment)]
   if version.is_removed { panic("a retained moment's versions are never removed") }
-  version.place
+  version.stored()
 }
 
-// Forgets a version that has been replaced, and returns its place.
-pub fn Chains.remove(edit self, id: Size, written_at: Size) -> u32 {
-  claim (old self).place(id, written_at) == result and written_at < @last_write(id)
+// Forgets a version that has been replaced, and returns its place unless it was blank.
+pub fn Chains.remove(edit self, id: Size, written_at: Size) -> u32? {
+  claim (old self).place(id, written_at) == Place { stored: result }
+    and written_at < @last_write(id)
   claim @differs_only_in(id, old self) and @has_ended(id) == (old self).has_ended(id)
   claim @last_write(id) == (old self).last_write(id)
   claim every moment: Int {
@@ -273,7 +310,7 @@ pub fn Chains.remove(edit self, id: Size, written_at: Size) -> u32 {
     if size - 1 == block_size / 4 { @move_block(id, (size - 1) * 2) }
   }
 
-  version.place
+  version.stored()
 }
 
 fn Chains.remove_from_long(edit self, id: Size, at: Size) {

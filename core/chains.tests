@@ -13,7 +13,7 @@ fn Subject.add(edit self, edit chains: Chains, id: Size) {
 fn Subject.remove(edit self, edit chains: Chains, id: Size, pick: Int) {
   if @retired.is_empty() { return }
   written_at = @retired.remove(pick % @retired.size)
-  expect Int(chains.remove(id, written_at)) == written_at
+  expect chains.remove(id, written_at) == u32(written_at)
 }
 
 fn Subject.check(self, chains: Chains, id: Size) {

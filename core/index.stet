@@ -4,7 +4,7 @@
 // only a part splits it for good, and gives each of its sectors a chain that starts from the page's
 // latest version. The page's older versions stay where they are.
 
-import ./chains { Chains, Version }
+import ./chains { Chains, Place, Version }
 import ./space { Slot }
 import ./storage { Location, PagePlace, page_sectors }
 
@@ -41,6 +41,7 @@ pub type Index { pages: Chains, sectors: Chains }
       @sectors.last_write(sector) == 0
     }
   }
+  claim every sector: Int { not @sectors.has_ended(sector) }
 
 pub spec fn Index.is_split(self, page: Int) -> Bool { @pages.has_ended(page) }
 
@@ -58,10 +59,23 @@ pub spec fn Index.location(self, sector: Size, written_at: Int) -> Location? {
   opaque
   page = sector / page_sectors
   if @is_split(page) and written_at >= @whole_write(page) {
-    :slot(try @sectors.place(sector, written_at))
+    in_slot((try @sectors.place(sector, written_at)).stored)
   } else {
-    :page(try @pages.place(page, written_at), sector % page_sectors)
+    in_page((try @pages.place(page, written_at)).stored, sector)
   }
+}
+
+spec fn in_slot(slot: Slot?) -> Location {
+  if slot is some(at) { :slot(at) } else { :blank }
+}
+
+spec fn in_page(place: PagePlace?, sector: Size) -> Location {
+  if place is some(at) { :page(at, sector % page_sectors) } else { :blank }
+}
+
+// Whether a sector's version is a blank one. Every sector has one of those at 0.
+pub spec fn Index.is_blank(self, sector: Size, written_at: Int) -> Bool {
+  written_at == 0 or @location(sector, written_at) == :blank
 }
 
 // Whether the index has a sector's version of `written_at`, and knows of no later write to it up to
@@ -76,7 +90,7 @@ pub spec fn Index.is_last(self, sector: Size, written_at: Int, moment: Int) -> B
 }
 
 // Whether the only change is a new latest version of each sector in the track.
-pub spec fn Index.has_added(self, before: Index, track: Track, now: Size, place: u32) -> Bool {
+pub spec fn Index.has_added(self, before: Index, track: Track, now: Size, place: u32?) -> Bool {
   every sector: Size {
     @last_write(sector) == (if track.covers(sector) { now } else { before.last_write(sector) })
       and every moment: Int {
@@ -97,8 +111,8 @@ pub spec fn Index.has_same_pages(self, before: Index) -> Bool {
 }
 
 // Where one of a track's sectors is, in a version that has this place.
-pub spec fn Track.location(self, sector: Size, place: u32) -> Location {
-  if self is :page(_) { :page(place, sector % page_sectors) } else { :slot(place) }
+pub spec fn Track.location(self, sector: Size, place: u32?) -> Location {
+  if self is :page(_) { in_page(place, sector) } else { in_slot(place) }
 }
 
 // No version is later than a sector's last write, and that one is always there.
@@ -127,14 +141,17 @@ pub fn Index.new(sectors: Size, spare: Size) -> Index {
 
 pub inline fn Index.page(self, page: Size) -> Page {
   claim match result {
-    :blank => not @is_split(page) and @whole_write(page) == 0
-    :whole(place) => not @is_split(page) and @pages.place(page, @whole_write(page)) == place
+    :blank => not @is_split(page)
+      and (@whole_write(page) == 0
+        or @pages.place(page, @whole_write(page)) == Place { stored: none })
+    :whole(place) => not @is_split(page)
+      and @pages.place(page, @whole_write(page)) == Place { stored: place }
     :split => @is_split(page)
   }
 
   latest = @pages.latest(page)
   if @pages.is_split(page) { return :split }
-  if latest.number > 0 { :whole(latest.place) } else { :blank }
+  if latest.number > 0 and not latest.is_blank { :whole(latest.place) } else { :blank }
 }
 
 // The moment has to be one whose versions are all still here.
@@ -144,7 +161,7 @@ pub inline fn Index.page_at(self, page: Size, moment: Size) -> Page {
     every written_at: Int {
       if sector / page_sectors == page and @is_last(sector, written_at, moment) {
         match result {
-          :blank => written_at == 0
+          :blank => @is_blank(sector, written_at)
           :whole(place) => @location(sector, written_at) == :page(place, sector % page_sectors)
           :split => true
         }
@@ -156,7 +173,7 @@ pub inline fn Index.page_at(self, page: Size, moment: Size) -> Page {
   if @pages.find(page, moment) is some(place) { :whole(place) } else { :blank }
 }
 
-// Returns none if the sector was still blank then.
+// Returns none if the sector was blank then.
 pub inline fn Index.sector_at(self, sector: Size, moment: Size) -> Slot? {
   proved require @is_split(sector / page_sectors) and moment >= @whole_write(sector / page_sectors)
   claim every written_at: Int {
@@ -164,7 +181,7 @@ pub inline fn Index.sector_at(self, sector: Size, moment: Size) -> Slot? {
       if result is some(slot) {
         @location(sector, written_at) == :slot(slot)
       } else {
-        written_at == 0
+        @is_blank(sector, written_at)
       }
     }
   }
@@ -172,8 +189,9 @@ pub inline fn Index.sector_at(self, sector: Size, moment: Size) -> Slot? {
   @sectors.find(sector, moment)
 }
 
-// Records the newest version of a page that isn't split, and returns the one that it replaces.
-pub fn Index.add_page(edit self, page: Size, now: Size, place: PagePlace) -> Retired? {
+// Records the newest version of a page that isn't split, and returns the one that it replaces. A
+// version with no place is blank.
+pub fn Index.add_page(edit self, page: Size, now: Size, place: PagePlace?) -> Retired? {
   spec last = (old self).whole_write(page)
   proved require page < 1 << 32 and not @is_split(page) and now > last
   claim @has_added(old self, :page(u32(page)), now, place)
@@ -196,7 +214,7 @@ pub fn Index.add_page(edit self, page: Size, now: Size, place: PagePlace) -> Ret
 }
 
 // Records the newest version of a split page's sector, and returns the one that it replaces.
-pub fn Index.add_sector(edit self, sector: Size, now: Size, slot: Slot) -> Retired? {
+pub fn Index.add_sector(edit self, sector: Size, now: Size, slot: Slot?) -> Retired? {
   spec last = (old self).last_write(sector)
   proved require sector < 1 << 32 and @is_split(sector / page_sectors) and now > last
   claim @has_added(old self, :sector(u32(sector)), now, slot) and @has_same_pages(old self)
@@ -213,7 +231,7 @@ pub fn Index.add_sector(edit self, sector: Size, now: Size, slot: Slot) -> Retir
   Retired { track: :sector(u32(sector)), written_at, replaced_at: now }
 }
 
-// Splits a page whose latest version is in these slots.
+// Splits a page whose latest version is in these slots, unless it's blank.
 pub fn Index.split(edit self, page: Size, slots: [Slot; page_sectors]) {
   spec last = (old self).whole_write(page)
   proved require not @is_split(page)
@@ -225,21 +243,31 @@ pub fn Index.split(edit self, page: Size, slots: [Slot; page_sectors]) {
   claim every sector: Size {
     @last_write(sector) == (old self).last_write(sector) and every moment: Int {
       @location(sector, moment)
-        == if sector / page_sectors == page and moment == last and last > 0 {
-          some(:slot(slots[sector % page_sectors]))
-        } else {
-          (old self).location(sector, moment)
-        }
+        == if sector / page_sectors == page
+            and moment == last
+            and not (old self).is_blank(sector, last) {
+              some(:slot(slots[sector % page_sectors]))
+            } else {
+              (old self).location(sector, moment)
+            }
     }
   }
 
   proof @pages.ends_at_last_write(page)
+  spec is_blank = @pages.latest(page).is_blank
   for offset, slot in slots {
+    invariant every sector: Int { not @sectors.has_ended(sector) }
     invariant every sector: Int {
       if page * page_sectors <= sector < page * page_sectors + offset {
         @sectors.last_write(sector) == last and every moment: Int {
           @sectors.place(sector, moment)
-            == if moment == last and last > 0 { some(slots[sector % page_sectors]) } else { none }
+            == if moment == last and last > 0 {
+              some(Place {
+                stored: if is_blank { none } else { some(slots[sector % page_sectors]) },
+              })
+            } else {
+              none
+            }
         }
       } else {
         @sectors.last_write(sector) == (old @sectors).last_write(sector) and every moment: Int {
@@ -299,8 +327,8 @@ pub fn Index.prefetch_removals(self, versions: [Retired]) {
   }
 }
 
-// Forgets a version, and returns the page's place or the sector's slot.
-pub fn Index.remove(edit self, version: Retired) -> u32 {
+// Forgets a version, and returns the page's place or the sector's slot, unless it was blank.
+pub fn Index.remove(edit self, version: Retired) -> u32? {
   claim @has_same_pages(old self)
   claim every sector: Size {
     @last_write(sector) == (old self).last_write(sector) and every moment: Int {

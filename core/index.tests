@@ -22,3 +22,26 @@ test "a blank page splits into blank sectors" {
   expect index.sector_at(8, 0) is none and index.sector_at(9, 1) is none
   expect index.versions(8).size == 1 and index.versions(9).is_empty()
 }
+
+test "a blank version hides the one before it, as the latest and once it's replaced" {
+  var index = Index.new(8, 24)
+  _ = index.add_page(0, 1, 0)
+  _ = index.add_page(0, 2, none)
+  expect index.page(0) == :blank
+  blank = index.add_page(0, 3, 0) else panic("the blank version is replaced")
+  expect [1, 2, 3].map(moment => index.page_at(0, moment)) == [:whole(0), :blank, :whole(0)]
+  expect index.remove(blank) is none
+}
+
+test "a page that's blank again splits into blank sectors, which keep its count of writes" {
+  var index = Index.new(8, 24)
+  _ = index.add_page(0, 1, 70)
+  _ = index.add_page(0, 2, none)
+  index.split(0, [0; 8])
+  expect index.add_sector(3, 3, 0) == Retired { track: :sector(3), written_at: 2, replaced_at: 3 }
+  _ = index.add_sector(3, 4, none)
+
+  expect index.page_at(0, 1) == :whole(70) and index.sector_at(4, 4) is none
+  expect [2, 3, 4].map(moment => index.sector_at(3, moment)) == [none, 0, none]
+  expect index.versions(3).map(version => version.number) == [1, 2, 3, 4]
+}

@@ -18,8 +18,8 @@ pub type PagePlace = u32
 
 pub type Offset = Int where 0 <= it < page_sectors
 
-// Where one version of a sector is: in a slot of its own, or in a page.
-pub spec type Location = slot(Slot) | page(PagePlace, Offset)
+// Where one version of a sector is: in a slot of its own, in a page, or nowhere if it's blank.
+pub spec type Location = slot(Slot) | page(PagePlace, Offset) | blank
 
 const head_start = 512  // The bytes of a frame that are worth prefetching.
 
@@ -80,11 +80,13 @@ spec fn Storage.is_used(self, at: Location) -> Bool {
   match at {
     :slot(slot) => @single_slots.has(slot)
     :page(place, _) => @pages.has(place)
+    :blank => false
   }
 }
 
 pub spec fn Storage.slot_of(self, at: Location) -> Int {
   match at {
+    :blank => -1
     :slot(slot) => slot
     :page(place, offset) => {
       if @scattered.get(place - @frames) is some(slots) {
@@ -246,6 +248,7 @@ pub fn Storage.split_page(edit self, place: PagePlace) -> [Slot; page_sectors] {
   claim every at: Location {
     match at {
       :slot(slot) => result.has(slot) or @holding(at) == (old self).holding(at)
+      :blank => true
       :page(each, _) => @holding(at) == if each == place { none } else { (old self).holding(at) }
     }
   }

@@ -54,7 +54,7 @@ spec fn Chains.has_same_head(self, id: Int, before: Chains) -> Bool {
     and now.written_at == was.written_at
     and now.number == was.number
     and now.place == was.place
-    and now.is_split == was.is_split
+    and now.head == was.head
 }
 
 spec fn Chains.has_same_others(self, id: Int, before: Chains) -> Bool {
@@ -85,11 +85,12 @@ spec fn is_in_order(versions: [Version], latest: Int) -> Bool {
   }
 }
 
-spec fn place_in(versions: [Version], written_at: Int) -> u32? {
+spec fn place_in(versions: [Version], written_at: Int) -> Place? {
   opaque
-  versions.first_where(
-    version => version.written_at == written_at and not version.is_removed
-  )?.place
+  found =
+    try versions.first_where(version => version.written_at == written_at and not version.is_removed)
+
+  Place { stored: found.stored() }
 }
 
 spec fn lacks_only(after: [Version], before: [Version], written_at: Int) -> Bool {
@@ -104,7 +105,7 @@ proof fn finding(versions: [Version], latest: Int) {
   claim every version in versions {
     0 < version.written_at < latest
       and place_in(versions, version.written_at)
-        == if version.is_removed { none } else { some(version.place) }
+        == if version.is_removed { none } else { some(Place { stored: version.stored() }) }
   }
 
   claim every moment: Int {
@@ -117,7 +118,11 @@ proof fn appending(versions: [Version], last: Version, latest: Int) {
   claim is_in_order(versions + [last], latest)
   claim every moment: Int {
     place_in(versions + [last], moment)
-      == if moment == last.written_at { some(last.place) } else { place_in(versions, moment) }
+      == if moment == last.written_at {
+        some(Place { stored: last.stored() })
+      } else {
+        place_in(versions, moment)
+      }
   }
 }
 
