@@ -1,4 +1,4 @@
-// Compares two moments.
+// Compares two moments, and puts the disk back to one.
 part of rewind
 
 // Some sectors in a row.
@@ -24,4 +24,25 @@ fn Device.differences_in(self, a: Size, b: Size, first: Size, count: Size) -> Li
   }
 
   runs
+}
+
+// Makes the present show what a moment shows, in one run or by default on the whole disk, and
+// returns the moment that this makes. If nothing there differs, it makes none. It stores nothing,
+// so it works on a disk that's full.
+pub fn Device.restore(edit self, moment: Int, run: Run? = none) -> ignorable Size
+    fails Lost | NoSuchMoment | OutOfRange {
+  Run { first, count } = (run else Run { first: 0, count: @sectors })
+  @check_retained(moment)
+  @check_range(first, count)
+  changed = @differences_in(moment, @now, first, count)
+  if changed.is_empty() { return @now }
+
+  @recent.add(changed.sum(each => each.count))
+  @now += 1
+  for each in changed {
+    @archive.restore_run(@now, moment, each.first, each.count, edit @retention)
+  }
+
+  @retention.forget_shortfalls()
+  @now
 }

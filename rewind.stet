@@ -1,7 +1,7 @@
 // A block device that keeps every recent write, and can show the disk as it stood at a past moment.
 //
 // A moment is a count of writes. Moment 0 is the blank disk, and moment n is the disk just after
-// its nth write.
+// its nth write. A restore counts as a write.
 
 pub module
 
@@ -80,8 +80,10 @@ pub unique type Device {
       if (old self).has_closed(view) { @has_closed(view) }
     }
   }
-  // Only a write changes what's stored.
-  claim every method except [write] { @now == old @now and identical(@archive, old @archive) }
+  // Only a write or a restore changes what's stored.
+  claim every method except [write, restore] {
+    @now == old @now and identical(@archive, old @archive)
+  }
 
 // Makes a disk whose sectors are all zeros.
 pub fn Device.new(layout: Layout) -> Device fails BadLayout uses Random.bytes {
@@ -226,7 +228,7 @@ fn make_room(
   free = archive.free_slots()
   if count <= free { return }
 
-  found = retention.reclaim(count - free, recent.since_after(count), now)
+  found = retention.reclaim(archive, count - free, recent.since_after(count), now)
   if free + found < count { fail Full { needed: count, available: free + found } }
   archive.remove_all(retention.unneeded)
 }

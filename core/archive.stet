@@ -1,19 +1,23 @@
 // The versions that are stored: the index that finds them, and the storage that holds their bytes.
 // Runs of sectors are read and written a page at a time.
 
-part proofs/archive
+part proofs/archive, restoring
 
 import ./index { Index, Retired }
 import ./lines
 import ./retention { Retention, batch }
 import ./sectors { blank_sectors, sector_in, slicing }
+import ./shares { Shares }
 import ./space { Slot }
-import ./storage { Storage, page_sectors }
+import ./storage { PagePlace, Storage, page_sectors }
 import ./timeline { Timeline, Write }
 
 pub type Archive {
   pub readonly index: Index,
   storage: Storage,
+  shares: Shares = Shares.new(),
+  // Until there has been a restore, no version is blank or shares a slot.
+  has_restored: Bool = false,
   pub readonly timeline: ProofOnly<Timeline>,
 }
   claim @timeline.sector_size == @storage.slot_size
@@ -247,7 +251,22 @@ fn Archive.split(edit self, page: Size) {
   }
 }
 
-// Removes versions from the index, and frees their slots.
+// Returns how many slots would be freed by removing a version, after the ones that have been
+// counted already. `given_up` says how many of those have each slot that's shared.
+pub fn Archive.count_freed(self, version: Retired, edit given_up: Map<Slot, Size>) -> Size {
+  if not @has_restored { return version.slots() }
+
+  var freed: Size = 0
+  for offset in 0..version.slots() {
+    slot = @slot_at(version.track.first_sector() + offset, version.written_at) else continue
+    gone = given_up.get(slot) else 0
+    if gone < @shares.others_in(slot) { given_up[slot] = gone + 1 } else { freed += 1 }
+  }
+
+  freed
+}
+
+// Removes versions from the index, and frees the slots that no other version shares.
 pub fn Archive.remove_all(edit self, versions: [Retired]) {
   proved require every version in versions { is_true(version, @timeline) }
   claim before Index.remove(_, version) { versions.has(version) }
@@ -284,11 +303,14 @@ fn Archive.remove(edit self, version: Retired) {
       }
 
       prove (old @index).location(page * page_sectors, version.written_at) == :page(place, 0)
-      @storage.release_page(place)
+      if not @has_restored { return @storage.release_page(place) }
+      for slot in @storage.split_page(place) {
+        if @shares.remove(slot) { @storage.release_sector(slot) }
+      }
     }
     :sector(sector) => {
       prove (old @index).location(sector, version.written_at) == :slot(place)
-      @storage.release_sector(place)
+      if @shares.remove(place) { @storage.release_sector(place) }
     }
   }
 }
@@ -384,7 +406,7 @@ fn Archive.look_ahead(self, page: Size, moment: Size) {
 }
 
 // Whether two moments show different writes to a sector. Each write to it that's still stored has
-// one slot, which no other has.
+// a slot of its own, which its restored versions share.
 pub fn Archive.differs(self, sector: Size, a: Size, b: Size) -> Bool {
   @slot_at(sector, a) != @slot_at(sector, b)
 }

@@ -18,6 +18,13 @@ pub spec fn Track.covers(self, sector: Int) -> Bool {
   }
 }
 
+pub fn Track.first_sector(self) -> Size {
+  match self {
+    :page(page) => Int(page) * page_sectors
+    :sector(sector) => sector
+  }
+}
+
 // A version that a later write has replaced. It shows in the moments `written_at..replaced_at`.
 pub data Retired { track: Track, written_at: Size, replaced_at: Size }
 

@@ -4,10 +4,12 @@
 // The grid drops that moment after the version's others, so in each queue the versions fall out of
 // use in the order they arrived. Choosing one to free only takes a look at each queue's head.
 
+import ./archive { Archive }
 import ./grid { Grid, Level, top_level }
 import ./index { Retired }
 import ./pins { Pins }
 import ./queues { Queues, is_within }
+import ./space { Slot }
 
 // Versions are given up this many at a time, if there are enough, so that the cache misses of
 // removing them overlap.
@@ -145,10 +147,16 @@ pub fn Retention.retire(edit self, version: Retired) {
   @queues.push_back(version)
 }
 
-// Thins the history before `since` until the versions in `wanted` slots are of no use, and leaves
-// those in `unneeded`. If that many can't be had, it changes nothing. It returns how many slots it
-// found.
-pub fn Retention.reclaim(edit self, wanted: Size, since: Size, now: Size) -> Size {
+// Thins the history before `since` until `wanted` of the archive's slots hold only versions that
+// are of no use, and leaves those in `unneeded`. If that many can't be had, it changes nothing. It
+// returns how many slots it found.
+pub fn Retention.reclaim(
+  edit self,
+  archive: Archive,
+  wanted: Size,
+  since: Size,
+  now: Size,
+) -> Size {
   claim if result < wanted { identical(@grid, old @grid) }
   claim if result >= wanted {
     every version in @unneeded { not (old @pins).needs(version) }
@@ -169,7 +177,7 @@ pub fn Retention.reclaim(edit self, wanted: Size, since: Size, now: Size) -> Siz
 
   grid_before = @grid
   @taken.clear()
-  var found: Size = 0, level: Level = 0
+  var found: Size = 0, level: Level = 0, given_up = Map<Slot, Size>()
   while found < wanted or @taken.size < batch {
     invariant every taken in @taken { taken.holder is not none or not @pins.needs(taken.version) }
     invariant every taken in @taken {
@@ -194,7 +202,7 @@ pub fn Retention.reclaim(edit self, wanted: Size, since: Size, now: Size) -> Siz
 
     version = @queues.pop_front(level)
     holder = @pins.holder(version)
-    if holder is none { found += version.slots() }
+    if holder is none { found += archive.count_freed(version, edit given_up) }
     @taken.push(Taken { version, holder })
   }
 
@@ -214,6 +222,9 @@ pub fn Retention.reclaim(edit self, wanted: Size, since: Size, now: Size) -> Siz
 
   found
 }
+
+// A restore can put back what thinning had counted on freeing.
+pub fn Retention.forget_shortfalls(edit self) { @shortfalls.clear() }
 
 // Drops enough moments that some queue's head is unused, and returns its level. It returns none if
 // no moment can go.

@@ -12,7 +12,7 @@ type Model {
   sectors: Int,
   capacity: Int,
   recent: Int,
-  // For each moment, the moment at which each sector was last written, or 0 if it's blank.
+  // For each moment, the moment of the write that each sector shows, or 0 if it's blank.
   disks: List<List<Int>>,
   // The moments that remained after the last step.
   moments: List<Int> = [0],
@@ -46,11 +46,16 @@ fn Model.pinned(self) -> List<Int> {
   @views.map(view => Int(view.moment)) + @bookmarks.map(((_, moment)) => moment)
 }
 
+// Whether the write or restore that made a moment changed a sector.
+fn Model.has_changed(self, sector: Int, moment: Int) -> Bool {
+  @disks[moment][sector] != @disks[moment - 1][sector]
+}
+
 // The moments that a write of `count` sectors has to leave.
 fn Model.protected(self, count: Int) -> List<Int> {
   var moments = @pinned() + [@now()], total = count
   for moment in reverse 1..@disks.size {
-    total += @disks[moment].count(written_at => written_at == moment)
+    for sector in 0..@sectors { total += Int(@has_changed(sector, moment)) }
     if total > @recent { break }
     moments.push(moment - 1)
   }
@@ -61,8 +66,10 @@ fn Model.protected(self, count: Int) -> List<Int> {
 fn Model.changes(self, sector: Int) -> List<Change> {
   var changes = List<Change>(), lost_before = 0
   for written_at in 1..@disks.size {
-    if @disks[written_at][sector] != written_at { continue }
-    if @moments.first_where(moment => @disks[moment][sector] == written_at) is some(visible_at) {
+    if not @has_changed(sector, written_at) { continue }
+    var end = written_at + 1
+    while end <= @now() and not @has_changed(sector, end) { end += 1 }
+    if @moments.first_where(moment => written_at <= moment < end) is some(visible_at) {
       changes.push(Change { written_at, visible_at, lost_before })
       lost_before = 0
     } else {
@@ -109,6 +116,19 @@ fn Model.write(edit self, edit disk: Device, first: Int, count: Int) {
   if @space_for(unthinned) <= @capacity { expect @moments == unthinned }
 }
 
+fn Model.restore(edit self, edit disk: Device, moment: Int, run: Run?) {
+  Run { first, count } = (run else Run { first: 0, count: @sectors })
+  var next = copy @disks[@now()]
+  next[first..first + count].copy_from(@disks[moment][first..first + count])
+  if next != @disks[@now()] {
+    @disks.push(next)
+    @moments.push(@now())
+  }
+
+  expect disk.restore(moment, run) == @now()
+  expect moments_of(disk) == @moments
+}
+
 // Letting go of a moment can lose that moment, and no other.
 fn Model.release(edit self, disk: Device, moment: Int) {
   remaining = moments_of(disk)
@@ -146,7 +166,15 @@ fn Model.check(self, edit disk: Device) {
 }
 
 // Each number picks one of the choices that there are at that point.
-type Step = write(u8, u8) | write_pages(u8, u8) | open(u8) | close(u8) | mark(u8) | unmark(u8)
+type Step =
+  | write(u8, u8)
+  | write_pages(u8, u8)
+  | open(u8)
+  | close(u8)
+  | mark(u8)
+  | unmark(u8)
+  | restore(u8)
+  | restore_run(u8, u8, u8)
 
 fn Model.take_step(edit self, edit disk: Device, step: Step) {
   match step {
@@ -157,6 +185,12 @@ fn Model.take_step(edit self, edit disk: Device, step: Step) {
     :write_pages(where_from, size) => {
       first = Int(where_from) % @sectors.ceil_div(page) * page
       @write(edit disk, first, min(page * (1 + Int(size) % 3), @sectors - first))
+    }
+    :restore(pick) => @restore(edit disk, @moments[Int(pick) % @moments.size], none)
+    :restore_run(pick, where_from, size) => {
+      first = Int(where_from) % @sectors
+      run = Run { first, count: Int(size) % (@sectors - first + 1) }
+      @restore(edit disk, @moments[Int(pick) % @moments.size], run)
     }
     :open(pick) => @views.push(disk.open_view(@moments[Int(pick) % @moments.size]))
     :close(pick) => if not @views.is_empty() {
@@ -243,6 +277,28 @@ test "a disk of several pages agrees with the model over a long life" (seed: u32
       9..=17 => :write_pages(pick, 0)
       18..=23 if at >= 120 => :write(pick, u8(rng.below(12)))
       else => :write(pick % (2 * page), 0)
+    }
+  })
+
+  compare(sectors, spare, rng.below(spare + 1), steps, 40)
+}
+
+// Some lives keep to whole pages until late on, so that pages are shared before they're split.
+test "the device agrees with the model over a long life of restores" (seed: u32) {
+  var rng = random.new(seed)
+  (sectors, spare, whole_until) = (1 + rng.below(44), 1 + rng.below(96), rng.below(120))
+  steps = List.filled_by(160, at => {
+    (pick, first, size) = (u8(rng.below(256)), u8(rng.below(sectors)), u8(rng.below(12)))
+    match rng.below(30) {
+      0 => Step.open(pick)
+      1 => :mark(pick)
+      2 | 3 => :close(pick)
+      4 | 5 => :unmark(pick)
+      6..=11 => :restore(pick)
+      12..=14 if at >= whole_until => :restore_run(pick, first, size)
+      15..=18 if at >= whole_until => :write(first, size / 4)
+      12..=15 => :restore_run(pick, first / page * page, page)
+      else => :write_pages(pick, size / 10)
     }
   })
 
