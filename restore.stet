@@ -43,6 +43,7 @@ pub fn Device.restore(edit self, moment: Int, run: Run? = none) -> ignorable Siz
     @archive.restore_run(@now, moment, each.first, each.count, edit @retention)
   }
 
-  @retention.forget_shortfalls()
+  @retention.trim(@history_limit, @recent.since, @now)
+  @archive.remove_all(@retention.unneeded)
   @now
 }

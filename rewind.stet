@@ -18,6 +18,10 @@ import ./core/timeline { Timeline, Write }
 const max_slots = 1 << 32  // A slot's number is a u32.
 const max_bytes = 1 << 48  // No list can be longer.
 
+// Restores take no storage, so their history is limited to this many versions for each of its
+// slots. Writes alone never reach one for each slot, and nor do the recent writes and restores.
+const history_per_slot = 4
+
 pub data Layout {
   // The number of sectors that callers can address.
   sectors: Int,
@@ -37,6 +41,8 @@ pub unique type Device {
   pub readonly now: Size = 0,
   // Tells this disk's views from another's.
   id: Int,
+  // A restore thins history if it holds more replaced versions of sectors than this.
+  history_limit: Size,
   archive: Archive,
   recent: Recent,
   retention: Retention = Retention.new(),
@@ -116,6 +122,7 @@ pub fn Device.new(layout: Layout) -> Device fails BadLayout uses Random.bytes {
     sectors,
     sector_size,
     id: clock.random_id(Int.max_value()),
+    history_limit: history_per_slot * capacity,
     archive: Archive.new(sectors, spare, sector_size),
     recent: Recent.new(recent),
   }

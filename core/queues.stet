@@ -11,6 +11,8 @@ pub type Queues {
   by_level: List<Queue<Retired>> = [],
   // When each queue's first version was replaced. Thinning scans these, often at every write.
   pub readonly ends: List<Int> = [],
+  // The number of sectors in all of the queued versions.
+  pub readonly sectors: Size = 0,
 }
   claim @ends.size == @by_level.size
   claim every level, queue in @by_level {
@@ -41,6 +43,7 @@ pub fn Queues.push_back(edit self, version: Retired) {
 
   level = @level_for(version)
   @by_level[level].push_back(version)
+  @sectors += version.slots()
   if @ends[level] == no_end { @ends[level] = version.replaced_at }
 }
 
@@ -49,6 +52,7 @@ pub fn Queues.push_front(edit self, version: Retired) {
 
   level = @level_for(version)
   @by_level[level].push_front(version)
+  @sectors += version.slots()
   @ends[level] = version.replaced_at
 }
 
@@ -59,6 +63,7 @@ pub fn Queues.pop_front(edit self, level: Level) -> Retired {
   claim every each: Retired { (old self).has(each) == (@has(each) or each == result) }
 
   version = @by_level[level].pop_front() else panic("only a queue that has an end is popped")
+  @sectors -= version.slots()
   @ends[level] = @by_level[level].first()?.replaced_at else no_end
   version
 }

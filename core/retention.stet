@@ -24,7 +24,7 @@ pub type Retention {
   shortfalls: Map<Size, Size> = Map(),
   // Scratch space for `reclaim`, which is kept so that a write needn't allocate it.
   taken: List<Taken> = [],
-  // The versions that the last successful `reclaim` gave up, for its caller to free.
+  // The versions that the last successful `reclaim` or `trim` gave up, for its caller to free.
   pub readonly unneeded: List<Retired> = [],
 }
 
@@ -223,8 +223,24 @@ pub fn Retention.reclaim(
   found
 }
 
-// A restore can put back what thinning had counted on freeing.
-pub fn Retention.forget_shortfalls(edit self) { @shortfalls.clear() }
+// Follows a restore. It thins the history before `since` until the versions that are waiting cover
+// at most `limit` sectors, and leaves the ones that it gives up in `unneeded`.
+pub fn Retention.trim(edit self, limit: Size, since: Size, now: Size) {
+  // The restore may have put back what those counted on freeing.
+  @shortfalls.clear()
+
+  @unneeded.clear()
+  while @queues.sectors > limit {
+    level =
+      @unused_level() else @thin(since, now) else panic("the recent writes are within the limit")
+    version = @queues.pop_front(level)
+    if @pins.holder(version) is some(holder) {
+      @pins.park(holder, version)
+    } else {
+      @unneeded.push(version)
+    }
+  }
+}
 
 // Drops enough moments that some queue's head is unused, and returns its level. It returns none if
 // no moment can go.

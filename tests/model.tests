@@ -51,6 +51,21 @@ fn Model.has_changed(self, sector: Int, moment: Int) -> Bool {
   @disks[moment][sector] != @disks[moment - 1][sector]
 }
 
+// How many versions of sectors these moments show that have since been replaced.
+fn Model.replaced_in(self, moments: [Int]) -> Int {
+  var count = 0
+  for sector in 0..@sectors {
+    var written_at = 0
+    for moment in 1..=@now() {
+      if not @has_changed(sector, moment) { continue }
+      if written_at > 0 and moments.any(kept => written_at <= kept < moment) { count += 1 }
+      written_at = moment
+    }
+  }
+
+  count
+}
+
 // The moments that a write of `count` sectors has to leave.
 fn Model.protected(self, count: Int) -> List<Int> {
   var moments = @pinned() + [@now()], total = count
@@ -120,13 +135,23 @@ fn Model.restore(edit self, edit disk: Device, moment: Int, run: Run?) {
   Run { first, count } = (run else Run { first: 0, count: @sectors })
   var next = copy @disks[@now()]
   next[first..first + count].copy_from(@disks[moment][first..first + count])
-  if next != @disks[@now()] {
-    @disks.push(next)
-    @moments.push(@now())
+  var changed = 0
+  for sector, write in next { changed += Int(write != @disks[@now()][sector]) }
+  if changed == 0 {
+    expect disk.restore(moment, run) == @now() and moments_of(disk) == @moments
+    return
   }
 
+  protected = @protected(changed)
+  @disks.push(next)
   expect disk.restore(moment, run) == @now()
-  expect moments_of(disk) == @moments
+
+  unthinned = @moments + [@now()]
+  @moments = moments_of(disk)
+  expect protected.all(kept => @moments.has(kept)) and @moments.has(@now())
+  expect @moments.all(kept => unthinned.has(kept))
+  expect @replaced_in(@moments.filter(kept => not @pinned().has(kept))) <= 4 * @capacity
+  if @replaced_in(unthinned) <= 4 * @capacity { expect @moments == unthinned }
 }
 
 // Letting go of a moment can lose that moment, and no other.
@@ -303,6 +328,27 @@ test "the device agrees with the model over a long life of restores" (seed: u32)
   })
 
   compare(sectors, spare, rng.below(spare + 1), steps, 40)
+}
+
+// Writes are rare, so that it's the limit on restores that thins, and not the lack of room.
+test "the device agrees with the model when it's restored again and again" (seed: u32) {
+  var rng = random.new(seed)
+  (sectors, spare) = (1 + rng.below(20), 1 + rng.below(20))
+  steps = List.filled_by(150, at => {
+    (pick, first, size) = (u8(rng.below(256)), u8(rng.below(256)), u8(rng.below(256)))
+    match rng.below(40) {
+      _ if at < 4 => Step.write_pages(u8(at), 0)
+      0 => :open(pick)
+      1 => :mark(pick)
+      2 => :close(pick)
+      3 => :unmark(pick)
+      4 | 5 => :write_pages(pick, 0)
+      6..=9 => :restore_run(pick, first, size)
+      else => :restore(pick)
+    }
+  })
+
+  compare(sectors, spare, rng.below(spare + 1), steps, 50)
 }
 
 test "intervals only widen with age, and writes within spare always fit" (shape: Shape, seed: u32) {

@@ -114,3 +114,29 @@ test "a refusal doesn't count on room that a restore has since put back to use" 
   disk.restore(2, Run { first: 0, count: 1 })
   expect disk.write(0, "12345") fails Full { needed: 5, available: 3 }
 }
+
+// The storage has 2 slots, so history can hold 8 versions that have been replaced.
+fn restored_until(moment: Int) -> Device {
+  var disk = Device.new(Layout { sectors: 1, spare: 1, sector_size: 1, recent: 0 })
+  disk.write(0, "a")
+  disk.write(0, "b")
+  while disk.now < moment { disk.restore(disk.now - 1) }
+  disk
+}
+
+test "restores lose no moment until history passes its limit, and then the older ones are thinned" {
+  expect restored_until(9).moments() == [0, 1, 2, 3, 4, 5, 6, 7, 8, 9]
+  expect restored_until(10).moments() == [0, 2, 3, 4, 5, 6, 7, 8, 9, 10]
+  expect restored_until(10_000).moments().size <= 10
+}
+
+test "what only bookmarks hold is spared, and doesn't count toward the limit on restores" {
+  var disk = restored_until(2)
+  for _ in 0..100 { disk.add_bookmark("{disk.now}", disk.restore(disk.now - 1)) }
+  for _ in 0..1000 { disk.restore(disk.now - 1) }
+  for moment in 3..=102 {
+    expect shown(edit disk, moment) == if moment % 2 == 1 { "a" } else { "b" }
+  }
+
+  expect disk.moments().count(moment => moment > 102) == 9
+}
