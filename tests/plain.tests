@@ -4,10 +4,11 @@ import rewind { Change, Full }
 
 const levels = 24  // That's enough for any test's moments.
 
-type Version { written_at: Int, contents: List<u8> }
+// `write` is the moment of the write that it shows, which is earlier if a restore made it, or 0.
+type Version { written_at: Int, write: Int, contents: List<u8> }
 
 // A version that has been replaced. `level` is the highest among the moments that show it.
-type Replaced { written_at: Int, replaced_at: Int, level: Int }
+type Replaced { sector: Int, write: Int, written_at: Int, replaced_at: Int, level: Int }
 
 // Drops the moments before `end` on this level and the lower ones.
 type Cut { level: Int, end: Int }
@@ -17,7 +18,7 @@ pub type PlainDevice {
   capacity: Int,
   recent: Int,
   versions: List<List<Version>>,
-  // The number of sectors in each write.
+  // The number of sectors that each write or restore changed.
   sizes: List<Int> = [],
   // The replaced versions that may still take up space, in the order they were replaced.
   replaced: List<Replaced> = [],
@@ -51,8 +52,20 @@ fn PlainDevice.needs(self, version: Replaced, starts: [Int]) -> Bool {
 }
 
 fn PlainDevice.room(self, starts: [Int]) -> Int {
-  present = @versions.count(versions => not versions.is_empty())
-  @capacity - present - @replaced.count(version => @needs(version, starts))
+  // Each sector's writes are listed as often as they're shown, and then counted once.
+  var shown = @versions.map(versions => List.filled(1, versions.last()?.write else 0))
+  for version in @replaced {
+    if @needs(version, starts) { shown[version.sector].push(version.write) }
+  }
+
+  var room = @capacity
+  for edit writes in shown {
+    writes.sort()
+    writes.dedup()
+    room -= writes.count(write => write > 0)
+  }
+
+  room
 }
 
 // Returns the moment just before the oldest write that would be recent after one of this size.
@@ -86,21 +99,34 @@ fn PlainDevice.next_cut(self, starts: [Int], since: Int) -> Cut? {
   if best is none and oldest <= since { Cut { level: levels - 1, end: oldest } } else { best }
 }
 
+fn Cut.apply(self, edit starts: [Int; levels]) {
+  for level in 0..=@level { starts[level] = max(starts[level], @end) }
+
+  var oldest = starts[levels - 1]
+  while not is_kept(starts, oldest) { oldest += 1 }
+  for edit start in starts { start = max(start, oldest) }
+}
+
 fn PlainDevice.make_room(edit self, count: Int) {
   var starts = @starts
   while @room(starts) < count {
     cut = @next_cut(starts, @recent_since(count))
       else fail Full { needed: count, available: @room(starts) }
 
-    for level in 0..=cut.level { starts[level] = max(starts[level], cut.end) }
-
-    var oldest = starts[levels - 1]
-    while not is_kept(starts, oldest) { oldest += 1 }
-    for edit start in starts { start = max(start, oldest) }
+    cut.apply(edit starts)
   }
 
   @starts = starts
   @replaced = @replaced.filter(version => @needs(version, starts))
+}
+
+fn PlainDevice.add(edit self, sector: Int, take version: Version) {
+  if @versions[sector].last() is some(Version { written_at, write, .. }) {
+    level = highest_level(written_at, @now())
+    @replaced.push(Replaced { sector, write, written_at, replaced_at: @now(), level })
+  }
+
+  @versions[sector].push(version)
 }
 
 pub fn PlainDevice.write(edit self, first: Int, contents: [u8]) {
@@ -109,23 +135,39 @@ pub fn PlainDevice.write(edit self, first: Int, contents: [u8]) {
   @sizes.push(count)
   now = @now()
   for offset in 0..count {
-    if @versions[first + offset].last()?.written_at is some(written_at) {
-      level = highest_level(written_at, now)
-      @replaced.push(Replaced { written_at, replaced_at: now, level })
-    }
+    @add(first + offset, Version {
+      written_at: now,
+      write: now,
+      contents: contents.chunk(offset, @sector_size),
+    })
+  }
+}
 
-    version = Version { written_at: now, contents: contents.chunk(offset, @sector_size) }
-    @versions[first + offset].push(version)
+fn PlainDevice.version_at(self, sector: Int, moment: Int) -> Version {
+  @versions[sector].last_where(version => version.written_at <= moment)
+    else Version { written_at: 0, write: 0, contents: List.filled(@sector_size, u8(0)) }
+}
+
+pub fn PlainDevice.restore(edit self, moment: Int, first: Int, count: Int) {
+  changed = List
+    .filled_by(count, offset => first + offset)
+    .filter(sector => @version_at(sector, moment).write != @version_at(sector, @now()).write)
+  if changed.is_empty() { return }
+
+  since = @recent_since(changed.size)
+  @sizes.push(changed.size)
+  for sector in changed {
+    @add(sector, Version { ..@version_at(sector, moment), written_at: @now() })
+  }
+
+  while @replaced.count(version => version.is_on_grid(@starts)) > 4 * @capacity {
+    cut = @next_cut(@starts, since) else panic("the recent writes are within the limit")
+    cut.apply(edit @starts)
   }
 }
 
 pub fn PlainDevice.read(self, moment: Int, first: Int, count: Int) -> List<u8> {
-  @versions[first..first + count].flat_map(versions => {
-    match versions.last_where(version => version.written_at <= moment) {
-      some(version) => version.contents
-      none => List.filled(@sector_size, u8(0))
-    }
-  })
+  List.filled_by(count, offset => @version_at(first + offset, moment).contents).flatten()
 }
 
 pub fn PlainDevice.moments(self) -> List<Int> {

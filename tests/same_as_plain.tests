@@ -1,10 +1,17 @@
 // Compares every answer of the device with the plain version's, including which moments are
 // thinned.
 import random
-import rewind { Device, Full, Layout, Lost, View }
+import rewind { Device, Full, Layout, Lost, Run, View }
 import ./plain { PlainDevice }
 
-type Pair { disk: Device, plain: PlainDevice, rng: random.Rng, views: List<View> = [] }
+type Pair {
+  disk: Device,
+  plain: PlainDevice,
+  rng: random.Rng,
+  views: List<View> = [],
+  // How many of every 40 runs are restored, and not written.
+  restores: Int = 0,
+}
 
 fn Pair.new(sectors: Int, spare: Int, sector_size: Int, recent: Int, seed: u32) -> Pair {
   Pair {
@@ -22,6 +29,19 @@ fn Pair.write(edit self, first: Int, count: Int) {
   }
 
   expect @disk.write(first, contents) == @plain.now()
+}
+
+// Restores any moment that remains, in this run or else on the whole disk.
+fn Pair.restore(edit self, first: Int, count: Int) {
+  moments = @plain.moments()
+  moment = moments[@rng.below(moments.size)]
+  if @rng.below(4) == 0 {
+    @plain.restore(moment, 0, @disk.sectors)
+    expect @disk.restore(moment) == @plain.now()
+  } else {
+    @plain.restore(moment, first, count)
+    expect @disk.restore(moment, Run { first, count }) == @plain.now()
+  }
 }
 
 // Asks for any moment, and opens the nearest one if it's lost.
@@ -68,7 +88,7 @@ fn Pair.check(edit self) {
   }
 }
 
-// `pick_run` gives the first sector and the count for each write.
+// `pick_run` gives the first sector and the count for each write or restore.
 fn Pair.live(edit self, steps: Int, pick_run: fn(edit random.Rng) -> (Int, Int)) {
   for step in 1..=steps {
     match @rng.below(40) {
@@ -76,7 +96,11 @@ fn Pair.live(edit self, steps: Int, pick_run: fn(edit random.Rng) -> (Int, Int))
       1 | 2 => @close_view()
       else => {
         (first, count) = pick_run(edit @rng)
-        @write(first, count)
+        if @restores > 0 and @rng.below(40) < @restores {
+          @restore(first, count)
+        } else {
+          @write(first, count)
+        }
       }
     }
 
@@ -125,5 +149,20 @@ test "long runs on a larger disk give the plain version's answers" (seed: u32) {
   pair.live(60, (edit choices) => {
     first = choices.below(100)
     (first, if choices.below(3) == 0 { 400 + choices.below(100) } else { 1 + choices.below(9) })
+  })
+}
+
+// The single sectors break up the frames, so that some of the pages that get restored are
+// scattered.
+test "restores, few or many, give the plain version's answers" (seed: u32) {
+  var rng = random.new(seed)
+  spare = 8 + rng.below(100)
+  var pair = Pair.new(43, spare, 2, rng.below(spare + 1), seed)
+  pair.restores = [2, 10, 30, 38][rng.below(4)]
+  pair.live(400, (edit choices) => match choices.below(100) {
+    0 => (choices.below(40), 4)
+    1..=40 => (choices.below(16), 1)
+    41..=50 => (16, 27)
+    else => (16 + 8 * choices.below(3), 8)
   })
 }
