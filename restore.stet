@@ -1,29 +1,22 @@
 // Compares two moments, and puts the disk back to one.
 part of rewind
 
-// Some sectors in a row.
-pub data Run { first: Int, count: Int }
+// Some sectors in a row, as `Run { first, count }`.
+pub type Run = archive.Run
 
 // Lists the sectors in which two moments show different writes, even if the bytes are equal. The
 // runs are in ascending order, and no two of them touch.
 pub fn Device.differences(self, a: Int, b: Int) -> List<Run> fails Lost | NoSuchMoment {
+  claim succeeds == (@remains(a) and @remains(b))
+  claim if succeeds { are_differences(result, @timeline(), a, b, 0, @sectors) }
+
+  spec bad = if @remains(a) { b } else { a }
+  claim (fails NoSuchMoment) == not 0 <= bad <= @now
+  claim if fails Lost(lost) { lost.moment == bad and @has_lost(lost) }
+
   @check_retained(a)
   @check_retained(b)
-  @differences_in(a, b, 0, @sectors)
-}
-
-fn Device.differences_in(self, a: Size, b: Size, first: Size, count: Size) -> List<Run> {
-  var runs = List<Run>()
-  for sector in first..first + count {
-    if not @archive.differs(sector, a, b) { continue }
-    if edit runs.last() is some(run) and run.first + run.count == sector {
-      run.count += 1
-    } else {
-      runs.push(Run { first: sector, count: 1 })
-    }
-  }
-
-  runs
+  @archive.differences(a, b, 0, @sectors)
 }
 
 // Makes the present show what a moment shows, in one run or by default on the whole disk, and
@@ -31,19 +24,81 @@ fn Device.differences_in(self, a: Size, b: Size, first: Size, count: Size) -> Li
 // so it works on a disk that's full.
 pub fn Device.restore(edit self, moment: Int, run: Run? = none) -> ignorable Size
     fails Lost | NoSuchMoment | OutOfRange {
+  spec start = run?.first else 0
+  spec size = run?.count else (old @sectors)
+
+  // Only a bad moment or a bad run is refused, however full the disk is.
+  claim succeeds == ((old self).remains(moment) and (old self).has_run(start, size))
+  claim (fails NoSuchMoment) == not 0 <= moment <= old @now
+  claim (fails OutOfRange) == ((old self).remains(moment) and not (old self).has_run(start, size))
+  claim if fails Lost(lost) { lost.moment == moment and @has_lost(lost) }
+
+  // The timeline, which every read is held to, gains just the restores that change something.
+  spec changed = (old self).timeline().count_differences(moment, old @now, start, start + size)
+  claim if succeeds and changed > 0 {
+    @timeline() == (old self).timeline()
+      .then(:restore(Restore { first: start, count: size, moment, changed }))
+  } else {
+    identical(self, old self)
+  }
+
+  claim if succeeds { result == @now and @room() >= (old self).room() }
+  claim identical(@views, old @views) and identical(@bookmarked, old @bookmarked)
+
+  // Thinning never removes a version that an open view or a bookmark shows.
+  claim before Index.remove(_, version) {
+    (every view in old @views { not version.shows_at(view.moment) })
+      and every _, held in old @bookmarked { not version.shows_at(held) }
+  }
+
   Run { first, count } = (run else Run { first: 0, count: @sectors })
   @check_retained(moment)
   @check_range(first, count)
-  changed = @differences_in(moment, @now, first, count)
-  if changed.is_empty() { return @now }
+  proof @keeps_what_is_held()
+  runs = @archive.differences(moment, @now, first, count)
+  if runs.is_empty() { return @now }
 
-  @recent.add(changed.sum(each => each.count))
+  prove every view in @views { @retention.pins.has(view.moment) }
+  prove every _, held in @bookmarked { @retention.pins.has(held) }
+  spec step = Restore { first, count, moment, changed }
+  prove changed > 0
+  proof extends_truth(@archive.timeline, :restore(step))
+  @recent.add(runs.sum(each => each.count))
   @now += 1
-  for each in changed {
-    @archive.restore_run(@now, moment, each.first, each.count, edit @retention)
+  @archive.restore(@now, moment, runs, proof_only(step), edit @retention)
+  limit_history(edit @archive, edit @retention, @history_limit, @recent.since, @now)
+  @now
+}
+
+// Thins the moments before `since` until history is within its limit.
+fn limit_history(
+  edit archive: Archive,
+  edit retention: Retention,
+  limit: Size,
+  since: Size,
+  now: Size,
+) {
+  proved require every version: Retired {
+    if retention.holds(version) { is_true(version, archive.timeline) }
   }
 
-  @retention.trim(@history_limit, @recent.since, @now)
-  @archive.remove_all(@retention.unneeded)
-  @now
+  claim before Index.remove(_, version) { not (old retention).pins.needs(version) }
+  claim archive.timeline == (old archive).timeline and retention.holds_no_more_than(old retention)
+  claim every moment: Size {
+    retention.pins.holders(moment) == (old retention).pins.holders(moment)
+  }
+
+  // A moment that still remains has lost no version.
+  claim every moment: Size {
+    if retention.remains(moment) {
+      (old retention).remains(moment)
+        and (archive.is_complete_at(moment) or not (old archive).is_complete_at(moment))
+    }
+  }
+
+  claim archive.free_slots() >= (old archive).free_slots()
+  claim retention.unthinned_from() <= max((old retention).unthinned_from(), since)
+
+  retention.trim(limit, since, now)
+  archive.remove_all(retention.unneeded)
 }

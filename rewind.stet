@@ -8,12 +8,12 @@ pub module
 part bookmarks, failures, history, restore, rules, views
 
 import clock
-import ./core/archive { Archive, extends_truth, is_true }
+import ./core/archive { Archive, are_differences, extends_truth, is_true }
 import ./core/index { Index, Retired }
 import ./core/recent { Recent, sum_from }
 import ./core/retention { Retention }
 import ./core/storage { page_sectors }
-import ./core/timeline { Timeline, Write }
+import ./core/timeline { Restore, Timeline, Write }
 
 const max_slots = 1 << 32  // A slot's number is a u32.
 const max_bytes = 1 << 48  // No list can be longer.
@@ -72,7 +72,7 @@ pub unique type Device {
   }
   // Thinning hasn't reached the recent writes.
   claim @recent.all_sizes.size == @now
-  claim every at, write in @archive.timeline.writes { @recent.all_sizes.get(at) == write.count }
+  claim every at, step in @archive.timeline.steps { @recent.all_sizes.get(at) == step.size() }
   claim @retention.unthinned_from() <= max(1, @recent.since)
   claim every method {
     @id == old @id
@@ -148,7 +148,7 @@ pub fn Device.write(edit self, first: Int, contents: [u8]) -> ignorable Size
   spec is_valid = contents.size % (old @sector_size) == 0 and (old self).has_run(first, given)
   claim @timeline()
     == if succeeds and given > 0 {
-      (old self).timeline().then(Write { first, count: given, contents })
+      (old self).timeline().then(:write(Write { first, count: given, contents }))
     } else {
       (old self).timeline()
     }
@@ -181,7 +181,7 @@ pub fn Device.write(edit self, first: Int, contents: [u8]) -> ignorable Size
   spec since = @recent.next_since(count)
   prove @retention.unthinned_from() <= max(1, since)
   prove @retention.remains(@now) and @archive.is_complete_at(@now)
-  proof extends_truth(@archive.timeline, Write { first, count, contents })
+  proof extends_truth(@archive.timeline, :write(Write { first, count, contents }))
   @recent.add(count)
   @now += 1
   @archive.store_run(@now, first, count, contents, edit @retention)
@@ -238,6 +238,7 @@ fn make_room(
   found = retention.reclaim(archive, count - free, recent.since_after(count), now)
   if free + found < count { fail Full { needed: count, available: free + found } }
   archive.remove_all(retention.unneeded)
+  if archive.free_slots() < count { panic("thinning frees the slots that it counted") }
 }
 
 // Returns `count` sectors as they are now.

@@ -1,7 +1,7 @@
 // The terms in which the device's claims are stated, and the rules that hold of every disk.
 part of rewind
 
-// Every write that the disk has taken.
+// Every write and restore that the disk has taken.
 spec fn Device.timeline(self) -> Timeline { @archive.timeline }
 
 // Whether a moment can be opened.
@@ -66,7 +66,7 @@ pub proof fn Device.shares_no_view(self, other: Device) {
 pub proof fn Device.keeps_recent_writes(self, moment: Size) {
   require 0 <= moment <= @now
 
-  spec written_since = @timeline().writes[moment..].sum(write => write.count)
+  spec written_since = @timeline().steps[moment..].sum(step => step.size())
   claim if moment >= @now - 1 or written_since <= @recent_limit() { @remains(moment) }
 
   prove written_since == sum_from(@recent.all_sizes, moment)

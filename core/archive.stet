@@ -9,23 +9,31 @@ import ./retention { Retention, batch }
 import ./sectors { blank_sectors, sector_in, slicing }
 import ./shares { Shares }
 import ./space { Slot }
-import ./storage { PagePlace, Storage, page_sectors }
-import ./timeline { Timeline, Write }
+import ./storage { Offset, PagePlace, Storage, page_sectors }
+import ./timeline { Restore, Step, Timeline, Write }
 
 pub type Archive {
   pub readonly index: Index,
   storage: Storage,
   shares: Shares = Shares.new(),
   // Until there has been a restore, no version is blank or shares a slot.
-  has_restored: Bool = false,
+  pub readonly has_restored: Bool = false,
   pub readonly timeline: ProofOnly<Timeline>,
 }
   claim @timeline.sector_size == @storage.slot_size
-  // Each version in the index was written, and storage has the bytes that it was given.
+  // Each version in the index was written or restored, and has the bytes of the write that it
+  // shows.
   claim every sector: Size {
     every moment: Int {
       if @index.location(sector, moment) is some(at) {
-        @timeline.wrote(sector, moment) and @storage.holding(at) == @timeline.given(sector, moment)
+        @timeline.wrote(sector, moment)
+          and if @timeline.origin(sector, moment) == 0 {
+            at is :blank and @has_restored
+          } else {
+            @storage.slot_of(at) is some(slot)
+              and @storage.holding(slot)
+                == @timeline.given(sector, @timeline.origin(sector, moment))
+          }
       }
     }
   }
@@ -34,13 +42,39 @@ pub type Archive {
     moment = @index.whole_write(sector / page_sectors)
     moment == 0 or @timeline.wrote(sector, moment)
   }
-  // No two versions are in the same location.
+  // Two versions have the same slot just if they show the same write to the same sector.
   claim every a: Size {
     every b: Size {
       every a_at: Int {
         every b_at: Int {
-          if @has(a, a_at) and @index.location(a, a_at) == @index.location(b, b_at) {
-            a == b and a_at == b_at
+          if @slot(a, a_at) is some(slot) and @slot(b, b_at) is some(other) {
+            (slot == other) == (a == b and not @timeline.differs(a, a_at, b_at))
+          }
+        }
+      }
+    }
+  }
+  // Then they're both counted, so neither takes the slot with it when it goes.
+  claim every sector: Size {
+    every a_at: Int {
+      every b_at: Int {
+        if @slot(sector, a_at) is some(slot) and @slot(sector, b_at) == slot and a_at != b_at {
+          @shares.has(slot, a_at)
+        }
+      }
+    }
+  }
+  claim @has_restored or every slot: Slot { @shares.others_in(slot) == 0 }
+  // A scattered page's place belongs to one version.
+  claim every a: Size {
+    every b: Size {
+      every a_at: Int {
+        every b_at: Int {
+          if @index.location(a, a_at) is some(:page(place, _))
+              and @index.location(b, b_at) is some(:page(other, _))
+              and place == other
+              and @storage.is_scattered(place) {
+            a / page_sectors == b / page_sectors and a_at == b_at
           }
         }
       }
@@ -51,6 +85,11 @@ pub type Archive {
 // Whether the version that a sector was given at this moment is stored.
 spec fn Archive.has(self, sector: Size, moment: Int) -> Bool {
   @index.location(sector, moment) is not none
+}
+
+// That version's slot, unless it's blank or isn't stored.
+spec fn Archive.slot(self, sector: Size, moment: Int) -> Slot? {
+  @storage.slot_of(try @index.location(sector, moment))
 }
 
 spec fn Archive.has_sector_at(self, sector: Size, moment: Int) -> Bool {
@@ -74,10 +113,12 @@ pub spec fn is_true(version: Retired, timeline: Timeline) -> Bool {
 }
 
 // A later write changes no lifetime that has ended.
-pub proof fn extends_truth(timeline: Timeline, write: Write) {
+pub proof fn extends_truth(timeline: Timeline, step: Step) {
   claim every version: Retired {
-    if is_true(version, timeline) { is_true(version, timeline.then(write)) }
+    if is_true(version, timeline) { is_true(version, timeline.then(step)) }
   }
+
+  timeline.goes_on(step)
 }
 
 // Whether all that has changed is that some versions were retired, with their real lifetimes.
@@ -89,7 +130,7 @@ pub spec fn has_retired(after: Retention, before: Retention, timeline: Timeline)
 
 pub fn Archive.new(sectors: Size, spare: Size, sector_size: Size) -> Archive {
   proved require sectors + spare <= 1 << 32
-  claim result.timeline == Timeline { sector_size, writes: [] }
+  claim result.timeline == Timeline { sector_size, steps: [] }
   claim result.free_slots() == sectors + spare and result.storage.capacity() == sectors + spare
 
   index = Index.new(sectors, spare)
@@ -98,7 +139,7 @@ pub fn Archive.new(sectors: Size, spare: Size, sector_size: Size) -> Archive {
   }
 
   Archive {
-    timeline: proof_only(Timeline { sector_size, writes: [] }),
+    timeline: proof_only(Timeline { sector_size, steps: [] }),
     storage: Storage.new(sector_size, sectors + spare),
     index,
   }
@@ -129,7 +170,7 @@ pub fn Archive.store_run(
   proved require now == @timeline.now() + 1 and @is_complete_at(now - 1)
   proved require first + count <= 1 << 32 and count <= @free_slots()
   proved require contents.size == count * @timeline.sector_size
-  claim @timeline == (old @timeline).then(Write { first, count, contents })
+  claim @timeline == (old @timeline).then(:write(Write { first, count, contents }))
   claim @free_slots() == (old self).free_slots() - count
   claim @is_complete_at(now)
   claim every moment: Size {
@@ -138,8 +179,8 @@ pub fn Archive.store_run(
 
   claim has_retired(retention, old retention, @timeline)
 
-  proof @timeline.goes_on(Write { first, count, contents })
-  @timeline = proof_only(@timeline.then(Write { first, count, contents }))
+  proof @timeline.goes_on(:write(Write { first, count, contents }))
+  @timeline = proof_only(@timeline.then(:write(Write { first, count, contents })))
   spec begun = self
   prove every sector in first..first + count { @awaits(sector) }
   size = @storage.slot_size
@@ -226,25 +267,13 @@ fn Archive.store_sector(
 fn Archive.split(edit self, page: Size) {
   proved require not @index.is_split(page) and page < 1 << 32
   claim @has_stored(old self, 0, 0) and @index.is_split(page)
+  claim every sector: Size {
+    every moment: Int { @slot(sector, moment) == (old self).slot(sector, moment) }
+  }
 
   match @index.page(page) {
     :whole(place) => {
-      prove @index.location(page * page_sectors, @index.whole_write(page)) == :page(place, 0)
-
-      // Only the page's latest version is in that place, so no other one moves.
-      prove every sector: Size {
-        every moment: Int {
-          if @index.location(sector, moment) is some(:page(each, offset)) {
-            (each == place)
-                == (sector / page_sectors == page and moment == @index.whole_write(page))
-              and offset == sector % page_sectors
-          }
-        }
-      } by {
-        prove @index.location(page * page_sectors + sector % page_sectors, @index.whole_write(page))
-          == :page(place, sector % page_sectors)
-      }
-
+      proof @has_whole_page(page, @index.whole_write(page), place)
       @index.split(page, @storage.split_page(place))
     }
     else => @index.split(page, [0; page_sectors])
@@ -254,6 +283,8 @@ fn Archive.split(edit self, page: Size) {
 // Returns how many slots would be freed by removing a version, after the ones that have been
 // counted already. `given_up` says how many of those have each slot that's shared.
 pub fn Archive.count_freed(self, version: Retired, edit given_up: Map<Slot, Size>) -> Size {
+  claim @has_restored or result == version.slots()
+
   if not @has_restored { return version.slots() }
 
   var freed: Size = 0
@@ -271,7 +302,9 @@ pub fn Archive.remove_all(edit self, versions: [Retired]) {
   proved require every version in versions { is_true(version, @timeline) }
   claim before Index.remove(_, version) { versions.has(version) }
   claim @timeline == old @timeline
-  claim @free_slots() == (old self).free_slots() + versions.sum(version => version.slots())
+  claim @free_slots() >= (old self).free_slots()
+  claim @has_restored
+    or @free_slots() == (old self).free_slots() + versions.sum(version => version.slots())
   claim every moment: Size {
     if (old self).is_complete_at(moment)
         and every version in versions { not version.shows_at(moment) } {
@@ -287,31 +320,83 @@ pub fn Archive.remove_all(edit self, versions: [Retired]) {
 
 fn Archive.remove(edit self, version: Retired) {
   proved require is_true(version, @timeline)
-  claim @timeline == old @timeline and @free_slots() == (old self).free_slots() + version.slots()
+  claim @timeline == old @timeline and @free_slots() >= (old self).free_slots()
+  claim @has_restored or @free_slots() == (old self).free_slots() + version.slots()
   claim every moment: Size {
     if (old self).is_complete_at(moment) and not version.shows_at(moment) {
       @is_complete_at(moment)
     }
   }
 
-  place = @index.remove(version) else return
+  spec before = self
+  spec written_at = version.written_at
+  proof @shares.counts_all()
+  found = @index.remove(version)
+  prove before.index.location(version.track.first_sector(), written_at)
+    == version.track.location(version.track.first_sector(), found)
+  place = found else return
   match version.track {
     :page(page) => {
-      prove every offset in 0..page_sectors {
-        (old @index).location(page * page_sectors + offset, version.written_at)
-          == :page(place, offset)
-      }
-
-      prove (old @index).location(page * page_sectors, version.written_at) == :page(place, 0)
-      if not @has_restored { return @storage.release_page(place) }
-      for slot in @storage.split_page(place) {
-        if @shares.remove(slot) { @storage.release_sector(slot) }
+      proof before.has_whole_page(page, written_at, place)
+      if @has_restored {
+        release_shared_page(edit @storage, edit @shares, place, version.written_at)
+      } else {
+        @storage.release_page(place)
       }
     }
     :sector(sector) => {
-      prove (old @index).location(sector, version.written_at) == :slot(place)
-      if @shares.remove(place) { @storage.release_sector(place) }
+      prove before.slot(sector, written_at) == place
+      if @shares.remove(place, version.written_at) { @storage.release_sector(place) }
     }
+  }
+}
+
+// Takes a page's slots from the version that was written at this moment, and frees each that no
+// other version has.
+fn release_shared_page(
+  edit storage: Storage,
+  edit shares: Shares,
+  place: PagePlace,
+  written_at: Size,
+) {
+  proved require storage.has_page(place)
+  claim storage.has_same_places(old storage, place)
+    and storage.free_slots() >= (old storage).free_slots()
+  claim storage.slot_size == (old storage).slot_size
+    and storage.capacity() == (old storage).capacity()
+  claim every slot: Slot {
+    has_left(
+      slot,
+      (old storage).is_in_page(slot, place),
+      written_at,
+      storage,
+      old storage,
+      shares,
+      old shares,
+    )
+  }
+
+  slots = storage.split_page(place)
+  for offset, slot in slots {
+    invariant storage.has_same_places(old storage, place)
+      and storage.free_slots() >= (old storage).free_slots()
+    invariant storage.slot_size == (old storage).slot_size
+      and storage.capacity() == (old storage).capacity()
+    invariant every each: Slot {
+      has_left(
+        each,
+        slots[..offset].has(each),
+        written_at,
+        storage,
+        old storage,
+        shares,
+        old shares,
+      )
+    }
+
+    prove (old storage).slot_of(:page(place, offset)) == slot
+    prove every j in 0..offset { (old storage).slot_of(:page(place, j)) == slots[j] }
+    if shares.remove(slot, written_at) { storage.release_sector(slot) }
   }
 }
 
@@ -403,19 +488,4 @@ inline fn Archive.first_stretch(self, moment: Size, first: Size, count: Size) ->
 fn Archive.look_ahead(self, page: Size, moment: Size) {
   @index.prefetch_search(page + 3, moment)
   if @index.page_at(page + 1, moment) is :whole(place) { @storage.prefetch_page(place) }
-}
-
-// Whether two moments show different writes to a sector. Each write to it that's still stored has
-// a slot of its own, which its restored versions share.
-pub fn Archive.differs(self, sector: Size, a: Size, b: Size) -> Bool {
-  @slot_at(sector, a) != @slot_at(sector, b)
-}
-
-// Returns none if the sector was blank then. The moment's versions all have to be here.
-fn Archive.slot_at(self, sector: Size, moment: Size) -> Slot? {
-  match @index.page_at(sector / page_sectors, moment) {
-    :blank => none
-    :whole(place) => @storage.slot_in(place, sector % page_sectors)
-    :split => @index.sector_at(sector, moment)
-  }
 }

@@ -66,6 +66,14 @@ pub spec fn Retention.holds_no_more_than(self, before: Retention) -> Bool {
   }
 }
 
+// Whether what's in `unneeded` had been retired, and no moment that remains shows it.
+pub spec fn Retention.has_given_up(self, before: Retention) -> Bool {
+  every version in @unneeded {
+    before.holds(version)
+      and every moment: Size { not (@remains(moment) and version.shows_at(moment)) }
+  }
+}
+
 pub fn Retention.new() -> Retention {
   claim result.unthinned_from() == 1
   claim every moment: Size { result.pins.holders(moment) == 0 }
@@ -165,12 +173,9 @@ pub fn Retention.reclaim(
   claim every moment: Size { @pins.holders(moment) == (old @pins).holders(moment) }
   claim @holds_no_more_than(old self) and only_thins_before(since, old @grid, @grid)
 
-  // What's given up had been retired, and no moment that remains shows it.
   claim if result >= wanted {
-    @unneeded.sum(version => version.slots()) == result and every version in @unneeded {
-      (old self).holds(version)
-        and every moment: Size { not (@remains(moment) and version.shows_at(moment)) }
-    }
+    (archive.has_restored or @unneeded.sum(version => version.slots()) == result)
+      and @has_given_up(old self)
   }
 
   if @shortfalls.get(since) is some(available) and available < wanted { return available }
@@ -184,7 +189,7 @@ pub fn Retention.reclaim(
       (old self).holds(taken.version) and is_off(@grid, taken.version)
     }
 
-    invariant found == @taken.sum(taken => taken.slots_freed())
+    invariant archive.has_restored or found == @taken.sum(taken => taken.slots_freed())
     invariant @holds_no_more_than(old self) and only_thins_before(since, old @grid, @grid)
 
     if not @has_unused(level) {
@@ -210,6 +215,11 @@ pub fn Retention.reclaim(
   @unneeded.clear()
   for at, taken in @taken {
     invariant @holds_no_more_than(old self)
+    invariant every moment: Size { @pins.has(moment) == (old @pins).has(moment) }
+    invariant every version in @unneeded {
+      (old self).holds(version) and is_off(@grid, version) and not (old @pins).needs(version)
+    }
+
     invariant @unneeded.sum(version => version.slots())
       == @taken[..at].sum(each => each.slots_freed())
 
@@ -226,11 +236,24 @@ pub fn Retention.reclaim(
 // Follows a restore. It thins the history before `since` until the versions that are waiting cover
 // at most `limit` sectors, and leaves the ones that it gives up in `unneeded`.
 pub fn Retention.trim(edit self, limit: Size, since: Size, now: Size) {
+  claim every version in @unneeded { not (old @pins).needs(version) }
+  claim every moment: Size { @pins.holders(moment) == (old @pins).holders(moment) }
+  claim @holds_no_more_than(old self) and only_thins_before(since, old @grid, @grid)
+  claim @has_given_up(old self)
+
   // The restore may have put back what those counted on freeing.
   @shortfalls.clear()
 
   @unneeded.clear()
   while @queues.sectors > limit {
+    invariant every version in @unneeded {
+      (old self).holds(version) and is_off(@grid, version) and not @pins.needs(version)
+    }
+
+    invariant every moment: Size { @pins.holders(moment) == (old @pins).holders(moment) }
+    invariant every moment: Size { @pins.has(moment) == (old @pins).has(moment) }
+    invariant @holds_no_more_than(old self) and only_thins_before(since, old @grid, @grid)
+
     level =
       @unused_level() else @thin(since, now) else panic("the recent writes are within the limit")
     version = @queues.pop_front(level)

@@ -3,23 +3,96 @@
 
 import ./space { Slot }
 
-// `others` reaches only as far as the last slot that has been shared.
-pub type Shares { others: List<u32> = [] }
+pub type Shares {
+  // This reaches only as far as the last slot that has been shared.
+  others: List<u32> = [],
+  // The moments of the versions that have each shared slot.
+  holders: ProofOnly<SpecMap<Slot, SpecSet<Int>>> = proof_only(SpecMap()),
+}
+  claim every slot: Slot { @holders_of(slot).size() <= @others_in(slot) + 1 }
 
-pub fn Shares.new() -> Shares { Shares {} }
+spec fn Shares.holders_of(self, slot: Slot) -> SpecSet<Int> { @holders.get(slot) else SpecSet() }
+
+// Whether the version of this moment has been counted among those that share a slot.
+pub spec fn Shares.has(self, slot: Slot, written_at: Int) -> Bool {
+  @holders_of(slot).has(written_at)
+}
+
+pub spec fn Shares.is_same_in(self, slot: Slot, before: Shares) -> Bool {
+  @others_in(slot) == before.others_in(slot)
+    and every moment: Int { @has(slot, moment) == before.has(slot, moment) }
+}
+
+// Whether a slot's other versions are still counted, now that this one has gone.
+pub spec fn Shares.has_dropped(self, slot: Slot, written_at: Int, before: Shares) -> Bool {
+  @others_in(slot) <= before.others_in(slot) and every moment: Int {
+    if before.has(slot, written_at) and before.has(slot, moment) and moment != written_at {
+      @has(slot, moment)
+    }
+  }
+}
+
+// Whether two versions of a slot have been counted, along with any that the first was counted with.
+pub spec fn Shares.has_joined(self, slot: Slot, from: Int, now: Int, before: Shares) -> Bool {
+  @has(slot, from) and @has(slot, now) and every moment: Int {
+    if before.has(slot, from) and before.has(slot, moment) { @has(slot, moment) }
+  }
+}
+
+// A slot isn't down to its last version while two have it.
+pub proof fn Shares.counts_all(self) {
+  claim every slot: Slot {
+    every a: Int {
+      every b: Int {
+        if @has(slot, a) and @has(slot, b) and a != b { @others_in(slot) > 0 }
+      }
+    }
+  }
+
+  prove every slot: Slot {
+    every a: Int {
+      every b: Int {
+        if @has(slot, a) and @has(slot, b) and a != b {
+          @holders_of(slot).without(a).without(b).size() + 2 == @holders_of(slot).size()
+        }
+      }
+    }
+  }
+}
+
+pub fn Shares.new() -> Shares {
+  claim every slot: Slot { result.others_in(slot) == 0 }
+
+  Shares {}
+}
 
 // How many versions have this slot, besides the last one to give it up.
 pub fn Shares.others_in(self, slot: Slot) -> Size { @others.get(slot) else 0 }
 
-// Gives a slot that's in use to one more version.
-pub fn Shares.add(edit self, slot: Slot) {
+// Gives the slot of the version that was written at `from` to the one of `now` too.
+pub fn Shares.add(edit self, slot: Slot, from: ProofOnly<Size>, now: Size) {
+  claim @has_joined(slot, from, now, old self)
+  claim every other: Slot { other == slot or @is_same_in(other, old self) }
+
+  spec earlier = if @has(slot, from) { @holders_of(slot) } else { SpecSet<Int>().with_key(from) }
+  @holders = proof_only(@holders.with_entry(slot, earlier.with_key(now)))
   @others.grow_to(Int(slot) + 1, 0)
   @others[slot] += 1
 }
 
 // Takes a slot from one of its versions, and returns whether that was the last.
-pub fn Shares.remove(edit self, slot: Slot) -> Bool {
+pub fn Shares.remove(edit self, slot: Slot, written_at: Size) -> Bool {
+  claim result == ((old self).others_in(slot) == 0) and @has_dropped(slot, written_at, old self)
+  claim every other: Slot { other == slot or @is_same_in(other, old self) }
+
   if @others_in(slot) == 0 { return true }
+  spec left = if @has(slot, written_at) {
+    @holders_of(slot).without(written_at)
+  } else {
+    SpecSet<Int>()
+  }
+
+  @holders = proof_only(@holders.with_entry(slot, left))
   @others[slot] -= 1
   false
 }

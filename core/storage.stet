@@ -38,64 +38,76 @@ pub type Storage {
   scattered: List<[Slot; page_sectors]> = [],
   // The places whose entries in `scattered` are no longer in use.
   unused_places: List<PagePlace> = [],
-  // What has been added, and not released since.
-  single_slots: ProofOnly<SpecSet<Slot>> = proof_only(SpecSet()),
-  pages: ProofOnly<SpecSet<PagePlace>> = proof_only(SpecSet()),
+  // The slots that have been filled, and not released since.
+  used: ProofOnly<SpecSet<Slot>> = proof_only(SpecSet()),
+  // The places whose entries in `scattered` are in use.
+  listed: ProofOnly<SpecSet<PagePlace>> = proof_only(SpecSet()),
 }
   claim @frames == @space.capacity / frame_slots
   // The log never outgrows its space.
   claim @padding <= large_padding
     and @padding <= @bytes.size <= @padding + @space.capacity * @slot_size
-  // No two locations share a slot, and none has a slot that could be handed out.
-  claim every a: Location {
-    every b: Location {
-      if @is_used(a) and @is_used(b) and @slot_of(a) == @slot_of(b) { a == b }
-    }
-  }
-  claim every at: Location {
-    if @is_used(at) { @space.is_taken(@slot_of(at)) and @is_written(@slot_of(at)) }
+  // No slot that's in use could be handed out.
+  claim every slot: Slot {
+    if @used.has(slot) { @space.is_taken(slot) and @is_written(slot) }
   }
   // Every slot is either free or in use.
-  claim @space.free_slots + @single_slots.size() + page_sectors * @pages.size() == @space.capacity
+  claim @space.free_slots + @used.size() == @space.capacity
   claim every place: PagePlace {
-    if @pages.has(place) { place < @frames + @scattered.size }
+    if @listed.has(place) { @frames <= place < @frames + @scattered.size }
   }
   claim every j, place in @unused_places {
     @frames <= place < @frames + @scattered.size
-      and not @pages.has(place)
+      and not @listed.has(place)
       and every i in 0..j { @unused_places[i] != place }
   }
   claim every method {
     @slot_size == old @slot_size and @capacity() == (old self).capacity()
   }
 
-// The bytes at a location, or none if it isn't in use.
-pub spec fn Storage.holding(self, at: Location) -> [u8]? {
-  if @is_used(at) { @in_slot(@slot_of(at)) } else { none }
+// The bytes in a slot, or none if it isn't in use.
+pub spec fn Storage.holding(self, slot: Slot) -> [u8]? {
+  if @used.has(slot) { @in_slot(slot) } else { none }
 }
 
 pub spec fn Storage.capacity(self) -> Int { @space.capacity }
 
-spec fn Storage.is_used(self, at: Location) -> Bool {
+// The slot that a location stands for. A blank has none, and nor does a scattered page that's gone.
+pub spec fn Storage.slot_of(self, at: Location) -> Slot? {
   match at {
-    :slot(slot) => @single_slots.has(slot)
-    :page(place, _) => @pages.has(place)
-    :blank => false
-  }
-}
-
-pub spec fn Storage.slot_of(self, at: Location) -> Int {
-  match at {
-    :blank => -1
+    :blank => none
     :slot(slot) => slot
     :page(place, offset) => {
-      if @scattered.get(place - @frames) is some(slots) {
-        Int(slots[offset])
+      if place < @frames {
+        Slot.of(Int(place) * frame_slots + offset)
+      } else if @listed.has(place) and @scattered.get(place - @frames) is some(slots) {
+        slots[offset]
       } else {
-        place * frame_slots + offset
+        none
       }
     }
   }
+}
+
+// Whether each location stands for the slot that it did, apart from those in one scattered page.
+pub spec fn Storage.has_same_places(self, before: Storage, but: PagePlace?) -> Bool {
+  @frames == before.frames and every at: Location {
+    at is :page(place, _) and place == but and place >= @frames
+      or @slot_of(at) == before.slot_of(at)
+  }
+}
+
+// Whether each of a page's sectors is in a slot of its own, which is in use.
+pub spec fn Storage.has_page(self, place: PagePlace) -> Bool {
+  every offset: Offset {
+    @slot_of(:page(place, offset)) is some(slot)
+      and @holding(slot) is not none
+      and every other: Offset { other == offset or @slot_of(:page(place, other)) != slot }
+  }
+}
+
+pub spec fn Storage.is_in_page(self, slot: Slot, place: PagePlace) -> Bool {
+  any offset: Offset { @slot_of(:page(place, offset)) == slot }
 }
 
 pub spec fn Storage.in_slot(self, slot: Int) -> [u8] {
@@ -111,7 +123,7 @@ pub fn Storage.new(slot_size: Size, capacity: Size) -> Storage {
   claim result.slot_size == slot_size
     and result.free_slots() == capacity
     and result.capacity() == capacity
-  claim every at: Location { result.holding(at) is none }
+  claim every slot: Slot { result.holding(slot) is none }
 
   // Spare capacity gets huge pages, and a list of zeros doesn't. Both take memory only once
   // written.
@@ -130,14 +142,13 @@ pub fn Storage.add_sector(edit self, contents: [u8]) -> Slot {
   require contents.size == @slot_size
   proved require @free_slots() > 0
   claim @free_slots() == (old self).free_slots() - 1
-  claim (old self).holding(:slot(result)) is none and @holding(:slot(result)) == contents
-  claim every at: Location {
-    at == :slot(result) or @holding(at) == (old self).holding(at)
-  }
+  claim (old self).holding(result) is none and @holding(result) == contents
+  claim every slot: Slot { slot == result or @holding(slot) == (old self).holding(slot) }
+  claim @has_same_places(old self, none)
 
   slot = @space.take_slot()
   put(edit @bytes, @padding, @slot_size, slot, 1, contents)
-  @single_slots = proof_only(@single_slots.with_key(slot))
+  @used = proof_only(@used.with_key(slot))
   slot
 }
 
@@ -148,8 +159,7 @@ pub fn Storage.add_page(edit self, contents: [u8]) -> PagePlace {
 
   frame = @space.take_frame() else return @scatter(contents)
   put(edit @bytes, @padding, @slot_size, Int(frame) * frame_slots, frame_slots, contents)
-  prove not (old self).is_used(:page(frame, 0))
-  @pages = proof_only(@pages.with_key(frame))
+  @used = proof_only(with_all(@used, slots_in(frame)))
   if @space.next_frame() is some(next) { @prefetch_page(next) }
   frame
 }
@@ -161,13 +171,18 @@ pub spec fn Storage.has_added_page(
   place: PagePlace,
   contents: [u8],
 ) -> Bool {
-  @free_slots() == before.free_slots() - page_sectors and every at: Location {
-    if at is :page(each, offset) and each == place {
-      before.holding(at) is none and @holding(at) == sector_in(contents, offset, @slot_size)
-    } else {
-      @holding(at) == before.holding(at)
+  @free_slots() == before.free_slots() - page_sectors
+    and @has_page(place)
+    and @has_same_places(before, place)
+    and (every offset: Offset {
+      @slot_of(:page(place, offset)) is some(slot)
+        and before.holding(slot) is none
+        and @holding(slot) == sector_in(contents, offset, @slot_size)
+        and (place < @frames or before.slot_of(:page(place, offset)) is none)
+    })
+    and every slot: Slot {
+      @is_in_page(slot, place) or @holding(slot) == before.holding(slot)
     }
-  }
 }
 
 // Writes `count` slots in a row.
@@ -205,13 +220,13 @@ fn Storage.scatter(edit self, contents: [u8]) -> PagePlace {
   for offset in 0..page_sectors {
     invariant @free_slots() == (old self).free_slots() - offset
     invariant every j in 0..offset {
-      (old self).holding(:slot(slots[j])) is none
-        and @holding(:slot(slots[j])) == sector_in(contents, j, @slot_size)
+      (old self).holding(slots[j]) is none
+        and @holding(slots[j]) == sector_in(contents, j, @slot_size)
         and every i in 0..j { slots[i] != slots[j] }
     }
 
-    invariant every at: Location {
-      at is :slot(slot) and slots[..offset].has(slot) or @holding(at) == (old self).holding(at)
+    invariant @has_same_places(old self, none) and every slot: Slot {
+      slots[..offset].has(slot) or @holding(slot) == (old self).holding(slot)
     }
 
     slots[offset] = @add_sector(contents.chunk(offset, @slot_size))
@@ -220,8 +235,8 @@ fn Storage.scatter(edit self, contents: [u8]) -> PagePlace {
   place = @unused_places.pop() else PagePlace(@frames + @scattered.size)
   @scattered.grow_to(place - @frames + 1, slots)
   @scattered[place - @frames] = slots
-  @single_slots = proof_only(without_all(@single_slots, slots))
-  @pages = proof_only(@pages.with_key(place))
+  @listed = proof_only(@listed.with_key(place))
+  prove every offset: Offset { @slot_of(:page(place, offset)) == slots[offset] }
   place
 }
 
@@ -229,7 +244,7 @@ pub fn Storage.is_scattered(self, place: PagePlace) -> Bool { place >= @frames }
 
 // Returns the slot of one of a page's sectors.
 pub inline fn Storage.slot_in(self, place: PagePlace, offset: Size) -> Slot {
-  claim if offset < page_sectors { result == @slot_of(:page(place, offset)) }
+  claim if offset < page_sectors and @slot_of(:page(place, offset)) is some(slot) { result == slot }
 
   if @is_scattered(place) { return @scattered[place - @frames][offset] }
   Slot(Int(place) * frame_slots + offset)
@@ -237,84 +252,65 @@ pub inline fn Storage.slot_in(self, place: PagePlace, offset: Size) -> Slot {
 
 // Ends a page's use of its place, and returns its slots, which are then released one at a time.
 pub fn Storage.split_page(edit self, place: PagePlace) -> [Slot; page_sectors] {
-  proved require @holding(:page(place, 0)) is not none
-  claim @free_slots() == (old self).free_slots()
-  claim every offset in 0..page_sectors {
-    (old self).holding(:slot(result[offset])) is none
-      and @holding(:slot(result[offset])) == (old self).holding(:page(place, offset))
-      and every other in 0..offset { result[other] != result[offset] }
-  }
-
-  claim every at: Location {
-    match at {
-      :slot(slot) => result.has(slot) or @holding(at) == (old self).holding(at)
-      :blank => true
-      :page(each, _) => @holding(at) == if each == place { none } else { (old self).holding(at) }
-    }
-  }
+  proved require @has_page(place)
+  claim @free_slots() == (old self).free_slots() and @has_same_places(old self, place)
+  claim every offset: Offset { (old self).slot_of(:page(place, offset)) == result[offset] }
+  claim every slot: Slot { @holding(slot) == (old self).holding(slot) }
 
   var slots = [Slot(0); page_sectors]
   for offset in 0..page_sectors {
-    invariant every done in 0..offset { slots[done] == @slot_of(:page(place, done)) }
+    invariant every done in 0..offset { @slot_of(:page(place, done)) == slots[done] }
 
     slots[offset] = @slot_in(place, offset)
   }
 
-  prove every offset, slot in slots {
-    not @is_used(:slot(slot)) and every other in 0..offset { slots[other] != slot }
-  }
-
+  prove @slot_of(:page(place, 0)) is not none
   if @is_scattered(place) { @unused_places.push(place) }
-  @pages = proof_only(@pages.without(place))
-  @single_slots = proof_only(with_all(@single_slots, slots))
+  @listed = proof_only(@listed.without(place))
   slots
 }
 
 pub fn Storage.release_sector(edit self, slot: Slot) {
-  proved require @holding(:slot(slot)) is not none
-  claim @free_slots() == (old self).free_slots() + 1
-  claim every at: Location {
-    @holding(at) == if at == :slot(slot) { none } else { (old self).holding(at) }
+  proved require @holding(slot) is not none
+  claim @free_slots() == (old self).free_slots() + 1 and @has_same_places(old self, none)
+  claim every each: Slot {
+    @holding(each) == if each == slot { none } else { (old self).holding(each) }
   }
 
   @space.release_slot(slot)
-  @single_slots = proof_only(@single_slots.without(slot))
+  @used = proof_only(@used.without(slot))
 }
 
 pub fn Storage.release_page(edit self, place: PagePlace) {
-  proved require @holding(:page(place, 0)) is not none
+  proved require @has_page(place)
   claim @free_slots() == (old self).free_slots() + page_sectors
-  claim every at: Location {
-    @holding(at)
-      == if at is :page(each, _) and each == place { none } else { (old self).holding(at) }
+    and @has_same_places(old self, place)
+  claim every slot: Slot {
+    @holding(slot)
+      == if (old self).is_in_page(slot, place) { none } else { (old self).holding(slot) }
   }
 
   if @is_scattered(place) {
     slots = @split_page(place)
-    spec split = self
     for offset, slot in slots {
       invariant @slot_size == old @slot_size and @capacity() == (old self).capacity()
       invariant @free_slots() == (old self).free_slots() + offset
-      invariant every at: Location {
-        @holding(at)
-          == if at is :slot(each) and slots[..offset].has(each) { none } else { split.holding(at) }
+        and @has_same_places(old self, place)
+      invariant every each: Slot {
+        @holding(each) == if slots[..offset].has(each) { none } else { (old self).holding(each) }
       }
 
+      prove (old self).slot_of(:page(place, offset)) == slot
+      prove every j in 0..offset { (old self).slot_of(:page(place, j)) == slots[j] }
       @release_sector(slot)
     }
   } else {
-    prove every offset in 0..page_sectors { @space.is_taken(@slot_of(:page(place, offset))) }
-    prove every at: Location {
-      if @is_used(at) and @slot_of(at) / frame_slots == place {
-        at == :page(place, @slot_of(at) % frame_slots)
-      }
-    } by {
-      spec own = Location.page(place, @slot_of(at) % frame_slots)
-      prove @is_used(own) and @slot_of(own) == @slot_of(at)
+    prove every offset in 0..page_sectors {
+      @slot_of(:page(place, offset)) == slots_in(place)[offset]
     }
 
     @space.release_frame(place)
-    @pages = proof_only(@pages.without(place))
+    @used = proof_only(without_all(@used, slots_in(place)))
   }
 }
 

@@ -1,26 +1,67 @@
-// What the disk should hold at each moment, said as plainly as it can be: a list of every write.
-// Only claims use this, so none of it is stored.
+// What the disk should hold at each moment, said as plainly as it can be: a list of every write and
+// restore. Only claims use this, so none of it is stored.
+
+part proofs/timeline
 
 import ./sectors { sector_in }
 
 pub spec data Write { first: Int, count: Int, contents: List<u8> }
 
-// `writes[0]` made moment 1.
-pub spec data Timeline { sector_size: Int, writes: List<Write> }
+// `changed` counts the sectors of the run that differed.
+pub spec data Restore { first: Int, count: Int, moment: Int, changed: Int }
 
-pub spec fn Timeline.now(self) -> Int { @writes.size }
+pub spec type Step = write(Write) | restore(Restore)
 
-pub spec fn Timeline.then(self, write: Write) -> Timeline {
-  Timeline { ..self, writes: @writes + [write] }
+// The number of sectors that a step counts as, for what is recent.
+pub spec fn Step.size(self) -> Int {
+  match self {
+    :write(write) => write.count
+    :restore(restore) => restore.changed
+  }
 }
 
-// Whether the write that made this moment covered the sector.
+// `steps[0]` made moment 1.
+pub spec data Timeline { sector_size: Int, steps: List<Step> }
+
+pub spec fn Timeline.now(self) -> Int { @steps.size }
+
+pub spec fn Timeline.then(self, step: Step) -> Timeline {
+  Timeline { ..self, steps: @steps + [step] }
+}
+
+// The write that a moment shows in a sector, named by the moment that it made. It's 0 if the sector
+// is unwritten.
+pub spec fn Timeline.origin(self, sector: Int, moment: Int) -> Int {
+  opaque
+
+  decreases max(0, moment)
+  claim 0 <= result <= @now() and result <= max(0, moment)
+
+  if moment <= 0 { return 0 }
+  match @steps.get(moment - 1) {
+    some(:write(Write { first, count, .. })) if first <= sector < first + count => moment
+    some(:restore(Restore { first, count, moment: past, .. }))
+      if first <= sector < first + count and past < moment => @origin(sector, past)
+    else => @origin(sector, moment - 1)
+  }
+}
+
+// Whether two moments show different writes to a sector.
+pub spec fn Timeline.differs(self, sector: Int, a: Int, b: Int) -> Bool {
+  @origin(sector, a) != @origin(sector, b)
+}
+
+pub spec fn Timeline.count_differences(self, a: Int, b: Int, first: Int, end: Int) -> Int {
+  range_list(first, end).count(sector => @differs(sector, a, b))
+}
+
+// Whether the step that made this moment changed the sector, as each write that covers it does.
 pub spec fn Timeline.wrote(self, sector: Int, moment: Int) -> Bool {
   opaque
 
   claim if result { 0 < moment <= @now() }
 
-  @writes.get(moment - 1) is some(write) and write.first <= sector < write.first + write.count
+  @differs(sector, moment - 1, moment)
 }
 
 // The last moment up to this one that wrote the sector, or 0 if none did.
@@ -28,6 +69,7 @@ pub spec fn Timeline.last_write(self, sector: Int, moment: Int) -> Int {
   opaque
 
   claim result == 0 or result <= moment and @wrote(sector, result)
+  claim @origin(sector, result) == @origin(sector, moment)
   claim every later: Int {
     if result < later <= moment { not @wrote(sector, later) }
   }
@@ -39,14 +81,14 @@ pub spec fn Timeline.last_write(self, sector: Int, moment: Int) -> Int {
 // The bytes that a moment's write gave to one of its sectors. Moment 0 gave zeros to them all.
 pub spec fn Timeline.given(self, sector: Int, moment: Int) -> [u8] {
   opaque
-  write = @writes.get(moment - 1) else return repeated_byte(0, @sector_size)
+  some(:write(write)) = @steps.get(moment - 1) else return repeated_byte(0, @sector_size)
   sector_in(write.contents, sector - write.first, @sector_size)
 }
 
 // Whether these bytes are just what a run of sectors held at a moment.
 pub spec fn Timeline.shows(self, moment: Int, first: Int, count: Int, bytes: [u8]) -> Bool {
   bytes.size == count * @sector_size and every sector in first..first + count {
-    sector_in(bytes, sector - first, @sector_size) == @given(sector, @last_write(sector, moment))
+    sector_in(bytes, sector - first, @sector_size) == @given(sector, @origin(sector, moment))
   }
 }
 
@@ -64,27 +106,50 @@ pub proof fn Timeline.shows_joined(
   claim @shows(moment, first, fronts + backs, front + back)
 }
 
-// A write makes the next moment, and changes no earlier one.
-pub proof fn Timeline.goes_on(self, write: Write) {
-  spec next = @then(write)
+// What a step leaves a sector showing.
+pub spec fn Timeline.origin_after(self, step: Step, sector: Int) -> Int {
+  match step {
+    :write(Write { first, count, .. }) if first <= sector < first + count => @now() + 1
+    :restore(Restore { first, count, moment, .. })
+      if first <= sector < first + count and moment <= @now() => @origin(sector, moment)
+    else => @origin(sector, @now())
+  }
+}
+
+// A step makes the next moment, and changes no earlier one.
+pub proof fn Timeline.goes_on(self, step: Step) {
+  spec next = @then(step)
   claim every sector: Int {
-    next.wrote(sector, next.now()) == (write.first <= sector < write.first + write.count)
-      and next.given(sector, next.now())
+    next.origin(sector, next.now()) == @origin_after(step, sector)
+      and next.wrote(sector, next.now()) == (@origin_after(step, sector) != @origin(sector, @now()))
+  } by {
+    @takes_step(step, sector)
+    @keeps_origin(step, sector, @now())
+  }
+
+  claim if step is :write(write) {
+    every sector: Int {
+      next.given(sector, next.now())
         == sector_in(write.contents, sector - write.first, @sector_size)
+    }
   }
 
   claim every sector: Int {
     every moment: Int {
       if moment <= @now() {
-        next.wrote(sector, moment) == @wrote(sector, moment)
+        next.origin(sector, moment) == @origin(sector, moment)
+          and next.wrote(sector, moment) == @wrote(sector, moment)
           and next.given(sector, moment) == @given(sector, moment)
           and next.last_write(sector, moment) == @last_write(sector, moment)
       }
     }
+  } by {
+    @keeps_origin(step, sector, moment)
+    @keeps_last_write(step, sector, moment)
   }
 }
 
-// These last two check the terms above, which every claim about a read rests on. What a moment
+// These last three check the terms above, which every claim about a read rests on. What a moment
 // shows is a single answer, down to the last byte.
 pub proof fn Timeline.shows_one_thing(self, moment: Int, first: Int, count: Int, a: [u8], b: [u8]) {
   require @sector_size > 0, @shows(moment, first, count, a), @shows(moment, first, count, b)
@@ -110,9 +175,45 @@ pub proof fn Timeline.shows_a_write(
     @shows(moment, first, count, bytes),
     moment <= @now()
 
-  spec next = @then(write)
+  spec next = @then(:write(write))
   spec is_apart = first + count <= write.first or write.first + write.count <= first
   claim next.shows(next.now(), write.first, write.count, write.contents)
   claim next.shows(moment, first, count, bytes)
   claim if moment == @now() and is_apart { next.shows(next.now(), first, count, bytes) }
+
+  prove every sector in first..first + count {
+    next.origin(sector, moment) == @origin(sector, moment)
+      and next.origin(sector, next.now()) == @origin_after(:write(write), sector)
+  } by {
+    @keeps_origin(:write(write), sector, moment)
+    @takes_step(:write(write), sector)
+  }
+}
+
+// A restore's run shows what its moment did. No earlier moment changes, and nor does another
+// sector.
+pub proof fn Timeline.shows_a_restore(
+  self,
+  restore: Restore,
+  moment: Int,
+  first: Int,
+  count: Int,
+  bytes: [u8],
+) {
+  require @shows(moment, first, count, bytes), moment <= @now()
+
+  spec next = @then(:restore(restore))
+  spec is_inside = restore.first <= first and first + count <= restore.first + restore.count
+  spec is_apart = first + count <= restore.first or restore.first + restore.count <= first
+  claim if moment == restore.moment and is_inside { next.shows(next.now(), first, count, bytes) }
+  claim next.shows(moment, first, count, bytes)
+  claim if moment == @now() and is_apart { next.shows(next.now(), first, count, bytes) }
+
+  prove every sector in first..first + count {
+    next.origin(sector, moment) == @origin(sector, moment)
+      and next.origin(sector, next.now()) == @origin_after(:restore(restore), sector)
+  } by {
+    @keeps_origin(:restore(restore), sector, moment)
+    @takes_step(:restore(restore), sector)
+  }
 }

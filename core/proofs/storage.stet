@@ -33,3 +33,12 @@ spec fn with_all(set: SpecSet<Slot>, slots: [Slot]) -> SpecSet<Slot> {
   last = slots.last() else return set
   with_all(set, slots[..slots.size - 1]).with_key(last)
 }
+
+spec fn slots_in(frame: Frame) -> [Slot] {
+  require frame < 1 << 29
+  claim result.size == frame_slots
+    and every offset, slot in result { slot == Int(frame) * frame_slots + offset }
+  claim every slot: Slot { result.has(slot) == (slot / frame_slots == frame) }
+
+  range_list(0, frame_slots).map(offset => Slot(Int(frame) * frame_slots + offset))
+}
