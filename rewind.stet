@@ -238,7 +238,6 @@ fn make_room(
   found = retention.reclaim(archive, count - free, recent.since_after(count), now)
   if free + found < count { fail Full { needed: count, available: free + found } }
   archive.remove_all(retention.unneeded)
-  if archive.free_slots() < count { panic("thinning frees the slots that it counted") }
 }
 
 // Returns `count` sectors as they are now.

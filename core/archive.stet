@@ -7,7 +7,7 @@ import ./index { Index, Retired }
 import ./lines
 import ./retention { Retention, batch }
 import ./sectors { blank_sectors, sector_in, slicing }
-import ./shares { Shares }
+import ./shares { Shares, Tally }
 import ./space { Slot }
 import ./storage { Offset, PagePlace, Storage, page_sectors }
 import ./timeline { Restore, Step, Timeline, Write }
@@ -17,7 +17,7 @@ pub type Archive {
   storage: Storage,
   shares: Shares = Shares.new(),
   // Until there has been a restore, no version is blank or shares a slot.
-  pub readonly has_restored: Bool = false,
+  has_restored: Bool = false,
   pub readonly timeline: ProofOnly<Timeline>,
 }
   claim @timeline.sector_size == @storage.slot_size
@@ -280,18 +280,47 @@ fn Archive.split(edit self, page: Size) {
   }
 }
 
+// How many slots would be freed by removing these versions.
+pub spec fn Archive.freed_by(self, versions: [Retired]) -> Int {
+  if @has_restored {
+    @shares.freed_by(@slots_in(versions))
+  } else {
+    versions.sum(version => version.slots())
+  }
+}
+
+// Whether a tally has counted just these versions.
+pub spec fn Archive.has_counted(self, tally: Tally, versions: [Retired]) -> Bool {
+  not @has_restored or tally.is_for(@shares) and tally.slots == @slots_in(versions)
+}
+
 // Returns how many slots would be freed by removing a version, after the ones that have been
-// counted already. `given_up` says how many of those have each slot that's shared.
-pub fn Archive.count_freed(self, version: Retired, edit given_up: Map<Slot, Size>) -> Size {
-  claim @has_restored or result == version.slots()
+// counted already.
+pub fn Archive.count_freed(
+  self,
+  version: Retired,
+  counted: ProofOnly<List<Retired>>,
+  edit tally: Tally,
+) -> Size {
+  proved require @has_counted(tally, counted)
+  claim @has_counted(tally, counted + [version])
+  claim @freed_by(counted + [version]) == @freed_by(counted) + result
 
   if not @has_restored { return version.slots() }
 
+  found = @index.place_of(version)
+  proof @finds_slots(version, found)
+  prove @slots_in(counted + [version]) == @slots_in(counted) + @slots_of(version)
+  place = found else return 0
+  if version.track is :sector(_) { return Int(tally.remove(place, @shares)) }
+
   var freed: Size = 0
-  for offset in 0..version.slots() {
-    slot = @slot_at(version.track.first_sector() + offset, version.written_at) else continue
-    gone = given_up.get(slot) else 0
-    if gone < @shares.others_in(slot) { given_up[slot] = gone + 1 } else { freed += 1 }
+  for offset in 0..page_sectors {
+    invariant tally.is_for(@shares)
+      and tally.slots == (old tally).slots + @slots_of(version)[..offset]
+    invariant @shares.freed_by(tally.slots) == @shares.freed_by((old tally).slots) + freed
+
+    freed += Int(tally.remove(@storage.slot_in(place, offset), @shares))
   }
 
   freed
@@ -302,9 +331,7 @@ pub fn Archive.remove_all(edit self, versions: [Retired]) {
   proved require every version in versions { is_true(version, @timeline) }
   claim before Index.remove(_, version) { versions.has(version) }
   claim @timeline == old @timeline
-  claim @free_slots() >= (old self).free_slots()
-  claim @has_restored
-    or @free_slots() == (old self).free_slots() + versions.sum(version => version.slots())
+  claim @free_slots() == (old self).free_slots() + (old self).freed_by(versions)
   claim every moment: Size {
     if (old self).is_complete_at(moment)
         and every version in versions { not version.shows_at(moment) } {
@@ -312,16 +339,30 @@ pub fn Archive.remove_all(edit self, versions: [Retired]) {
     }
   }
 
+  spec begun = self
   for at, version in versions {
+    invariant @free_slots() == (old self).free_slots() + (old self).freed_by(versions[..at])
+    invariant @has_kept_slots(old self)
+      and @shares.is_after((old self).slots_in(versions[..at]), old @shares)
+
     if at % batch == 0 { @index.prefetch_removals(versions[at..].first_items(batch)) }
+    spec before = self
+    spec gone = (old self).slots_in(versions[..at])
     @remove(version)
+    proof before.has_same_slots(version, old self)
+    prove (old self).slots_in(versions[..at + 1]) == gone + before.slots_of(version)
+    proof begun.shares.frees_in_turn(gone, before.shares, before.slots_of(version))
   }
 }
 
 fn Archive.remove(edit self, version: Retired) {
   proved require is_true(version, @timeline)
-  claim @timeline == old @timeline and @free_slots() >= (old self).free_slots()
-  claim @has_restored or @free_slots() == (old self).free_slots() + version.slots()
+  spec slots = (old self).slots_of(version)
+  claim @timeline == old @timeline and (old self).has_version(version) and @has_kept_slots(old self)
+  claim @shares.is_after(slots, old @shares)
+  claim @free_slots()
+    == (old self).free_slots()
+      + if @has_restored { (old @shares).freed_by(slots) } else { version.slots() }
   claim every moment: Size {
     if (old self).is_complete_at(moment) and not version.shows_at(moment) {
       @is_complete_at(moment)
@@ -329,73 +370,53 @@ fn Archive.remove(edit self, version: Retired) {
   }
 
   spec before = self
-  spec written_at = version.written_at
-  proof @shares.counts_all()
   found = @index.remove(version)
-  prove before.index.location(version.track.first_sector(), written_at)
-    == version.track.location(version.track.first_sector(), found)
+  proof before.finds_slots(version, found)
+  proof before.counts_sharers(version)
   place = found else return
   match version.track {
     :page(page) => {
-      proof before.has_whole_page(page, written_at, place)
+      proof before.has_whole_page(page, version.written_at, place)
       if @has_restored {
-        release_shared_page(edit @storage, edit @shares, place, version.written_at)
+        page_slots = @storage.split_page(place)
+        prove page_slots[..] == slots
+        release_all(edit @storage, edit @shares, page_slots, version.written_at)
       } else {
         @storage.release_page(place)
+        prove every slot: Slot { before.storage.is_in_page(slot, place) == slots.has(slot) }
       }
     }
-    :sector(sector) => {
-      prove before.slot(sector, written_at) == place
+    :sector(_) => {
       if @shares.remove(place, version.written_at) { @storage.release_sector(place) }
+    }
+  }
+
+  // Each other version is where it was, and its slot wasn't freed.
+  prove every sector: Size {
+    every moment: Int {
+      if @index.location(sector, moment) is some(at) {
+        before.index.location(sector, moment) == at
+          and @storage.slot_of(at) == before.slot(sector, moment)
+          and if before.slot(sector, moment) is some(slot) {
+            @storage.holding(slot) == before.storage.holding(slot)
+          }
+      }
     }
   }
 }
 
-// Takes a page's slots from the version that was written at this moment, and frees each that no
-// other version has.
-fn release_shared_page(
-  edit storage: Storage,
-  edit shares: Shares,
-  place: PagePlace,
-  written_at: Size,
-) {
-  proved require storage.has_page(place)
-  claim storage.has_same_places(old storage, place)
-    and storage.free_slots() >= (old storage).free_slots()
-  claim storage.slot_size == (old storage).slot_size
-    and storage.capacity() == (old storage).capacity()
-  claim every slot: Slot {
-    has_left(
-      slot,
-      (old storage).is_in_page(slot, place),
-      written_at,
-      storage,
-      old storage,
-      shares,
-      old shares,
-    )
+// Takes slots from the version that was written at this moment, and frees each that no other has.
+fn release_all(edit storage: Storage, edit shares: Shares, slots: [Slot], written_at: Size) {
+  proved require every j, slot in slots {
+    storage.holding(slot) is not none and every i in 0..j { slots[i] != slot }
   }
 
-  slots = storage.split_page(place)
-  for offset, slot in slots {
-    invariant storage.has_same_places(old storage, place)
-      and storage.free_slots() >= (old storage).free_slots()
-    invariant storage.slot_size == (old storage).slot_size
-      and storage.capacity() == (old storage).capacity()
-    invariant every each: Slot {
-      has_left(
-        each,
-        slots[..offset].has(each),
-        written_at,
-        storage,
-        old storage,
-        shares,
-        old shares,
-      )
-    }
+  claim has_released(slots, written_at, storage, old storage, shares, old shares)
 
-    prove (old storage).slot_of(:page(place, offset)) == slot
-    prove every j in 0..offset { (old storage).slot_of(:page(place, j)) == slots[j] }
+  for at, slot in slots {
+    invariant has_released(slots[..at], written_at, storage, old storage, shares, old shares)
+
+    prove slots[..at].count_of(slot) == 0 and slots[..at + 1] == slots[..at] + [slot]
     if shares.remove(slot, written_at) { storage.release_sector(slot) }
   }
 }

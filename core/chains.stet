@@ -281,6 +281,26 @@ pub inline fn Chains.find(self, id: Size, moment: Size) -> u32? {
   version.stored()
 }
 
+// Finds a version that has been replaced, among the older ones.
+inline fn Chains.position_of(self, id: Size, written_at: Size) -> Size {
+  at = position(@older(id), written_at) else panic("a retired version is in its chain")
+  version = @older(id)[at]
+  if version.is_removed or version.written_at != written_at {
+    panic("a version is removed only once")
+  }
+
+  at
+}
+
+// Returns what `remove` would.
+pub fn Chains.place_of(self, id: Size, written_at: Size) -> u32? {
+  claim @place(id, written_at) == Place { stored: result } and written_at < @last_write(id)
+
+  at = @position_of(id, written_at)
+  proof finding(@replaced(id), @last_write(id))
+  @older(id)[at].stored()
+}
+
 // Forgets a version that has been replaced, and returns its place unless it was blank.
 pub fn Chains.remove(edit self, id: Size, written_at: Size) -> u32? {
   claim (old self).place(id, written_at) == Place { stored: result }
@@ -291,12 +311,8 @@ pub fn Chains.remove(edit self, id: Size, written_at: Size) -> u32? {
     @place(id, moment) == if moment == written_at { none } else { (old self).place(id, moment) }
   }
 
-  at = position(@older(id), written_at) else panic("a retired version is in its chain")
+  at = @position_of(id, written_at)
   version = @older(id)[at]
-  if version.is_removed or version.written_at != written_at {
-    panic("a version is removed only once")
-  }
-
   proof finding(@replaced(id), @last_write(id))
   Chain { start, size, block_size, is_long, .. } = @chains[id]
   if is_long {

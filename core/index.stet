@@ -18,7 +18,7 @@ pub spec fn Track.covers(self, sector: Int) -> Bool {
   }
 }
 
-pub fn Track.first_sector(self) -> Size {
+pub spec fn Track.first_sector(self) -> Size {
   match self {
     :page(page) => Int(page) * page_sectors
     :sector(sector) => sector
@@ -331,6 +331,20 @@ pub fn Index.prefetch_removals(self, versions: [Retired]) {
       :page(page) => @pages.prefetch_older(page)
       :sector(sector) => @sectors.prefetch_older(sector)
     }
+  }
+}
+
+// Returns what `remove` would.
+pub fn Index.place_of(self, version: Retired) -> u32? {
+  claim every sector: Size {
+    if version.track.covers(sector) {
+      @location(sector, version.written_at) == version.track.location(sector, result)
+    }
+  }
+
+  match version.track {
+    :page(page) => @pages.place_of(page, version.written_at)
+    :sector(sector) => @sectors.place_of(sector, version.written_at)
   }
 }
 

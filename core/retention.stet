@@ -9,7 +9,7 @@ import ./grid { Grid, Level, top_level }
 import ./index { Retired }
 import ./pins { Pins }
 import ./queues { Queues, is_within }
-import ./space { Slot }
+import ./shares { Tally }
 
 // Versions are given up this many at a time, if there are enough, so that the cache misses of
 // removing them overlap.
@@ -31,8 +31,8 @@ pub type Retention {
 // A version that has left its queue, and the pinned moment that still needs it, if any.
 type Taken { version: Retired, holder: Size? }
 
-spec fn Taken.slots_freed(self) -> Int {
-  if @holder is none { @version.slots() } else { 0 }
+spec fn unheld(taken: [Taken]) -> [Retired] {
+  taken.filter(each => each.holder is none).map(each => each.version)
 }
 
 // Whether the grid keeps no moment that shows the version.
@@ -172,24 +172,23 @@ pub fn Retention.reclaim(
 
   claim every moment: Size { @pins.holders(moment) == (old @pins).holders(moment) }
   claim @holds_no_more_than(old self) and only_thins_before(since, old @grid, @grid)
-
   claim if result >= wanted {
-    (archive.has_restored or @unneeded.sum(version => version.slots()) == result)
-      and @has_given_up(old self)
+    archive.freed_by(@unneeded) == result and @has_given_up(old self)
   }
 
   if @shortfalls.get(since) is some(available) and available < wanted { return available }
 
   grid_before = @grid
   @taken.clear()
-  var found: Size = 0, level: Level = 0, given_up = Map<Slot, Size>()
+  var found: Size = 0, level: Level = 0, tally = Tally.new()
   while found < wanted or @taken.size < batch {
     invariant every taken in @taken { taken.holder is not none or not @pins.needs(taken.version) }
     invariant every taken in @taken {
       (old self).holds(taken.version) and is_off(@grid, taken.version)
     }
 
-    invariant archive.has_restored or found == @taken.sum(taken => taken.slots_freed())
+    invariant found == archive.freed_by(unheld(@taken))
+      and archive.has_counted(tally, unheld(@taken))
     invariant @holds_no_more_than(old self) and only_thins_before(since, old @grid, @grid)
 
     if not @has_unused(level) {
@@ -207,8 +206,13 @@ pub fn Retention.reclaim(
 
     version = @queues.pop_front(level)
     holder = @pins.holder(version)
-    if holder is none { found += archive.count_freed(version, edit given_up) }
+    spec counted = unheld(@taken)
+    if holder is none {
+      found += archive.count_freed(version, proof_only(counted), edit tally)
+    }
+
     @taken.push(Taken { version, holder })
+    prove unheld(@taken) == if holder is none { counted + [version] } else { counted }
   }
 
   @shortfalls.clear()
@@ -220,8 +224,7 @@ pub fn Retention.reclaim(
       (old self).holds(version) and is_off(@grid, version) and not (old @pins).needs(version)
     }
 
-    invariant @unneeded.sum(version => version.slots())
-      == @taken[..at].sum(each => each.slots_freed())
+    invariant @unneeded == unheld(@taken[..at])
 
     if taken.holder is some(holder) {
       @pins.park(holder, taken.version)

@@ -25,7 +25,7 @@ pub spec fn Shares.is_same_in(self, slot: Slot, before: Shares) -> Bool {
 
 // Whether a slot's other versions are still counted, now that this one has gone.
 pub spec fn Shares.has_dropped(self, slot: Slot, written_at: Int, before: Shares) -> Bool {
-  @others_in(slot) <= before.others_in(slot) and every moment: Int {
+  @others_in(slot) == max(0, before.others_in(slot) - 1) and every moment: Int {
     if before.has(slot, written_at) and before.has(slot, moment) and moment != written_at {
       @has(slot, moment)
     }
@@ -94,5 +94,59 @@ pub fn Shares.remove(edit self, slot: Slot, written_at: Size) -> Bool {
 
   @holders = proof_only(@holders.with_entry(slot, left))
   @others[slot] -= 1
+  false
+}
+
+// How many slots would be freed if each of these were taken from one of its versions, in turn.
+pub spec fn Shares.freed_by(self, slots: [Slot]) -> Int {
+  claim result >= 0
+
+  last = slots.last() else return 0
+  front = slots[..slots.size - 1]
+  @freed_by(front) + Int(front.count_of(last) >= @others_in(last))
+}
+
+// Whether the counts are what that would leave.
+pub spec fn Shares.is_after(self, slots: [Slot], before: Shares) -> Bool {
+  every slot: Slot {
+    @others_in(slot) == max(0, before.others_in(slot) - slots.count_of(slot))
+  }
+}
+
+pub proof fn Shares.frees_in_turn(self, front: [Slot], after: Shares, back: [Slot]) {
+  require after.is_after(front, self)
+  claim @freed_by(front + back) == @freed_by(front) + after.freed_by(back)
+
+  if back.size > 0 {
+    @frees_in_turn(front, after, back[..back.size - 1])
+    prove (front + back)[..(front + back).size - 1] == front + back[..back.size - 1]
+  }
+}
+
+// Works out what a series of `Shares.remove` calls would return, and changes nothing. Thinning has
+// to know that it can free enough before it frees any.
+pub type Tally {
+  // How many of each shared slot's other versions would have gone.
+  given_up: Map<Slot, Size> = Map(),
+  pub readonly slots: ProofOnly<List<Slot>> = proof_only([]),
+}
+
+pub spec fn Tally.is_for(self, shares: Shares) -> Bool {
+  every slot: Slot {
+    (@given_up.get(slot) else 0) == min(@slots.count_of(slot), shares.others_in(slot))
+  }
+}
+
+pub fn Tally.new() -> Tally { Tally {} }
+
+// Returns whether the slot would be freed.
+pub fn Tally.remove(edit self, slot: Slot, shares: Shares) -> Bool {
+  proved require @is_for(shares)
+  claim @is_for(shares) and @slots == old @slots + [slot]
+  claim shares.freed_by(@slots) == shares.freed_by(old @slots) + Int(result)
+
+  @slots = proof_only(@slots + [slot])
+  if (@given_up.get(slot) else 0) == shares.others_in(slot) { return true }
+  @given_up.get_or_insert(slot, 0) += 1
   false
 }

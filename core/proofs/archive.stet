@@ -86,23 +86,127 @@ proof fn Archive.has_whole_page(self, page: Size, written_at: Int, place: PagePl
   }
 }
 
-// Whether the version of this moment has given up a slot if it had it, and it's as it was if not.
-spec fn has_left(
-  slot: Slot,
-  had_it: Bool,
+// Whether all that has changed is that the version of this moment has given up these slots.
+spec fn has_released(
+  slots: [Slot],
   written_at: Int,
   storage: Storage,
   old_storage: Storage,
   shares: Shares,
   old_shares: Shares,
 ) -> Bool {
-  storage.holding(slot)
-      == (if had_it and old_shares.others_in(slot) == 0 { none } else { old_storage.holding(slot) })
-    and if had_it {
-      shares.has_dropped(slot, written_at, old_shares)
-    } else {
-      shares.is_same_in(slot, old_shares)
+  storage.slot_size == old_storage.slot_size
+    and storage.capacity() == old_storage.capacity()
+    and storage.has_same_places(old_storage, none)
+    and storage.free_slots() == old_storage.free_slots() + old_shares.freed_by(slots)
+    and shares.is_after(slots, old_shares)
+    and every slot: Slot {
+      storage.holding(slot)
+          == (if slots.has(slot) and old_shares.others_in(slot) == 0 {
+            none
+          } else {
+            old_storage.holding(slot)
+          })
+        and if slots.has(slot) {
+          shares.has_dropped(slot, written_at, old_shares)
+        } else {
+          shares.is_same_in(slot, old_shares)
+        }
     }
+}
+
+spec fn Archive.has_version(self, version: Retired) -> Bool {
+  every offset in 0..version.slots() {
+    @has(version.track.first_sector() + offset, version.written_at)
+  }
+}
+
+// The slots of a version that's stored. A blank one has none.
+spec fn Archive.slots_of(self, version: Retired) -> [Slot] {
+  opaque
+  first = version.track.first_sector()
+  if @slot(first, version.written_at) is none { return [] }
+  range_list(0, version.slots()).map(offset => @slot(first + offset, version.written_at) else 0)
+}
+
+spec fn Archive.slots_in(self, versions: [Retired]) -> [Slot] {
+  versions.flat_map(version => @slots_of(version))
+}
+
+// A version's slots are those of its place.
+proof fn Archive.finds_slots(self, version: Retired, found: u32?) {
+  require every sector: Size {
+    if version.track.covers(sector) {
+      @index.location(sector, version.written_at) == version.track.location(sector, found)
+    }
+  }
+
+  spec slots = @slots_of(version)
+  claim @has_version(version)
+  claim every offset, slot in slots {
+    offset < version.slots()
+      and @slot(version.track.first_sector() + offset, version.written_at) == slot
+  }
+
+  claim match found {
+    none => slots.is_empty()
+    some(place) => if version.track is :page(_) {
+      slots.size == page_sectors and every offset in 0..page_sectors {
+        @storage.slot_of(:page(place, offset)) == slots[offset]
+      }
+    } else {
+      slots == [place]
+    }
+  }
+
+  prove @index.location(version.track.first_sector(), version.written_at)
+    == version.track.location(version.track.first_sector(), found)
+  if version.track is :page(page) and found is some(place) {
+    @has_whole_page(page, version.written_at, place)
+  }
+}
+
+// Any other version that has one of this one's slots is counted with it.
+proof fn Archive.counts_sharers(self, version: Retired) {
+  require every offset, slot in @slots_of(version) {
+    offset < version.slots()
+      and @slot(version.track.first_sector() + offset, version.written_at) == slot
+  }
+
+  claim every sector: Size {
+    every moment: Int {
+      if @slot(sector, moment) is some(slot) and @slots_of(version).has(slot) {
+        version.track.covers(sector)
+          and (moment == version.written_at
+            or @shares.others_in(slot) > 0
+              and @shares.has(slot, moment)
+              and @shares.has(slot, version.written_at))
+      }
+    }
+  }
+
+  @shares.counts_all()
+}
+
+// Whether each version that's stored was there before, in the same slot.
+spec fn Archive.has_kept_slots(self, before: Archive) -> Bool {
+  every sector: Size {
+    every moment: Int {
+      if @has(sector, moment) {
+        before.has(sector, moment) and @slot(sector, moment) == before.slot(sector, moment)
+      }
+    }
+  }
+}
+
+proof fn Archive.has_same_slots(self, version: Retired, before: Archive) {
+  require @has_kept_slots(before), @has_version(version)
+  claim @slots_of(version) == before.slots_of(version)
+
+  prove @has(version.track.first_sector() + 0, version.written_at)
+
+  unfold @slots_of(version)
+  unfold before.slots_of(version)
 }
 
 // Until a page is split, its sectors all change together.
