@@ -71,3 +71,21 @@ pub proof fn Device.keeps_recent_writes(self, moment: Size) {
 
   prove written_since == sum_from(@recent.all_sizes, moment)
 }
+
+// If two moments read differently in a sector, the list of their differences includes it.
+pub proof fn Device.lists_other_bytes(
+  self,
+  a: Size,
+  b: Size,
+  sector: Size,
+  at_a: [u8],
+  at_b: [u8],
+) {
+  require @has_run(sector, 1), at_a != at_b
+  require @timeline().shows(a, sector, 1, at_a), @timeline().shows(b, sector, 1, at_b)
+  claim if @differences(a, b) returns runs {
+    any run in runs { run.covers(sector) }
+  }
+
+  if not @timeline().differs(sector, a, b) { @timeline().shows_one_thing(a, sector, 1, at_a, at_b) }
+}
