@@ -297,7 +297,6 @@ pub fn Chains.place_of(self, id: Size, written_at: Size) -> u32? {
   claim @place(id, written_at) == Place { stored: result } and written_at < @last_write(id)
 
   at = @position_of(id, written_at)
-  proof finding(@replaced(id), @last_write(id))
   @older(id)[at].stored()
 }
 

@@ -263,7 +263,6 @@ pub fn Index.split(edit self, page: Size, slots: [Slot; page_sectors]) {
   proof @pages.ends_at_last_write(page)
   spec is_blank = @pages.latest(page).is_blank
   for offset, slot in slots {
-    invariant every sector: Int { not @sectors.has_ended(sector) }
     invariant every sector: Int {
       if page * page_sectors <= sector < page * page_sectors + offset {
         @sectors.last_write(sector) == last and every moment: Int {

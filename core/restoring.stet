@@ -34,19 +34,16 @@ pub fn Archive.differences(self, a: Size, b: Size, first: Size, count: Size) -> 
 
   var runs = List<Run>()
   for sector in first..first + count {
+    // The runs so far are right, and this sector can only lengthen the last or start another.
     invariant are_differences(runs, @timeline, a, b, first, sector)
     invariant runs.sum(run => run.count) == @timeline.count_differences(a, b, first, sector)
 
     if not @differs(sector, a, b) { continue }
-    spec before = runs
     if edit runs.last() is some(run) and run.first + run.count == sector {
       run.count += 1
     } else {
       runs.push(Run { first: sector, count: 1 })
     }
-
-    prove runs[runs.size - 1].covers(sector)
-    prove every at, run in before { runs[at].first == run.first and runs[at].count >= run.count }
   }
 
   runs
@@ -64,12 +61,6 @@ fn Archive.differs(self, sector: Size, a: Size, b: Size) -> Bool {
 fn Archive.slot_at(self, sector: Size, moment: Size) -> Slot? {
   claim if @is_complete_at(moment) {
     result == @slot(sector, @timeline.last_write(sector, moment))
-  }
-
-  prove if @is_complete_at(moment) {
-    @index.is_last(sector, @timeline.last_write(sector, moment), moment)
-  } by {
-    @finds_last_write(moment)
   }
 
   match @index.page_at(sector / page_sectors, moment) {
@@ -120,8 +111,6 @@ pub fn Archive.restore(
 
   prove every run in runs { @can_put_back(now, moment, run.first, run.count) }
   for at, run in runs {
-    invariant @timeline == begun.timeline and @free_slots() == begun.free_slots() and @has_restored
-    invariant has_retired(retention, old retention, @timeline)
     invariant every sector: Size {
       every each: Int {
         @has(sector, each)
@@ -169,8 +158,6 @@ fn Archive.restore_piece(
   claim has_retired(retention, old retention, @timeline)
 
   if @index.page(piece.page) is not :split {
-    proof @finds_last_write(moment)
-
     // A scattered page's list of slots goes when its version does, so that can't be shared.
     place = if @index.page_at(piece.page, moment) is :whole(found) { some(found) } else { none }
     if piece.count == page_sectors and not (place is some(each) and @storage.is_scattered(each)) {

@@ -253,7 +253,6 @@ pub fn Retention.trim(edit self, limit: Size, since: Size, now: Size) {
       (old self).holds(version) and is_off(@grid, version) and not @pins.needs(version)
     }
 
-    invariant every moment: Size { @pins.holders(moment) == (old @pins).holders(moment) }
     invariant every moment: Size { @pins.has(moment) == (old @pins).has(moment) }
     invariant @holds_no_more_than(old self) and only_thins_before(since, old @grid, @grid)
 

@@ -48,16 +48,6 @@ pub proof fn Shares.counts_all(self) {
       }
     }
   }
-
-  prove every slot: Slot {
-    every a: Int {
-      every b: Int {
-        if @has(slot, a) and @has(slot, b) and a != b {
-          @holders_of(slot).without(a).without(b).size() + 2 == @holders_of(slot).size()
-        }
-      }
-    }
-  }
 }
 
 pub fn Shares.new() -> Shares {
@@ -117,10 +107,7 @@ pub proof fn Shares.frees_in_turn(self, front: [Slot], after: Shares, back: [Slo
   require after.is_after(front, self)
   claim @freed_by(front + back) == @freed_by(front) + after.freed_by(back)
 
-  if back.size > 0 {
-    @frees_in_turn(front, after, back[..back.size - 1])
-    prove (front + back)[..(front + back).size - 1] == front + back[..back.size - 1]
-  }
+  if back.size > 0 { @frees_in_turn(front, after, back[..back.size - 1]) }
 }
 
 // Works out what a series of `Shares.remove` calls would return, and changes nothing. Thinning has

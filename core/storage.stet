@@ -258,13 +258,8 @@ pub fn Storage.split_page(edit self, place: PagePlace) -> [Slot; page_sectors] {
   claim every slot: Slot { @holding(slot) == (old self).holding(slot) }
 
   var slots = [Slot(0); page_sectors]
-  for offset in 0..page_sectors {
-    invariant every done in 0..offset { @slot_of(:page(place, done)) == slots[done] }
+  for offset in 0..page_sectors { slots[offset] = @slot_in(place, offset) }
 
-    slots[offset] = @slot_in(place, offset)
-  }
-
-  prove @slot_of(:page(place, 0)) is not none
   if @is_scattered(place) { @unused_places.push(place) }
   @listed = proof_only(@listed.without(place))
   slots
@@ -293,15 +288,10 @@ pub fn Storage.release_page(edit self, place: PagePlace) {
   if @is_scattered(place) {
     slots = @split_page(place)
     for offset, slot in slots {
-      invariant @slot_size == old @slot_size and @capacity() == (old self).capacity()
-      invariant @free_slots() == (old self).free_slots() + offset
-        and @has_same_places(old self, place)
       invariant every each: Slot {
         @holding(each) == if slots[..offset].has(each) { none } else { (old self).holding(each) }
       }
 
-      prove (old self).slot_of(:page(place, offset)) == slot
-      prove every j in 0..offset { (old self).slot_of(:page(place, j)) == slots[j] }
       @release_sector(slot)
     }
   } else {

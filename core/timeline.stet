@@ -1,8 +1,6 @@
 // What the disk should hold at each moment, said as plainly as it can be: a list of every write and
 // restore. Only claims use this, so none of it is stored.
 
-part proofs/timeline
-
 import ./sectors { sector_in }
 
 pub spec data Write { first: Int, count: Int, contents: List<u8> }
@@ -116,15 +114,21 @@ pub spec fn Timeline.origin_after(self, step: Step, sector: Int) -> Int {
   }
 }
 
+proof fn Timeline.keeps_last_write(self, step: Step, sector: Int, moment: Int) {
+  require moment <= @now()
+  decreases max(0, moment)
+  claim @then(step).wrote(sector, moment) == @wrote(sector, moment)
+  claim @then(step).last_write(sector, moment) == @last_write(sector, moment)
+
+  if moment > 0 { @keeps_last_write(step, sector, moment - 1) }
+}
+
 // A step makes the next moment, and changes no earlier one.
 pub proof fn Timeline.goes_on(self, step: Step) {
   spec next = @then(step)
   claim every sector: Int {
     next.origin(sector, next.now()) == @origin_after(step, sector)
       and next.wrote(sector, next.now()) == (@origin_after(step, sector) != @origin(sector, @now()))
-  } by {
-    @takes_step(step, sector)
-    @keeps_origin(step, sector, @now())
   }
 
   claim if step is :write(write) {
@@ -144,7 +148,6 @@ pub proof fn Timeline.goes_on(self, step: Step) {
       }
     }
   } by {
-    @keeps_origin(step, sector, moment)
     @keeps_last_write(step, sector, moment)
   }
 }
@@ -180,14 +183,6 @@ pub proof fn Timeline.shows_a_write(
   claim next.shows(next.now(), write.first, write.count, write.contents)
   claim next.shows(moment, first, count, bytes)
   claim if moment == @now() and is_apart { next.shows(next.now(), first, count, bytes) }
-
-  prove every sector in first..first + count {
-    next.origin(sector, moment) == @origin(sector, moment)
-      and next.origin(sector, next.now()) == @origin_after(:write(write), sector)
-  } by {
-    @keeps_origin(:write(write), sector, moment)
-    @takes_step(:write(write), sector)
-  }
 }
 
 // A restore's run shows what its moment did. No earlier moment changes, and nor does another
@@ -208,12 +203,4 @@ pub proof fn Timeline.shows_a_restore(
   claim if moment == restore.moment and is_inside { next.shows(next.now(), first, count, bytes) }
   claim next.shows(moment, first, count, bytes)
   claim if moment == @now() and is_apart { next.shows(next.now(), first, count, bytes) }
-
-  prove every sector in first..first + count {
-    next.origin(sector, moment) == @origin(sector, moment)
-      and next.origin(sector, next.now()) == @origin_after(:restore(restore), sector)
-  } by {
-    @keeps_origin(:restore(restore), sector, moment)
-    @takes_step(:restore(restore), sector)
-  }
 }

@@ -203,10 +203,7 @@ proof fn Archive.has_same_slots(self, version: Retired, before: Archive) {
   require @has_kept_slots(before), @has_version(version)
   claim @slots_of(version) == before.slots_of(version)
 
-  prove @has(version.track.first_sector() + 0, version.written_at)
-
-  unfold @slots_of(version)
-  unfold before.slots_of(version)
+  prove @has(version.track.first_sector(), version.written_at)
 }
 
 // Until a page is split, its sectors all change together.
@@ -219,10 +216,4 @@ proof fn Archive.shows_whole_page(self, page: Size, moment: Size) {
   }
 
   @finds_last_write(moment)
-  prove every sector in first..first + page_sectors {
-    @has(sector, @timeline.last_write(first, moment))
-        == @has(first, @timeline.last_write(first, moment))
-      and @has(sector, @timeline.last_write(sector, moment))
-        == @has(first, @timeline.last_write(sector, moment))
-  }
 }
