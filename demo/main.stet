@@ -17,11 +17,12 @@ fn main() {
   bad_import = disk.write(0, record("???") + record("???"))
   show("After the import", disk.read(0, 2))
 
-  // Look at the disk as it stood one write earlier, and copy that back.
-  view = disk.open_view(bad_import - 1)
-  good = disk.read_view(view, 0, 2)
-  disk.close_view(view)
-  disk.write(0, good)
+  // See what the import changed, and put the disk back as it stood one write earlier.
+  for run in disk.differences(bad_import - 1, bad_import) {
+    Console.print("It changed {run.count} sectors from sector {run.first}")
+  }
+
+  disk.restore(bad_import - 1)
   show("Restored", disk.read(0, 2))
 
   // Keep the evidence, and carry on until the history has been thinned many times over.

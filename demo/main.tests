@@ -6,6 +6,7 @@ test "the import is undone, and its bookmark outlives the moments around it" {
   expect code == 0
   expect stdout.out.utf8_lossy().lines() == [
     "After the import: ???, ???",
+    "It changed 2 sectors from sector 0",
     "Restored: ann 120, bo 95",
     "Moments that remain: [0, 3, 512, 768, 896, 960, 976, 984, 992, 996, 998, 999, 1000, 1001, 1002, 1003, 1004]",
     "At the bookmark: ???, ???",
