@@ -1,26 +1,27 @@
 @./core/archive
-=Archive_fill#fdeebf6b add6d0b1 2097152 0001801b7483de1a811b7481585b7fd078810002810001751b7481000181000101000181cb107d1b740100010100010100027d988c01463f7dcb107d00017d1b7483cb1082bb3480bb348200017d0001651b746a8ea269377668000169000165c06d7d00017d00017410dd7d00027d00000100017d00017410dd7d00017d0001740004810001743e80810001813e8081cfce6ec11781a48681d078751b7401000101000101000275988c01463f75cb10750001751b747ccb107cbb3479bb347c0001750001011b74018ea201377601000101000101c06d7500017500010110dd75000275000001000175000101000375a48675000101529981585b81000174bb3481000001000001000080
+=Archive_count_freed#bb434ff5 81d53ad7 2097152 000280abc30110dd010666011b74013e8001cfce01c1170141eb010000010000012a3280
+=Archive_fill#fdeebf6b c942feed 2097152 0001801b7483de1a811b7481585b7f89ca81f23e810001751b7481000281000181000101000181a5ed7d1b740100020100010100010100010100010100027d988c01463f7dcb107d00017d1b7483cb1082bb3480bb348200017d0001651b746a8ea269377668000169000165c06d7d00017d00017410dd7d00027d00000100027d00010100017d00017d00017410dd7d00017d0001740004810001743e80810001813e8081cfce6ec11781a4868189ca751b7401000201000101000101000101000101000275988c01463f75cb10750001751b747ccb107cbb3479bb347c0001750001011b74018ea201377601000101000101c06d7500017500010110dd75000275000001000275000101000175000175000101000375a48675000101529981585b81000174bb3481000001000001000080
 =Archive_free_slots#113598b8 4f99c18e 2097152 2a3280
-=Archive_look_ahead#afae3417 8a2966f5 2097152 93a28044578000027f0001701b747f00017f00010100017fcb107c1b740100010100010100027c988c01463f7ccb107c00017c1b7480cb107fbb347ebb347f00017c0001621b74678ea266377664000166000162c06d7c00017c00010110dd7c00027c00000100017c00010110dd7c00017c00010110dd80585b80000080000001
-=Archive_remove#7c10f93a d78dfcf1 2097152 84d980585b7f585b7c000080000001
+=Archive_look_ahead#afae3417 51f05ff0 2097152 93a280277a80f23e7f0001701b747f00027f00017f00010100017fa5ed7c1b740100020100010100010100010100010100027c988c01463f7ccb107c00017c1b7480cb107fbb347ebb347f00017c0001621b74678ea266377664000166000162c06d7c00017c00010110dd7c00027c00000100027c00010100017c00017c00010110dd7c00017c00010110dd80585b80000080000001
+=Archive_remove#7c10f93a 1bb9acc2 2097152 abc38000038000027f43af01585b7f00017f3e807c585b7c00017c000080000001000001
 =Archive_remove_all#a3cba728 018a86b2 16384 0001801b748ee8fb8e0f3580c6418e000080
-=Archive_split#38e2ccd9 e7fac4f7 1024 174f800001011b748000018000010100028043af80585b01000080
+=Archive_split#38e2ccd9 11a73aba 1024 1c2c800001011b748000028000018000010100028043af80585b01000080
 =Archive_store_page#215e497d a7941606 2097152 eb3780585b80000080
-=Archive_store_piece#fe3d9567 87659773 2097152 174f8000017c1b747f00017f00017910dd8010dd7f2a327f585b6900017c1b747e7e347c85f97c00000100007c
+=Archive_store_piece#fe3d9567 41d71b21 2097152 1c2c8000017c1b747f00027f00017f00017910dd8010dd7f2a327f585b6900017c1b747e7e347c85f97c00000100007c
 =Archive_store_run#50f3a5de aaddadc8 2097152 585b801b748293a2805b0d80000001000080
 =Archive_store_sector#0dfe12dc 5b978ee5 524288 645180585b80000080
 =Piece_first#642f4103 9654b4fc 524288 b56e80b78280000001
 @./core/chains
-=Chains_add#d2bfe19c 139f8021 2097152 3f5e8086b98000007900028010dd80585b7c000280988c01090b80000080000001
+=Chains_add#d2bfe19c 1e122bb9 2097152 1c2c8000010100018093a28086b98000018010dd8000007900028010dd80585b7c000280988c01090b80000080000001
 =Chains_count#7a890184 00000000 2097152 000080
 =Chains_dense#3f936873 757d4307 1 0001801b74a4bb34a42a3280
 =Chains_grow#19c3e795 336e35c6 524288 4479807f0e80000201988c01463f01121601f0800100010110dd01000101000101345001d46d01000001
-=Chains_inherit#05e95a73 cbb3154d 8192 cacd80
+=Chains_inherit#05e95a73 758e033a 8192 174f80000101000180000080
 =Chains_move_block#74a8dcbb 31de5b80 1048576 44798043af7f0e888067317f000080
 =Chains_prefetch#74d8f6cb 4f99c18e 8388608 2a3280
 =Chains_prefetch_end#e4cd555e 70dc1849 2097152 860b80
 =Chains_prefetch_older#fae43ec5 a0b17f2a 2097152 174f80988c01463f801030801b7484f02f84bb3483000080
-=Chains_remove#e74c9580 e1c3500e 2097152 174f80988c01463f80cb10800001801b7486cb1086bb3483bb34860001800001691b746f8ea26e37766c00016e000169c06d8000018000010110dd80000280000101278980000280a3b880000001000280585b0172398059cd7a000180000080000001
+=Chains_remove#e74c9580 1d168034 2097152 174f80988c01463f80cb10800001801b7486cb1086bb3483bb34860001800001691b746f8ea26e37766c00016e000169c06d8000018000010110dd80000280000101278980000280a3b880000001000280000101278980000280585b0172398059cd7a000180000280000101000180000080000001
 =Chains_split#22cb09c3 cbb3154d 1024 cacd80
 =Chains_take_block#cecb4e73 32cd9f4b 524288 b3f580f0807f00017b10dd8000007f2a0e7b
 @./core/grid
@@ -37,11 +38,11 @@
 =Index_prefetch_end#ebfb6259 4f99c18e 2097152 2a3280
 =Index_prefetch_page#e2e17699 4f99c18e 4194304 2a3280
 =Index_prefetch_removals#969e62a8 c758d3b3 16384 0001801b748e00038e9e0e8d9e0e8abb348e0000010001801b748e00038e9e0e8d9e0e8abb348e000001000080
-=Index_prefetch_search#541f049e c9c57d88 2097152 8771801b7480585b7c000080
+=Index_prefetch_search#541f049e 025bf148 2097152 877180303e80585b7c000080
 =Index_remove#5730ce3c 636d7372 2097152 000380baeb7fbaeb7c000001
-=Index_split#fdffb417 9943810f 1024 0001801b7486b56e8693be860000012a3280
-=Index_versions#45b2682d 4b0630f1 65536 263f80988c01463f8000028000017c1b747f00017f00010110dd80174f7c988c01463f7c00017c0001801b74868e5285bb348510dd80000180bb34011b7401cedf010001011b7480000180000080
-=Retired_slots#29141b57 59304aae 2097152 10dd8000007f00007c
+=Index_split#fdffb417 8d7d0624 1024 0001801b7486b56e86794d860000012a3280
+=Index_versions#45b2682d 0e37f587 65536 263f80988c01463f8090738000017c1b747f00027f00017f00010110dd80174f7c988c01463f7c253e7c0001801b74868e5285bb348510dd80000180bb34011b7401cedf010001011b7480000180000080
+=Retired_slots#29141b57 59304aae 8388608 10dd8000007f00007c
 @./core/lines
 =append#b42cdb5a b04c238a 262144 00018093a2861b748cbc938c1b74983f7e98bb348cbb34861b7480000101000080
 =load#49365b6b fb4951ed 4194304 00018093a2861b748cbc938c1b74983f7e9800018c1b74983f7e98bb348cbb34861b7480000101000080
@@ -61,9 +62,9 @@
 =new_piece#c178eff2 62aef67a 8192 30fd80
 @./core/queues
 =Queues_level_for#24135b6c ad875f3b 2097152 1b74801aff80cb1080585b5d000080000001
-=Queues_pop_front#30fc955f 5db0e0ff 2097152 8d26808d268000018000015d10dd80000180000080000001
-=Queues_push_back#7ddd7fe7 c7f11ea9 2097152 d9d18000015f000080
-=Queues_push_front#d1ee3cbd 8413a643 262144 579e80
+=Queues_pop_front#30fc955f 1949f1f4 2097152 8d268064d680454f8000018000015d10dd80000180000080000001000001
+=Queues_push_back#7ddd7fe7 1b4403e2 2097152 8c7c8086b98000015f000080000001
+=Queues_push_front#d1ee3cbd b116f005 262144 8c7c80b78280000001
 @./core/recent
 =Recent_add#12572acb 8ac5e51c 2097152 585b801b7482abc380d905803d0c8000000100000196a5806f9480000001
 =Recent_since_after#9ed7c975 9bc3ac77 2097152 bb34801b74821b7480abc3807bff8000000193a280b78280000001
@@ -73,11 +74,15 @@
 =Retention_last_up_to#b403b6e4 eb8e4552 65536 825180f2e769000080
 =Retention_most_overdue#92d64fc0 3571a429 8192 0001801b74891b74899a7d8710dd863d5e86cb10800ad880cdcb80bb3489000001000001000080
 =Retention_oldest#0769747f 712182d3 4 10dd80000101cb1080585b010001801b7489000289000101000289cdcb017d9789000289000187bb348900018010dd80cb1080cb1080b78280000001000001000001
-=Retention_reclaim#28583a93 e6b15f80 16384 abc3801b74010000010001801b748e1b748e3e808eabc381cb108010dd8000017eabc37e00017e00018082518ec6418e00018e0001011b740177b4012a3201585b801b748e10dd8e585b8900018ebb348e000080
+=Retention_reclaim#28583a93 649aa13c 16384 abc3801b7401000001585b801b748e1b748e3e808eabc381cb108010dd8000017eabc37e00017e00018082518ea36f8ecdcb8e00000100018e0001011b740177b4012a3201585b801b748e10dd8e585b8900018ebb348e000080
 =Retention_retire#c0a3f94e 4f99c18e 2097152 2a3280
 =Retention_thin#c2b92241 50d00e16 8192 abc380000180585b6a10dd80825180000080000001000001
 =Retention_unpin#45f1f52e c9ccd4ce 256 43af801b7494c64194000080
 =Retention_unused_level#9949ef1b 40a964f6 32768 0001801b7488cb1088d4128800007ebb348800000100007e
+@./core/shares
+=Shares_others_in#291e82da 28d2ae34 524288 909d801b7480c93b01000080
+=Shares_remove#801384af 153991c7 524288 abc380000080280601
+=Tally_new#bc9c39be 62aef67a 16384 30fd80
 @./core/space
 =Space_break_frame#56bb9634 0739f12d 65536 abc3803f7c8010dd01000001271401000080
 =Space_next_frame#a8745001 349af739 4194304 1b74806c3f7b1b747ff0807f00017000007f
@@ -94,8 +99,8 @@
 =Storage_prefetch_page#072768c6 d77261db 4194304 f68780cb1080cb108000018000017910dd800001801b7486f02f86bb3485000180000080
 =Storage_release_page#98c25c69 d15d00e5 1048576 3e8080585b671b746dc6416d43af80000080
 =Storage_release_sector#6318f6c2 62aef67a 524288 30fd80
-=Storage_scatter#5ead6dd5 ac72080d 512 0001801b748604bf861b7480f0807e00017e10dd8000017e1d617e99b180725d7ee99a80
-=Storage_split_page#89b66e3c 92ca19da 1024 0001801b74863e8086cfce82c11785bb34863e808000017c30fd80
+=Storage_scatter#5ead6dd5 fd9f7822 512 0001801b748604bf861b7480f0807e00017e10dd8000017e1d617e99b180725d7e360880
+=Storage_split_page#89b66e3c d790a44f 1024 0001801b74863e8086cfce82c11785bb34863e808000017c2a3280
 =put#a7d07c2a 40fd79b2 2097152 7fcd80585b7b1b7480725d70585b80000080
 @./rewind
 =Device_changes#20f74bbc 1295b3cd 65536 abc380585b801b74867e34861b7486cb1085f11f86cdcb86bb3486000001000080000001
