@@ -1,6 +1,7 @@
 # rewind
-A block device, on simulated storage, that can show you the disk as it stood at a past moment. It
-keeps every recent write, and thins older history to wider intervals to stay within its space.
+A block device, on simulated storage, that can show you the disk as it stood at a past moment, and
+put it back. It keeps every recent write, and thins older history to wider intervals to stay within
+its space.
 
 Add it to a Stet project with `stet add path/to/this/folder ops/rewind`. Put `may use Random` below
 its entry in package.stet, since each disk draws an id that tells its views from another's. Then:
@@ -16,14 +17,17 @@ fn main() {
   view = disk.open_view(bad_import - 1)  // The disk as it stood one write earlier.
   Console.print(disk.read_view(view, 7).utf8_lossy())  // good
   disk.close_view(view)
+
+  disk.restore(bad_import - 1)
+  Console.print(disk.read(7).utf8_lossy())  // good
 }
 ```
 
-demo/main.stet goes on to bookmarks, thinning and a lost moment. Build it with
+demo/main.stet goes on to differences, bookmarks, thinning and a lost moment. Build it with
 `stet build demo/main.stet -o tmp/demo`, and run `tmp/demo`.
 
 ## Calls
-A *moment* is a count of writes: 0 is the blank disk, and `disk.now` is the present.
+A *moment* is a count of writes and restores: 0 is the blank disk, and `disk.now` is the present.
 
 | Call | What it does |
 |-|-|
@@ -34,32 +38,47 @@ A *moment* is a count of writes: 0 is the blank disk, and `disk.now` is the pres
 | `read_view(view, first, count = 1)` | Returns sectors as they stood then. There's also `read_view_into`. |
 | `close_view(view)` | Lets the moment go. Dropping the handle doesn't, but `open_views()` finds it again. |
 | `add_bookmark(name, moment)` | Holds a moment until `remove_bookmark(name)`. There are also `open_bookmark(name)` and `bookmarks()`. |
-| `changes(sector)` | Lists the writes to a sector that can still be read, each with a moment that shows it and the number that were lost before it. |
+| `differences(a, b)` | Lists the sectors where two moments show different writes, even of equal bytes, as ascending `Run { first, count }`s with neighbors joined. |
+| `restore(moment, run = none)` | Makes the present show what a moment does, on the whole disk or in one `Run`, and returns the new moment. If nothing there differs, it makes none and returns the present. It needs no room, and `restore(disk.now - 1)` undoes it. |
+| `changes(sector)` | Lists the writes and restores of a sector that can still be read, each with a moment that shows it and the number that were lost before it. |
 | `moments()` | Lists every moment that can be opened. |
 
 failures.stet has each reason that a call can be refused.
 
 ## What is kept
 - **Recent writes.** You can go back to just before any of the newest writes, up to `Layout.recent`
-  sectors in all (by default, half of `spare`), and always to just before the last one.
+  sectors in all (by default, half of `spare`), and always to just before the last one. A
+  restore counts as a write of the sectors that it changed.
 - **Bookmarks and open views,** however old. If thinning has passed one of their moments, it's lost
   as soon as nothing holds it.
-- **Older moments, as space allows.** Nothing is thinned until storage is full. Then every 2nd moment
+- **Older moments, as space allows.** No write thins until storage is full. Then every 2nd moment
   is kept, further back every 4th, and so on, and if that isn't enough, the oldest go. A moment costs
-  a sector for each one that has changed by the next, so scattered writes leave few old moments.
-  An interval is widened all at once, so one small write can lose thousands of older moments.
+  a sector for each one that has been overwritten by the next, so scattered writes leave few old
+  moments. An interval is widened all at once, so one small write can lose thousands of older moments.
 
 If the first two leave no room, a write fails with `Full` until a view is closed or a bookmark is
 removed. With none of those, a write of up to `spare` sectors always fits. A larger one may never
 fit, since it's stored beside what it replaces.
+
+A restore stores nothing. It shares what's already there, which counts once however many moments show
+it. But it does take memory for the index, so there is one rule for when it thins:
+
+> **A restore thins older moments while history holds more than 4 × (`sectors` + `spare`) replaced
+> versions of sectors.** A sector's version is replaced when a write or a restore changes that sector.
+> Those that are kept only for bookmarks and views don't count.
+
+It thins as a write does, and spares the same moments. So no restore loses a moment until restores
+have changed over three times as many sectors as the storage has. After that it can lose even the
+moment that it put back, so bookmark one that you mean to return to.
 
 ## Speed
 The disk is divided into *pages*, which are aligned runs of eight sectors. Each page has its own list
 of versions in time order, so a read of the past is one search and never replays the log. Thinning
 is done a few hundred versions at a time, and moves no data.
 
-Writing whole pages is fastest. The first write to only a part of a page gives each of its sectors a
-list of its own, for good. That changes no answer, but the page then costs more time and memory.
+Writing whole pages is fastest. The first write or restore of only a part of a page gives each of its
+sectors a list of its own, for good. So does restoring a page that had to be stored in pieces. That
+changes no answer, but the page then costs more time and memory.
 
 bench/database.stet times a database's 1 GiB disk with 1 GiB of spare: 3 million writes, 4 million
 reads of 4 KiB, and ten reads of a whole past disk. On one core it takes about 6 s, mostly to copy
@@ -77,10 +96,23 @@ sector. These were the means:
 There the indexes took about 90 bytes for each stored sector, on top of the storage. Under a load
 whose busy sectors kept moving, they leveled off at about 300.
 
+`differences` and `restore` search each sector's list for the two moments. bench/restore.stet times
+them on a 1 GiB disk with 1 GiB of spare, in which every sector differs:
+
+| | Written by pages | Written by sectors |
+|-|-:|-:|
+| List the differences | 16 ms | 26 ms |
+| Restore the whole disk | 50 ms | 150 ms |
+| The same again and again, with thinning | 65 ms | 340 ms |
+| A write after those, with thinning | 2 µs | 3 µs |
+| Memory above the storage, with history at its limit | 0.5 GiB | 2.6 GiB |
+
+Once a disk has been restored, thinning also has to look up which slots each version shares.
+
 A single write can take much longer than the mean: one that had to pass over 2 million bookmarked
 versions took 40 to 70 ms. That can happen again and again in two cases:
 - While the disk is full, a refused write passes over them again if any view or bookmark has come or
-  gone since the last one. So may one of another size.
+  gone since the last one, or there has been a restore. So may one of another size.
 - If bookmarks that hold the same versions are removed newest first, with writes in between, each
   removal costs another pass. Oldest first, it doesn't.
 
@@ -90,16 +122,24 @@ the busiest code, take them again with
 
 ## What's proved, and what's tested
 Proved, for any layout and any sequence of calls:
-- **A view shows exactly the writes up to its moment,** and `read` shows those up to the present.
-  Each of the four read calls is held to a plain list of every write (core/timeline.stet), down to
-  the bytes in storage. A read is refused only if its view isn't open, its run is out of range or
+- **A view shows exactly the writes and restores up to its moment,** and `read` shows those up to the
+  present. Each of the four read calls is held to a plain list of them all (core/timeline.stet), down
+  to the bytes in storage. A read is refused only if its view isn't open, its run is out of range or
   its buffer isn't whole sectors.
-- **The moment of an open view or a bookmark remains,** with every version that it shows. No slot of
-  storage or block of the index ever has two owners.
+- **Any moment that remains can be put back, however full the disk is.** A restore is refused only
+  for a bad moment or run, and takes no slot. It makes one moment, which shows in that run the very
+  writes that the other does, and elsewhere what was there. One that's refused, or finds no
+  difference, changes nothing. What it put back reads the same at every moment that still shows it.
+- **`differences` lists just the sectors where two moments show different writes,** in order and with
+  neighbors joined, so it never leaves out one whose bytes differ. It and `restore` refuse a moment
+  as `open_view` does.
+- **The moment of an open view or a bookmark remains,** with every version that it shows. No block
+  of the index ever has two owners. Versions share a slot of storage just if they show the same write
+  to the same sector, and it isn't freed while any of them is left.
 - **A closed view's handle never works again,** and no view is open on two disks that have different
   ids. The ids are drawn at random from 2^63, and that they differ is only tested.
-- **Recent writes remain.** You can open the moment before the last write, and any moment since
-  which no more than `Layout.recent` sectors have been written.
+- **Recent writes remain.** You can open the moment before the last write or restore, and any
+  moment since which no more than `Layout.recent` sectors have been written or changed by a restore.
 - **`open_view` accepts exactly the moments that `moments()` lists.** For any other past moment, it
   fails with `Lost`, which names the nearest that remain on each side. So does `add_bookmark`, given
   a name that's free.
@@ -108,12 +148,13 @@ Proved, for any layout and any sequence of calls:
   never outgrow that space, apart from up to 4 KiB of padding.
 - **A write is made whole, as one moment, or not at all.** One that's refused changes no stored
   sector, view or bookmark, and loses no moment. Closing a view or removing a bookmark can lose only
-  its own moment, and no other call but a write loses any.
+  its own moment, and no other call but a write or a restore loses any.
 
 Where the proofs stop:
 - They are about calls that return or are refused, and don't show that no call panics. Indexes and
   arithmetic that the compiler couldn't prove safe are checked at run time. So are the package's own
-  `panic` lines, such as that a version is removed only once, and that no read meets a removed one.
+  `panic` lines, such as that a version is removed only once, that no read meets a removed one,
+  and that a restore can always bring history within its limit.
 - Once the free slots have run out, they show that thinning is safe, but not that it frees all that
   it could, or which older moments it keeps. It often drops more than the write needs.
 
@@ -122,12 +163,16 @@ Only tested:
   `available` then says, and that nothing is thinned while every remaining moment would still fit.
   These and `changes` are compared with a model that copies the whole disk at every moment, on disks
   of up to 44 sectors.
+- That room comes back once no remaining moment shows what a restore shared, and that a restore thins
+  just when its rule says. These are compared with the same model.
 - That intervals widen with age, and that every answer, including which moments are thinned, is the
   same as that of a plain version that works a sector at a time.
 - That the past stays quick. A script fails if opening and reading a view takes over 20 times as
-  long with 1,000 times the history.
+  long with 1,000 times the history. Another restores a million times, and fails if the moments pile
+  up or reading gets 10 times as slow.
 - What `bookmarks()` and `open_views()` list, and the details in refusals other than `Lost`.
 - The built program at full size. One script replays three million writes, and another holds the
   database's load to a checksum.
 
-The speed of writes and the memory that the indexes take are only measured.
+The speed of writes, restores and `differences`, and the memory that the indexes take, are only
+measured. The million restores peak at about 0.5 MB, as the first ten thousand do.
