@@ -1,25 +1,38 @@
 # Notes
 
 ## Open questions about the spec
-None. The owner has agreed with the answer to each earlier one, and those are under Decided.
+1. **Should forgetting reach into the recent writes?** The ticket asks to forget everything before a
+   moment, and rule 3, which it doesn't name, says that I can go back to just before any recent write.
+   Rule 3 is kept: forgetting stops at the moment just before the oldest recent write. So after case
+   1's nine writes, forgetting before 9 returns 4 and leaves 5 to 8, which a mistyped restore can
+   still reach. They stay as ordinary history, and another call forgets them once they aren't recent.
+2. **Should forgetting take a moment that a bookmark or an open view holds?** The ticket doesn't say,
+   and rules 1 and 2 are kept: the call succeeds, and that moment remains and isn't counted. If
+   forgetting has passed it, it's lost as soon as nothing holds it, as it would be after thinning.
+
+The owner has agreed with the answer to each earlier one, and those are under Decided.
 
 ## Rules that must always hold
 1. A view shows exactly the writes and restores made up to its moment, whatever is done later.
-2. Thinning never removes a version that a bookmark or an open view needs.
+2. Neither thinning nor forgetting removes a version that a bookmark or an open view needs.
 3. I can go back to just before any recent write or restore, and always to just before the last one.
 4. If I ask for a lost moment, I'm refused and told the nearest ones that remain on each side.
 5. The disk stays within its space, and restoring again and again doesn't make its memory grow
-   without end. It gives up history only for those two reasons, and keeps older history at wider
-   intervals.
+   without end. It gives up history only for those two reasons or when I tell it to forget, and keeps
+   older history at wider intervals.
 6. A write or a restore is made whole or not at all, and one that is refused costs me no history.
 7. Reading the past stays quick, however many writes and restores have been made since.
 8. I can always put the disk back to any moment that remains, exactly and in one step, however full
    it is.
 9. What was put back stays exact for as long as any remaining moment shows it, whatever is later
-   written, thinned, closed or removed.
+   written, thinned, forgotten, closed or removed.
 10. The list of differences never leaves out a sector whose bytes differ.
 11. A sector's stored contents count once against the space, however many moments show them, and
     their room can be used again once no remaining moment shows them.
+12. When I forget the history before a moment, that moment and every later one, if they remained,
+    still remain and read exactly as they did.
+13. A forgotten moment never comes back.
+14. The room that forgotten moments took goes to later writes before any other moment is thinned.
 
 ## Other rules that a user would notice
 - An empty write succeeds and makes no moment. A write of unchanged bytes does make one.
@@ -30,6 +43,7 @@ None. The owner has agreed with the answer to each earlier one, and those are un
 - If a restore's moment and its run are both bad, the moment is reported, even if the run is empty.
 - In `changes`, a restore is an entry of its own, even one that makes the sector unwritten. The write
   that it put back leaves the list once its own moments are lost, though its bytes are still shown.
+- A forgotten moment is refused in the same words as a thinned one: it "has been thinned away".
 
 ### Decided by the owner
 - **A moment is a count of writes and restores,** and not a time of day. The package reads no clock.
