@@ -49,7 +49,7 @@ NoSuchMoment is Shown {
   fn text(self) -> Text { "there is no moment {@moment}, as they run from 0 to {@now}" }
 }
 
-// Thinning has removed the moment. `before` and `after` are the nearest ones that remain.
+// The moment was thinned away or forgotten. `before` and `after` are the nearest ones that remain.
 pub data Lost { moment: Int, before: Int, after: Int }
 
 Lost is Shown {

@@ -4,9 +4,9 @@ part of rewind
 // A write to a sector whose contents can still be read.
 pub data Change {
   written_at: Size,
-  // The earliest remaining moment that shows it. It's later than `written_at` if that was thinned.
+  // The earliest remaining moment that shows it. It's later than `written_at` if that was lost.
   visible_at: Size,
-  // How many writes to this sector were thinned away between the previous change and this one.
+  // How many writes to this sector were lost between the previous change and this one.
   lost_before: Size,
 }
 

@@ -5,7 +5,7 @@
 
 pub module
 
-part bookmarks, failures, history, restore, rules, views
+part bookmarks, failures, forget, history, restore, rules, views
 
 import clock
 import ./core/archive { Archive, are_differences, extends_truth, is_true }

@@ -20,7 +20,7 @@ pub fn Pins.new() -> Pins {
 
 pub spec fn Pins.holders(self, moment: Size) -> Int { @by_moment.get(moment)?.holders else 0 }
 
-pub spec fn Pins.has(self, moment: Size) -> Bool { @by_moment.has(moment) }
+pub fn Pins.has(self, moment: Size) -> Bool { @by_moment.has(moment) }
 
 pub spec fn Pins.has_parked(self, version: Retired) -> Bool {
   any moment: Size {

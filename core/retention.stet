@@ -155,6 +155,19 @@ pub fn Retention.retire(edit self, version: Retired) {
   @queues.push_back(version)
 }
 
+// Drops the moments before `end`, and returns how many that loses, since the pinned ones remain.
+// Their versions stay queued, and `reclaim` and `trim` give up what's unused before they thin.
+pub fn Retention.forget_before(edit self, end: Size) -> Size {
+  var lost: Size = 0, moment = @grid.first_from(1)
+  while moment < end {
+    if not @pins.has(moment) { lost += 1 }
+    moment = @grid.first_from(moment + 1)
+  }
+
+  @grid.drop_before(end, top_level)
+  lost
+}
+
 // Thins the history before `since` until `wanted` of the archive's slots hold only versions that
 // are of no use, and leaves those in `unneeded`. If that many can't be had, it changes nothing. It
 // returns how many slots it found.
