@@ -154,6 +154,14 @@ fn Model.restore(edit self, edit disk: Device, moment: Int, run: Run?) {
   if @replaced_in(unthinned) <= 4 * @capacity { expect @moments == unthinned }
 }
 
+fn Model.forget_before(edit self, edit disk: Device, moment: Int) {
+  spared = @protected(0) + [0, @now() - 1]
+  remaining = @moments.filter(kept => kept >= moment or spared.has(kept))
+  expect disk.forget_before(moment) == @moments.size - remaining.size
+  @moments = remaining
+  expect moments_of(disk) == @moments
+}
+
 // Letting go of a moment can lose that moment, and no other.
 fn Model.release(edit self, disk: Device, moment: Int) {
   remaining = moments_of(disk)
@@ -200,6 +208,7 @@ type Step =
   | unmark(u8)
   | restore(u8)
   | restore_run(u8, u8, u8)
+  | forget(u8)
 
 fn Model.take_step(edit self, edit disk: Device, step: Step) {
   match step {
@@ -217,6 +226,7 @@ fn Model.take_step(edit self, edit disk: Device, step: Step) {
       run = Run { first, count: Int(size) % (@sectors - first + 1) }
       @restore(edit disk, @moments[Int(pick) % @moments.size], run)
     }
+    :forget(pick) => @forget_before(edit disk, @now() - Int(pick) % (@now() + 1))
     :open(pick) => @views.push(disk.open_view(@moments[Int(pick) % @moments.size]))
     :close(pick) => if not @views.is_empty() {
       view = @views.remove(Int(pick) % @views.size)
@@ -349,6 +359,27 @@ test "the device agrees with the model when it's restored again and again" (seed
   })
 
   compare(sectors, spare, rng.below(spare + 1), steps, 50)
+}
+
+// The moments that are given are mostly near the present, where some remain and some are recent.
+test "the device agrees with the model when it forgets now and then" (seed: u32) {
+  var rng = random.new(seed)
+  (sectors, spare, restores) = (1 + rng.below(20), 1 + rng.below(60), rng.below(30))
+  steps = List.filled_by(160, _ => {
+    (pick, first, size) = (u8(rng.below(256)), u8(rng.below(256)), u8(rng.below(12)))
+    match rng.below(30) {
+      0 => Step.open(pick)
+      1 => :mark(pick)
+      2 | 3 => :close(pick)
+      4 | 5 => :unmark(pick)
+      6 | 7 => :forget(pick % 40)
+      _ if rng.below(30) < restores => :restore(pick)
+      8..=12 => :write_pages(pick, 0)
+      else => :write(first, size / 4)
+    }
+  })
+
+  compare(sectors, spare, rng.below(spare + 1), steps, 40)
 }
 
 test "intervals only widen with age, and writes within spare always fit" (shape: Shape, seed: u32) {

@@ -166,6 +166,13 @@ pub fn PlainDevice.restore(edit self, moment: Int, first: Int, count: Int) {
   }
 }
 
+pub fn PlainDevice.forget_before(edit self, moment: Int) -> Int {
+  before = @moments().size
+  end = min(moment, min(@recent_since(0), @now() - 1))
+  Cut { level: levels - 1, end }.apply(edit @starts)
+  before - @moments().size
+}
+
 pub fn PlainDevice.read(self, moment: Int, first: Int, count: Int) -> List<u8> {
   List.filled_by(count, offset => @version_at(first + offset, moment).contents).flatten()
 }

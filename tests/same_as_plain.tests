@@ -11,6 +11,7 @@ type Pair {
   views: List<View> = [],
   // How many of every 40 runs are restored, and not written.
   restores: Int = 0,
+  forgets: Bool = false,
 }
 
 fn Pair.new(sectors: Int, spare: Int, sector_size: Int, recent: Int, seed: u32) -> Pair {
@@ -42,6 +43,13 @@ fn Pair.restore(edit self, first: Int, count: Int) {
     @plain.restore(moment, first, count)
     expect @disk.restore(moment, Run { first, count }) == @plain.now()
   }
+}
+
+// Picks a moment that remains, or the one before it, which may be lost.
+fn Pair.forget(edit self) {
+  moments = @plain.moments()
+  moment = max(0, moments[@rng.below(moments.size)] - @rng.below(2))
+  expect @disk.forget_before(moment) == @plain.forget_before(moment)
 }
 
 // Asks for any moment, and opens the nearest one if it's lost.
@@ -94,6 +102,7 @@ fn Pair.live(edit self, steps: Int, pick_run: fn(edit random.Rng) -> (Int, Int))
     match @rng.below(40) {
       0 => @open_view()
       1 | 2 => @close_view()
+      3 if @forgets => @forget()
       else => {
         (first, count) = pick_run(edit @rng)
         if @restores > 0 and @rng.below(40) < @restores {
@@ -164,5 +173,17 @@ test "restores, few or many, give the plain version's answers" (seed: u32) {
     1..=40 => (choices.below(16), 1)
     41..=50 => (16, 27)
     else => (16 + 8 * choices.below(3), 8)
+  })
+}
+
+test "forgetting now and then gives the plain version's answers" (seed: u32) {
+  var rng = random.new(seed)
+  (sectors, spare) = (1 + rng.below(24), 1 + rng.below(120))
+  var pair = Pair.new(sectors, spare, 2, rng.below(spare + 1), seed)
+  pair.restores = [0, 10, 38][rng.below(3)]
+  pair.forgets = true
+  pair.live(400, (edit choices) => {
+    first = choices.below(sectors)
+    if choices.below(3) == 0 { (0, min(8, sectors)) } else { (first, 1) }
   })
 }
