@@ -4,6 +4,50 @@ part of rewind
 // Forgets the moments before this one, which needn't remain itself, and returns how many were lost.
 // Like thinning, it spares the blank disk, the recent writes, and what views and bookmarks hold.
 pub fn Device.forget_before(edit self, moment: Int) -> ignorable Size fails NoSuchMoment {
+  claim succeeds == (0 <= moment <= @now)
+  claim if succeeds { result == @lost_since(old self) } else { identical(self, old self) }
+  claim identical(@views, old @views) and identical(@bookmarked, old @bookmarked)
+
+  // The moment that's given and the later ones are left alone.
+  claim every later: Size {
+    if later >= moment { @remains(later) == (old self).remains(later) }
+  }
+
+  // An earlier one stays just if it's the blank disk, is held or is recent.
+  claim every earlier: Size {
+    if succeeds and earlier < moment {
+      @remains(earlier) == (earlier == 0 or @is_held(earlier) or @is_recent(earlier))
+    }
+  }
+
   if not 0 <= moment <= @now { fail NoSuchMoment { moment, now: @now } }
-  @retention.forget_before(min(moment, @recent.since))
+  end = min(moment, @recent.since)
+  lost = @retention.forget_before(end)
+  proof @counts_losses(old self, end)
+  prove every earlier in 0..moment {
+    @remains(earlier) == (earlier == 0 or @is_held(earlier) or @is_recent(earlier))
+  } by {
+    @knows_what_to_spare(earlier)
+  }
+
+  lost
+}
+
+// If just the moments that could be lost before `end` have gone, the two counts agree.
+proof fn Device.counts_losses(self, before: Device, end: Size) {
+  require 0 <= end <= before.now,
+    every each in 0..=before.now {
+      (before.remains(each) and not @remains(each))
+        == (each < end and before.retention.can_lose(each))
+    }
+
+  claim @lost_since(before) == before.retention.losses_before(end)
+
+  range_list_join(0, end, before.now + 1)
+  count_range(range_list(end, before.now + 1), each => before.remains(each) and not @remains(each))
+  count_same(
+    range_list(0, end),
+    each => before.remains(each) and not @remains(each),
+    each => before.retention.can_lose(each),
+  )
 }

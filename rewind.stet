@@ -86,6 +86,12 @@ pub unique type Device {
       if (old self).has_closed(view) { @has_closed(view) }
     }
   }
+  // A moment that was thinned or forgotten never comes back.
+  claim every method {
+    every moment: Size {
+      if moment <= old @now and @remains(moment) { (old self).remains(moment) }
+    }
+  }
   // Only a write or a restore changes what's stored.
   claim every method except [write, restore] {
     @now == old @now and identical(@archive, old @archive)

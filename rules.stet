@@ -14,6 +14,18 @@ spec fn Device.room(self) -> Int { @archive.free_slots() }
 
 spec fn Device.recent_limit(self) -> Int { @recent.limit }
 
+// Whether a moment is just before the last write, or before as many as fit in the recent limit.
+spec fn Device.is_recent(self, moment: Int) -> Bool {
+  0 <= moment <= @now
+    and (moment >= @now - 1
+      or @timeline().steps[moment..].sum(step => step.size()) <= @recent_limit())
+}
+
+// Whether an open view or a bookmark has this moment.
+spec fn Device.is_held(self, moment: Int) -> Bool {
+  (any view in @views { view.moment == moment }) or any _, held in @bookmarked { held == moment }
+}
+
 spec fn Device.is_open(self, view: View) -> Bool { @views.has(view) }
 
 // Whether this disk opened the view, and has closed it since.
@@ -48,6 +60,11 @@ spec fn Device.has_kept_all_but(self, moment: Int?, before: Device) -> Bool {
   }
 }
 
+// How many moments have gone.
+spec fn Device.lost_since(self, before: Device) -> Int {
+  range_list(0, before.now + 1).count(each => before.remains(each) and not @remains(each))
+}
+
 // The moments of open views and bookmarks remain, and so do the blank disk and the present.
 pub proof fn Device.keeps_what_is_held(self) {
   claim @remains(0) and @remains(@now)
@@ -70,6 +87,16 @@ pub proof fn Device.keeps_recent_writes(self, moment: Size) {
   claim if moment >= @now - 1 or written_since <= @recent_limit() { @remains(moment) }
 
   prove written_since == sum_from(@recent.all_sizes, moment)
+}
+
+// The pins are just the moments that are held, and `since` is just where the recent ones start.
+proof fn Device.knows_what_to_spare(self, moment: Size) {
+  require 0 <= moment <= @now
+  claim @is_held(moment) == @retention.pins.has(moment)
+  claim @is_recent(moment) == (moment >= @recent.since)
+
+  prove @retention.pins.has(moment) == (@retention.pins.holders(moment) > 0)
+  prove @timeline().steps[moment..].sum(step => step.size()) == sum_from(@recent.all_sizes, moment)
 }
 
 // If two moments read differently in a sector, the list of their differences includes it.

@@ -55,6 +55,24 @@ pub spec fn Retention.remains(self, moment: Size) -> Bool {
   @grid.keeps(moment) or @pins.has(moment)
 }
 
+// Whether a moment would be lost if the grid dropped it.
+pub spec fn Retention.can_lose(self, moment: Int) -> Bool {
+  0 < moment <= 1 << top_level and @grid.keeps(moment) and not @pins.has(moment)
+}
+
+pub spec fn Retention.losses_before(self, end: Int) -> Int {
+  range_list(0, end).count(moment => @can_lose(moment))
+}
+
+// The moments that can't be lost add nothing to the count.
+proof fn Retention.skips(self, from: Int, to: Int) {
+  require 0 <= from <= to, every moment in from..to { not @can_lose(moment) }
+  decreases to - from
+  claim @losses_before(to) == @losses_before(from)
+
+  if from < to { @skips(from, to - 1) }
+}
+
 // Whether a version has been retired, and not yet given up.
 pub spec fn Retention.holds(self, version: Retired) -> Bool {
   @queues.has(version) or @pins.has_parked(version)
@@ -158,10 +176,25 @@ pub fn Retention.retire(edit self, version: Retired) {
 // Drops the moments before `end`, and returns how many that loses, since the pinned ones remain.
 // Their versions stay queued, and `reclaim` and `trim` give up what's unused before they thin.
 pub fn Retention.forget_before(edit self, end: Size) -> Size {
+  claim identical(@pins, old @pins) and @holds_no_more_than(old self)
+  claim @unthinned_from() == max((old self).unthinned_from(), end)
+  claim every moment: Size {
+    @remains(moment)
+      == if moment < end { moment == 0 or @pins.has(moment) } else { (old self).remains(moment) }
+  }
+
+  claim result == (old self).losses_before(end)
+
   var lost: Size = 0, moment = @grid.first_from(1)
+  proof @skips(0, min(moment, end))
   while moment < end {
+    invariant @grid.keeps(moment) and moment > 0 and lost == @losses_before(min(moment, end))
+
     if not @pins.has(moment) { lost += 1 }
+    spec next = moment + 1
+    prove lost == @losses_before(next)
     moment = @grid.first_from(moment + 1)
+    proof @skips(next, min(moment, end))
   }
 
   @grid.drop_before(end, top_level)
