@@ -44,10 +44,4 @@ proof fn Device.counts_losses(self, before: Device, end: Size) {
   claim @lost_since(before) == before.retention.losses_before(end)
 
   range_list_join(0, end, before.now + 1)
-  count_range(range_list(end, before.now + 1), each => before.remains(each) and not @remains(each))
-  count_same(
-    range_list(0, end),
-    each => before.remains(each) and not @remains(each),
-    each => before.retention.can_lose(each),
-  )
 }

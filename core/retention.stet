@@ -186,7 +186,6 @@ pub fn Retention.forget_before(edit self, end: Size) -> Size {
   claim result == (old self).losses_before(end)
 
   var lost: Size = 0, moment = @grid.first_from(1)
-  proof @skips(0, min(moment, end))
   while moment < end {
     invariant @grid.keeps(moment) and moment > 0 and lost == @losses_before(min(moment, end))
 
