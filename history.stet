@@ -14,10 +14,11 @@ pub data Change {
 pub fn Device.changes(self, sector: Int) -> List<Change> fails OutOfRange {
   @check_range(sector, 1)
   versions = @archive.index.versions(sector)
-  var changes = List<Change>(), last_number = 0
+  var changes = List<Change>(), last_number = 0, visible_at: Size = 0
   changes.reserve_exact(versions.size)
   for at, version in versions {
-    visible_at = @retention.first_from(version.written_at)
+    // One search serves a whole stretch of lost moments, which forgetting can make very long.
+    if visible_at < version.written_at { visible_at = @retention.first_from(version.written_at) }
 
     // A version stays in storage until its slot is wanted, even if no moment shows it any more.
     if versions.get(at + 1) is some(next) and next.written_at <= visible_at { continue }
