@@ -34,12 +34,13 @@ A *moment* is a count of writes and restores: 0 is the blank disk, and `disk.now
 | `Device.new(layout)` | Makes a disk of zeros. It reserves `sectors + spare` sectors of memory and more for the indexes, and the program stops if the machine can't give that. |
 | `write(first, bytes)` | Writes one or more whole sectors as a single moment, and returns that moment. |
 | `read(first, count = 1)` | Returns sectors as they are now. `read_into(first, edit buffer)` fills your buffer. |
-| `open_view(moment)` | Opens a read-only view. If the moment was thinned away, it fails with `Lost`, whose `before` and `after` are the nearest that remain. |
+| `open_view(moment)` | Opens a read-only view. If the moment was thinned away or forgotten, it fails with `Lost`, whose `before` and `after` are the nearest that remain. |
 | `read_view(view, first, count = 1)` | Returns sectors as they stood then. There's also `read_view_into`. |
 | `close_view(view)` | Lets the moment go. Dropping the handle doesn't, but `open_views()` finds it again. |
 | `add_bookmark(name, moment)` | Holds a moment until `remove_bookmark(name)`. There are also `open_bookmark(name)` and `bookmarks()`. |
 | `differences(a, b)` | Lists the sectors where two moments show different writes, even of equal bytes, as ascending `Run { first, count }`s with neighbors joined. |
 | `restore(moment, run = none)` | Makes the present show what a moment does, on the whole disk or in one `Run`, and returns the new moment. If nothing there differs, it makes none and returns the present. It needs no room, and `restore(disk.now - 1)` undoes it. |
+| `forget_before(moment)` | Forgets the moments before this one, apart from the recent and the held ones, and returns how many were lost. See Forgetting, below. |
 | `changes(sector)` | Lists the writes and restores of a sector that can still be read, each with a moment that shows it and the number that were lost before it. |
 | `moments()` | Lists every moment that can be opened. |
 
@@ -49,8 +50,8 @@ failures.stet has each reason that a call can be refused.
 - **Recent writes.** You can go back to just before any of the newest writes, up to `Layout.recent`
   sectors in all (by default, half of `spare`), and always to just before the last one. A
   restore counts as a write of the sectors that it changed.
-- **Bookmarks and open views,** however old. If thinning has passed one of their moments, it's lost
-  as soon as nothing holds it.
+- **Bookmarks and open views,** however old. If thinning or forgetting has passed one of their
+  moments, it's lost as soon as nothing holds it.
 - **Older moments, as space allows.** No write thins until storage is full. Then every 2nd moment
   is kept, further back every 4th, and so on, and if that isn't enough, the oldest go. A moment costs
   a sector for each one that has been overwritten by the next, so scattered writes leave few old
@@ -70,6 +71,22 @@ it. But it does take memory for the index, so there is one rule for when it thin
 It thins as a write does, and spares the same moments. So no restore loses a moment until restores
 have changed over three times as many sectors as the storage has. After that it can lose even the
 moment that it put back, so bookmark one that you mean to return to.
+
+## Forgetting
+Once an import is signed off, `disk.forget_before(signed_off)` gives up the moments before it. They
+are lost for good, just as thinned ones are, and later writes use their room before anything else is
+thinned. Their bytes aren't wiped. The call makes no moment, and works on a full disk. The moment that
+you give needn't remain, but a negative or future one fails with `NoSuchMoment`.
+
+It returns how many moments could be opened before the call and can't be after it. **Some earlier
+moments are spared,** and aren't counted:
+- Moment 0, the blank disk.
+- Those that a bookmark or an open view holds.
+- Those just before the recent writes and restores, so even `forget_before(disk.now)` leaves the last
+  one to be undone. They stay as ordinary history, so call it again once they're no longer recent, or
+  choose a smaller `Layout.recent`.
+
+`moments()` shows what is left.
 
 ## Speed
 The disk is divided into *pages*, which are aligned runs of eight sectors. Each page has its own list
@@ -107,6 +124,9 @@ them on a 1 GiB disk with 1 GiB of spare, in which every sector differs:
 | A write after those, with thinning | 2 µs | 3 µs |
 | Memory above the storage, with history at its limit | 0.5 GiB | 2.6 GiB |
 
+`forget_before` counts the moments one by one, and 50 million took under 0.3 s. Their versions stay
+in the index until the room is wanted, and until then `changes` still passes over its sector's.
+
 Once a disk has been restored, thinning also has to look up which slots each version shares.
 
 A single write can take much longer than the mean: one that had to pass over 2 million bookmarked
@@ -133,6 +153,10 @@ Proved, for any layout and any sequence of calls:
 - **`differences` lists just the sectors where two moments show different writes,** in order and with
   neighbors joined, so it never leaves out one whose bytes differ. It and `restore` refuse a moment
   as `open_view` does.
+- **Forgetting loses just the earlier moments that aren't spared,** and returns how many. The moment
+  that's given and every later one remain if they did, and read the same. It makes no moment, and is
+  refused only for a negative or future one, which changes nothing.
+- **A lost moment never comes back,** whether it was forgotten or thinned.
 - **The moment of an open view or a bookmark remains,** with every version that it shows. No block
   of the index ever has two owners. Versions share a slot of storage just if they show the same write
   to the same sector, and it isn't freed while any of them is left.
@@ -148,7 +172,7 @@ Proved, for any layout and any sequence of calls:
   never outgrow that space, apart from up to 4 KiB of padding.
 - **A write is made whole, as one moment, or not at all.** One that's refused changes no stored
   sector, view or bookmark, and loses no moment. Closing a view or removing a bookmark can lose only
-  its own moment, and no other call but a write or a restore loses any.
+  its own moment, and no other call but a write, a restore or `forget_before` loses any.
 
 Where the proofs stop:
 - They are about calls that return or are refused, and don't show that no call panics. Indexes and
@@ -165,14 +189,15 @@ Only tested:
   of up to 44 sectors.
 - That room comes back once no remaining moment shows what a restore shared, and that a restore thins
   just when its rule says. These are compared with the same model.
+- That forgotten moments' room is used before anything else is thinned, against the same model.
 - That intervals widen with age, and that every answer, including which moments are thinned, is the
   same as that of a plain version that works a sector at a time.
 - That the past stays quick. A script fails if opening and reading a view takes over 20 times as
   long with 1,000 times the history. Another restores a million times, and fails if the moments pile
   up or reading gets 10 times as slow.
 - What `bookmarks()` and `open_views()` list, and the details in refusals other than `Lost`.
-- The built program at full size. One script replays three million writes, and another holds the
-  database's load to a checksum.
+- The built program at full size. One script replays three million writes, another holds the
+  database's load to a checksum, and a third forgets over a million moments and uses their room.
 
-The speed of writes, restores and `differences`, and the memory that the indexes take, are only
-measured. The million restores peak at about 0.5 MB, as the first ten thousand do.
+The speed of writes, restores, forgetting and `differences`, and the memory that the indexes take, are
+only measured. The million restores peak at about 0.5 MB, as the first ten thousand do.
