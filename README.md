@@ -142,45 +142,45 @@ the busiest code, take them again with
 
 ## What's proved, and what's tested
 Proved, for any layout and any sequence of calls:
-- **A view shows exactly the writes and restores up to its moment,** and `read` shows those up to the
-  present. Each of the four read calls is held to a plain list of them all (core/timeline.stet), down
-  to the bytes in storage. A read is refused only if its view isn't open, its run is out of range or
+- **A view shows exactly the writes and restores up to its moment,** byte for byte, and `read` shows
+  those up to the present. A read is refused only if its view isn't open, its run is out of range or
   its buffer isn't whole sectors.
-- **Any moment that remains can be put back, however full the disk is.** A restore is refused only
-  for a bad moment or run, and takes no slot. It makes one moment, which shows in that run the very
-  writes that the other does, and elsewhere what was there. One that's refused, or finds no
-  difference, changes nothing. What it put back reads the same at every moment that still shows it.
-- **`differences` lists just the sectors where two moments show different writes,** in order and with
-  neighbors joined, so it never leaves out one whose bytes differ. It and `restore` refuse a moment
-  as `open_view` does.
-- **Forgetting loses just the earlier moments that aren't spared,** and returns how many. The moment
-  that's given and every later one remain if they did, and read the same. It makes no moment, and is
-  refused only for a negative or future one, which changes nothing.
-- **A lost moment never comes back,** whether it was forgotten or thinned.
-- **The moment of an open view or a bookmark remains,** with every version that it shows. No block
-  of the index ever has two owners. Versions share a slot of storage just if they show the same write
-  to the same sector, and it isn't freed while any of them is left.
-- **A closed view's handle never works again,** and no view is open on two disks that have different
-  ids. The ids are drawn at random from 2^63, and that they differ is only tested.
+- **The moment of an open view or a bookmark remains,** whatever is written, restored or forgotten.
 - **Recent writes remain.** You can open the moment before the last write or restore, and any
   moment since which no more than `Layout.recent` sectors have been written or changed by a restore.
 - **`open_view` accepts exactly the moments that `moments()` lists.** For any other past moment, it
-  fails with `Lost`, which names the nearest that remain on each side. So does `add_bookmark`, given
-  a name that's free.
-- **While storage has enough free slots, a valid write is accepted and nothing is thinned.** A new
-  disk has `sectors + spare` of them, and such a write takes one for each sector. The stored bytes
-  never outgrow that space, apart from up to 4 KiB of padding.
-- **A write is made whole, as one moment, or not at all.** One that's refused changes no stored
-  sector, view or bookmark, and loses no moment. Closing a view or removing a bookmark can lose only
-  its own moment, and no other call but a write, a restore or `forget_before` loses any.
+  fails with `Lost`, which names the nearest that remain on each side. So do `differences`, `restore`
+  and, if the name is free, `add_bookmark`.
+- **A write is made whole, as one moment, or not at all.** One that's refused changes no sector, view
+  or bookmark, and loses no moment.
+- **A valid write that fits in the free storage is accepted, and loses no moment.** A new disk has
+  `sectors + spare` sectors free, and such a write uses one for each sector that it writes.
+- **The stored sectors never outgrow `sectors + spare`,** apart from up to 4 KiB of padding. The
+  indexes are extra.
+- **Any moment that remains can be put back, however full the disk is.** A restore uses no storage,
+  and is refused only for a bad moment or run. It makes one new moment, which shows the old one in
+  that run and leaves the other sectors as they were. What it put back stays exact at every moment
+  that shows it. A restore that's refused, or finds no difference, changes nothing.
+- **`differences` lists just the sectors where two moments show different writes,** in order and with
+  neighbors joined, so it never leaves out one whose bytes differ.
+- **`forget_before` loses every earlier moment, except 0, the held ones and the recent ones,** and
+  returns how many it lost. The moment that you give and every later one remain if they did, and read
+  the same. It makes no moment. It's refused only for a negative or future moment, and then changes
+  nothing.
+- **Only a write, a restore, forgetting or letting go of a moment loses any.** Closing a view or
+  removing a bookmark can lose only its own moment.
+- **A lost moment never comes back,** whether it was forgotten or thinned.
+- **A closed view's handle never works again,** and a view doesn't work on a disk with another id.
+  The ids are drawn at random from 2^63, and that they differ is only tested.
 
 Where the proofs stop:
-- They are about calls that return or are refused, and don't show that no call panics. Indexes and
-  arithmetic that the compiler couldn't prove safe are checked at run time. So are the package's own
-  `panic` lines, such as that a version is removed only once, that no read meets a removed one,
-  and that a restore can always bring history within its limit.
-- Once the free slots have run out, they show that thinning is safe, but not that it frees all that
-  it could, or which older moments it keeps. It often drops more than the write needs.
+- **They don't show that a call can't panic.** They are about calls that return or are refused. Some
+  things are checked at run time instead, such as that a read finds its sectors still stored, that a
+  restore can bring history within its limit, and some list positions and arithmetic.
+- **They don't say how much older history is kept.** A write may thin once the free storage has run
+  out, and a restore may thin even before that. Neither can lose moment 0 or a held or recent one, but
+  which others they keep, and that the room comes back, is only tested. Thinning often drops more
+  than a write needs.
 
 Only tested:
 - That a write fails with `Full` only when views, bookmarks and recent writes leave no room, what
