@@ -64,3 +64,64 @@ All of it was from another project that added the package as README.md says, on 
 - **Times at 250,000 and 1,000,000 sectors or versions,** for forgetting after every write, a bookmark
   on every moment, rolling views, and millions of restores. Each grew about in proportion.
 - **The README's example and the demo,** which both run.
+
+## 2027-01-07, at a35a23b
+A second look, at what the review above left out. One bug, which is of speed and is akin to the one
+above. I found no wrong answer, lost data or panic.
+
+### Bug: after a restore, refused writes are slow even with no bookmark or view
+A disk with little spare is blanked by mistake, and that is undone. Then one caller keeps retrying a
+write that's too large, while another's small writes fit:
+
+```stet
+n = 1_000_000
+var disk = Device.new(Layout { sectors: n, spare: 2000, sector_size: 1 })
+for sector in 0..n { disk.write(sector, "a") }
+disk.restore(0)
+disk.restore(disk.now - 1)
+
+for _ in 0..1000 {
+  _ = disk.write(0, "c".repeat(2048)) catch _ { 0 }  // This fails with Full each time.
+  disk.write(0, "m")
+}
+```
+
+- **The right answer:** the last loop takes well under a second. NOTES.md and README.md allow repeated
+  slow writes only over versions that bookmarks and views hold, and this disk has never had either.
+- **What it did:** the loop took **179 s** on an optimized build. Without the two restores, it took
+  **0.045 s**, with the same 1,000 refusals. Check a fix for the bug above against this input too.
+
+### Gaps for the owner to decide
+I saw each of these. They follow from rules in README.md, and aren't in the list above.
+1. **One write can take away the undo of a mistyped restore or a large import.** A step that's over
+   the recent limit stops being recent at the next write, however small. With 1,000 sectors and 1,000
+   spare, write the sectors in turn, round and round, 5,555 times. Then call `restore(0)`, and write
+   one sector. Moment 5,555 is lost, and its write with it. That happened for 262 of the counts from
+   5,000 to 5,999. After 5,631 writes, an import of 600 sectors in one write and then one more sector,
+   the nearest good moment is 63 writes too early.
+2. **Bookmarks let restores use memory without limit, and nothing is refused.** With 250,000 sectors
+   of 512 bytes and as many spare (244 MiB), write every sector twice, bookmark the end of each pass,
+   and restore the two in turn. 100 restores peak at 0.5 GiB. With a bookmark of the present before
+   each, which is the guard against gap 1, 100 peak at 2.3 GiB and 200 at 3.9 GiB. README.md leaves
+   held versions out of the limit, but NOTES.md's rule 5 has no such exception.
+3. **The order of calls in README.md's example can lose the moment that was just checked,** if writes
+   go on meanwhile. With 1 sector and 16 spare, write twice, open moment 1, and write 16 more times.
+   The view still reads well, but after `close_view`, `restore(1)` is refused as lost. Restoring
+   before closing is safe, and the example closes first.
+
+### What I tried
+All of it was from another project that added the package, on optimized builds unless it says otherwise.
+- **Longer lives on larger disks,** against a new model: 130 lives of 300,000 steps, with up to 20,000
+  sectors, 60,000 spare and 4,096 bytes to a sector, and 12 shorter ones on a `--dev` build. The load
+  kept changing between whole pages, busy sectors, runs, restores, held moments and forgetting. Reads
+  were checked at every step. `changes`, `differences`, `Full.available`, the space used and needless
+  thinning were checked at intervals. Every answer agreed.
+- **The ticket's "answers as it does today, and as quickly",** against the package at 2e29434. All of
+  12 million random calls got the same answer, and the database's load took 5.6 to 6.1 s on both.
+- **Large layouts:** 2^28 sectors, 3 billion spare, sectors of 256 MiB, and 5 GiB of stored data that
+  was restored and read back. With 2^32 sectors of storage, `Device.new` ran out of memory on 24 GiB,
+  as README.md warns that it may. So sector and slot numbers past 2^31 are still untried.
+- **Memory and time in long use:** 50 million small restores among rolling views and forgetting, and
+  300,000 disks made and dropped, each stayed under 14 MiB. A million views and bookmarks, opened
+  newest first and let go at random between writes, took 6 s in all.
+- **Misuse:** copying a disk, forging a view and setting `now` don't compile.
