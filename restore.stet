@@ -45,6 +45,11 @@ pub fn Device.restore(edit self, moment: Int, run: Run? = none) -> ignorable Siz
   claim if succeeds { result == @now and @room() >= (old self).room() }
   claim identical(@views, old @views) and identical(@bookmarked, old @bookmarked)
 
+  // A partly recent step can still be undone, if it could before.
+  claim every undo: Size {
+    if @is_before_partly_recent(undo) and (old self).remains(undo) { @remains(undo) }
+  }
+
   // Thinning never removes a version that an open view or a bookmark shows.
   claim before Index.remove(_, version) {
     (every view in old @views { not version.shows_at(view.moment) })

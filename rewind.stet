@@ -169,6 +169,13 @@ pub fn Device.write(edit self, first: Int, contents: [u8]) -> ignorable Size
     (old self).room() <= full.available < full.needed and full.needed == given
   }
 
+  // The moment before a partly recent step goes last of all.
+  claim every undo: Size {
+    if @is_before_partly_recent(undo) and (old self).remains(undo) and not @remains(undo) {
+      every earlier in 1..undo { @remains(earlier) == @is_held(earlier) }
+    }
+  }
+
   // A write that's refused costs no history.
   claim if fails { @now == old @now and identical(@archive, old @archive) }
   claim if fails {

@@ -21,6 +21,14 @@ spec fn Device.is_recent(self, moment: Int) -> Bool {
       or @timeline().steps[moment..].sum(step => step.size()) <= @recent_limit())
 }
 
+// Whether a moment is just before a step that's no longer recent, but has had fewer sectors than
+// the recent limit written or restored after it.
+spec fn Device.is_before_partly_recent(self, moment: Int) -> Bool {
+  0 <= moment < @now
+    and not @is_recent(moment)
+    and @timeline().steps[moment + 1..].sum(step => step.size()) < @recent_limit()
+}
+
 // Whether an open view or a bookmark has this moment.
 spec fn Device.is_held(self, moment: Int) -> Bool {
   (any view in @views { view.moment == moment }) or any _, held in @bookmarked { held == moment }

@@ -66,13 +66,32 @@ fn Model.replaced_in(self, moments: [Int]) -> Int {
   count
 }
 
+// How many sectors were changed by the write or restore that made a moment.
+fn Model.size_of(self, moment: Int) -> Int {
+  var size = 0
+  for sector in 0..@sectors { size += Int(@has_changed(sector, moment)) }
+  size
+}
+
 // The moments that a write of `count` sectors has to leave.
 fn Model.protected(self, count: Int) -> List<Int> {
   var moments = @pinned() + [@now()], total = count
   for moment in reverse 1..@disks.size {
-    for sector in 0..@sectors { total += Int(@has_changed(sector, moment)) }
+    total += @size_of(moment)
     if total > @recent { break }
     moments.push(moment - 1)
+  }
+
+  moments
+}
+
+// The moments that remain from just before a step that's partly recent, with `count` more sectors.
+fn Model.before_partly_recent(self, count: Int) -> List<Int> {
+  var moments = List<Int>(), after = count
+  for moment in reverse 1..@disks.size {
+    if after >= @recent { break }
+    after += @size_of(moment)
+    if after > @recent and @moments.has(moment - 1) { moments.push(moment - 1) }
   }
 
   moments
@@ -118,6 +137,7 @@ fn Model.write(edit self, edit disk: Device, first: Int, count: Int) {
     return
   }
 
+  undos = @before_partly_recent(count)
   expect disk.write(first, bytes) == moment
   var next = copy @disks[@now()]
   next[first..first + count].fill(moment)
@@ -129,6 +149,10 @@ fn Model.write(edit self, edit disk: Device, first: Int, count: Int) {
   expect @moments.all(kept => unthinned.has(kept))
   expect @space_for(@moments) <= @capacity
   if @space_for(unthinned) <= @capacity { expect @moments == unthinned }
+  for undo in undos.filter(undo => not @moments.has(undo)) {
+    expect @space_for(protected + [undo, moment]) > @capacity
+    expect @moments.all(kept => kept > undo or kept == 0 or @pinned().has(kept))
+  }
 }
 
 fn Model.restore(edit self, edit disk: Device, moment: Int, run: Run?) {
@@ -142,7 +166,7 @@ fn Model.restore(edit self, edit disk: Device, moment: Int, run: Run?) {
     return
   }
 
-  protected = @protected(changed)
+  protected = @protected(changed) + @before_partly_recent(changed)
   @disks.push(next)
   expect disk.restore(moment, run) == @now()
 

@@ -79,6 +79,12 @@ fn PlainDevice.recent_since(self, count: Int) -> Int {
   since
 }
 
+// The same for the oldest write that would be recent or partly recent.
+fn PlainDevice.partly_recent_since(self, count: Int) -> Int {
+  since = @recent_since(count)
+  if since > 0 and @sizes[since..].sum() + count < @recent { since - 1 } else { since }
+}
+
 // Widens the interval that's oldest for its width, or else drops the oldest history.
 fn PlainDevice.next_cut(self, starts: [Int], since: Int) -> Cut? {
   var earliest: [Int?; levels] = [none; levels]
@@ -110,10 +116,13 @@ fn Cut.apply(self, edit starts: [Int; levels]) {
 fn PlainDevice.make_room(edit self, count: Int) {
   var starts = @starts
   while @room(starts) < count {
-    cut = @next_cut(starts, @recent_since(count))
-      else fail Full { needed: count, available: @room(starts) }
-
-    cut.apply(edit starts)
+    if @next_cut(starts, @partly_recent_since(count)) is some(cut) {
+      cut.apply(edit starts)
+    } else {
+      // Last of all, everything goes but the recent writes.
+      Cut { level: levels - 1, end: @recent_since(count) }.apply(edit starts)
+      if @room(starts) < count { fail Full { needed: count, available: @room(starts) } }
+    }
   }
 
   @starts = starts
@@ -154,7 +163,7 @@ pub fn PlainDevice.restore(edit self, moment: Int, first: Int, count: Int) {
     .filter(sector => @version_at(sector, moment).write != @version_at(sector, @now()).write)
   if changed.is_empty() { return }
 
-  since = @recent_since(changed.size)
+  since = @partly_recent_since(changed.size)
   @sizes.push(changed.size)
   for sector in changed {
     @add(sector, Version { ..@version_at(sector, moment), written_at: @now() })
