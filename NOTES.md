@@ -33,6 +33,8 @@ The owner has agreed with the answer to each earlier one, and those are under De
     still remain and read exactly as they did.
 13. A forgotten moment never comes back.
 14. The room that forgotten moments took goes to later writes before any other moment is thinned.
+15. While a write or restore is partly recent, thinning takes the moment before it only for a write
+    that can't be made otherwise.
 
 ## Other rules that a user would notice
 - An empty write succeeds and makes no moment. A write of unchanged bytes does make one.
@@ -43,6 +45,8 @@ The owner has agreed with the answer to each earlier one, and those are under De
 - If a restore's moment and its run are both bad, the moment is reported, even if the run is empty.
 - In `changes`, a restore is an entry of its own, even one that makes the sector unwritten. The write
   that it put back leaves the list once its own moments are lost, though its bytes are still shown.
+- A write that takes the moment before a partly recent one takes every older moment too, apart from 0
+  and the held ones, even one that costs no room.
 - A forgotten moment is refused in the same words as a thinned one: it "has been thinned away".
 
 ### Decided by the owner

@@ -52,6 +52,11 @@ failures.stet has each reason that a call can be refused.
   restore counts as a write of the sectors that it changed.
 - **Bookmarks and open views,** however old. If thinning or forgetting has passed one of their
   moments, it's lost as soon as nothing holds it.
+- **The undo of a large mistake, for as long as it fits.** A write or restore that's no longer recent
+  is *partly recent* while fewer sectors than `Layout.recent` have been written or restored after it,
+  counting the call in hand. Thinning takes the moment just before it last of all: only for a write
+  that can't be made otherwise, and never for a restore. This never makes a write fail, and
+  forgetting doesn't spare that moment.
 - **Older moments, as space allows.** No write thins until storage is full. Then every 2nd moment
   is kept, further back every 4th, and so on, and if that isn't enough, the oldest go. A moment costs
   a sector for each one that has been overwritten by the next, so scattered writes leave few old
@@ -68,9 +73,10 @@ it. But it does take memory for the index, so there is one rule for when it thin
 > versions of sectors.** A sector's version is replaced when a write or a restore changes that sector.
 > Those that are kept only for bookmarks and views don't count.
 
-It thins as a write does, and spares the same moments. So no restore loses a moment until restores
-have changed over three times as many sectors as the storage has. After that it can lose even the
-moment that it put back, so bookmark one that you mean to return to.
+It thins as a write does, and spares the same moments, and always the one before a partly recent
+write or restore. So no restore loses a moment until restores have changed over three times as many
+sectors as the storage has. After that it can lose even the moment that it put back, so bookmark one
+that you mean to return to.
 
 ## Forgetting
 Once an import is signed off, `disk.forget_before(signed_off)` gives up the moments before it. They
@@ -148,6 +154,9 @@ Proved, for any layout and any sequence of calls:
 - **The moment of an open view or a bookmark remains,** whatever is written, restored or forgotten.
 - **Recent writes remain.** You can open the moment before the last write or restore, and any
   moment since which no more than `Layout.recent` sectors have been written or changed by a restore.
+- **No restore loses the moment before a partly recent write or restore.** A write that loses it
+  leaves no earlier moment but 0 and the held ones. That the write couldn't have been made otherwise
+  is only tested.
 - **`open_view` accepts exactly the moments that `moments()` lists.** For any other past moment, it
   fails with `Lost`, which names the nearest that remain on each side. So do `differences`, `restore`
   and, if the name is free, `add_bookmark`.
@@ -187,6 +196,8 @@ Only tested:
   `available` then says, and that nothing is thinned while every remaining moment would still fit.
   These and `changes` are compared with a model that copies the whole disk at every moment, on disks
   of up to 44 sectors.
+- That a write takes the moment before a partly recent one only if it wouldn't fit beside it, against
+  the same model.
 - That room comes back once no remaining moment shows what a restore shared, and that a restore thins
   just when its rule says. These are compared with the same model.
 - That forgotten moments' room is used before anything else is thinned, against the same model.

@@ -47,7 +47,9 @@ pub fn Device.restore(edit self, moment: Int, run: Run? = none) -> ignorable Siz
 
   // A partly recent step can still be undone, if it could before.
   claim every undo: Size {
-    if @is_before_partly_recent(undo) and (old self).remains(undo) { @remains(undo) }
+    if is_before_partly_recent(@timeline(), @recent_limit(), undo) and (old self).remains(undo) {
+      @remains(undo)
+    }
   }
 
   // Thinning never removes a version that an open view or a bookmark shows.
@@ -67,20 +69,23 @@ pub fn Device.restore(edit self, moment: Int, run: Run? = none) -> ignorable Siz
   prove every _, held in @bookmarked { @retention.pins.has(held) }
   spec step = Restore { first, count, moment, changed }
   prove changed > 0
+  proof @spares_partly_recent(:restore(step))
   proof extends_truth(@archive.timeline, :restore(step))
-  @recent.add(runs.sum(each => each.count))
+  total = runs.sum(each => each.count)
+  spared = @recent.horizon_after(total).spared
+  @recent.add(total)
   @now += 1
   @archive.restore(@now, moment, runs, proof_only(step), edit @retention)
-  limit_history(edit @archive, edit @retention, @history_limit, @recent.since, @now)
+  limit_history(edit @archive, edit @retention, @history_limit, spared, @now)
   @now
 }
 
-// Thins the moments before `since` until history is within its limit.
+// Thins the moments before `spared` until history is within its limit.
 fn limit_history(
   edit archive: Archive,
   edit retention: Retention,
   limit: Size,
-  since: Size,
+  spared: Size,
   now: Size,
 ) {
   proved require every version: Retired {
@@ -102,8 +107,11 @@ fn limit_history(
   }
 
   claim archive.free_slots() >= (old archive).free_slots()
-  claim retention.unthinned_from() <= max((old retention).unthinned_from(), since)
+  claim retention.unthinned_from() <= max((old retention).unthinned_from(), spared)
+  claim every moment: Size {
+    if moment >= spared and (old retention).remains(moment) { retention.remains(moment) }
+  }
 
-  retention.trim(limit, since, now)
+  retention.trim(limit, spared, now)
   archive.remove_all(retention.unneeded)
 }

@@ -13,13 +13,14 @@ import ./core/index { Index, Retired }
 import ./core/recent { Recent, sum_from }
 import ./core/retention { Retention }
 import ./core/storage { page_sectors }
-import ./core/timeline { Restore, Timeline, Write }
+import ./core/timeline { Restore, Step, Timeline, Write }
 
 const max_slots = 1 << 32  // A slot's number is a u32.
 const max_bytes = 1 << 48  // No list can be longer.
 
 // Restores take no storage, so their history is limited to this many versions for each of its
-// slots. Writes alone never reach one for each slot, and nor do the recent writes and restores.
+// slots. Writes alone never reach one for each slot, and nor do the steps that are recent or partly
+// recent.
 const history_per_slot = 4
 
 pub data Layout {
@@ -171,7 +172,9 @@ pub fn Device.write(edit self, first: Int, contents: [u8]) -> ignorable Size
 
   // The moment before a partly recent step goes last of all.
   claim every undo: Size {
-    if @is_before_partly_recent(undo) and (old self).remains(undo) and not @remains(undo) {
+    if is_before_partly_recent(@timeline(), @recent_limit(), undo)
+        and (old self).remains(undo)
+        and not @remains(undo) {
       every earlier in 1..undo { @remains(earlier) == @is_held(earlier) }
     }
   }
@@ -188,6 +191,11 @@ pub fn Device.write(edit self, first: Int, contents: [u8]) -> ignorable Size
   @archive.index.prefetch_page(first / page_sectors)
   prove every view in @views { @retention.pins.has(view.moment) }
   prove every _, moment in @bookmarked { @retention.pins.has(moment) }
+  proof @spares_partly_recent(:write(Write { first, count, contents }))
+  prove every moment in 0..=@now { @is_held(moment) == @retention.pins.has(moment) } by {
+    @knows_what_to_spare(moment)
+  }
+
   make_room(edit @archive, edit @retention, @recent, count, @now)
 
   // Thinning stopped short of the recent writes, so the present is still there to build on.
@@ -233,6 +241,14 @@ fn make_room(
         <= max((old retention).unthinned_from(), recent.next_since(count))
   }
 
+  claim every moment: Size {
+    if moment >= recent.next_spared(count)
+        and (old retention).remains(moment)
+        and not retention.remains(moment) {
+      every earlier in 1..moment { retention.remains(earlier) == retention.pins.has(earlier) }
+    }
+  }
+
   claim if fails {
     identical(archive, old archive) and retention.has_same_grid(old retention)
   }
@@ -248,7 +264,7 @@ fn make_room(
   free = archive.free_slots()
   if count <= free { return }
 
-  found = retention.reclaim(archive, count - free, recent.since_after(count), now)
+  found = retention.reclaim(archive, count - free, recent.horizon_after(count), now)
   if free + found < count { fail Full { needed: count, available: free + found } }
   archive.remove_all(retention.unneeded)
 }

@@ -23,10 +23,11 @@ spec fn Device.is_recent(self, moment: Int) -> Bool {
 
 // Whether a moment is just before a step that's no longer recent, but has had fewer sectors than
 // the recent limit written or restored after it.
-spec fn Device.is_before_partly_recent(self, moment: Int) -> Bool {
-  0 <= moment < @now
-    and not @is_recent(moment)
-    and @timeline().steps[moment + 1..].sum(step => step.size()) < @recent_limit()
+spec fn is_before_partly_recent(timeline: Timeline, limit: Int, moment: Int) -> Bool {
+  opaque
+  0 <= moment < timeline.now() - 1
+    and timeline.steps[moment..].sum(step => step.size()) > limit
+    and timeline.steps[moment + 1..].sum(step => step.size()) < limit
 }
 
 // Whether an open view or a bookmark has this moment.
@@ -105,6 +106,39 @@ proof fn Device.knows_what_to_spare(self, moment: Size) {
 
   prove @retention.pins.has(moment) == (@retention.pins.holders(moment) > 0)
   prove @timeline().steps[moment..].sum(step => step.size()) == sum_from(@recent.all_sizes, moment)
+}
+
+// The moment that a step spares is the only one that it can leave before a partly recent step.
+proof fn Device.spares_partly_recent(self, step: Step) {
+  require 0 < step.size() <= 1 << 56
+
+  spec next = @timeline().then(step)
+  claim every undo: Size {
+    if is_before_partly_recent(next, @recent_limit(), undo) {
+      undo == @recent.next_spared(step.size())
+    }
+  } by {
+    if is_before_partly_recent(next, @recent_limit(), undo) {
+      unfold is_before_partly_recent(next, @recent_limit(), undo)
+      prove sum_from(@recent.all_sizes, undo) + step.size() > @recent_limit()
+      prove sum_from(@recent.all_sizes, undo + 1) + step.size() < @recent_limit()
+      prove @recent.next_since(step.size()) <= undo + 1
+      prove every earlier in 0..=undo {
+        sum_from(@recent.all_sizes, earlier) >= sum_from(@recent.all_sizes, undo)
+      }
+
+      prove @recent.next_since(step.size()) == undo + 1
+    }
+  }
+
+  prove every moment in 0..=@now {
+    next.steps[moment..].sum(each => each.size())
+      == sum_from(@recent.all_sizes, moment) + step.size()
+  } by {
+    prove next.steps[moment..] == @timeline().steps[moment..] + [step]
+    prove @timeline().steps[moment..].sum(each => each.size())
+      == sum_from(@recent.all_sizes, moment)
+  }
 }
 
 // If two moments read differently in a sector, the list of their differences includes it.

@@ -1,5 +1,6 @@
 // Tracks the recent writes, which thinning has to leave alone. They are the newest ones that total
-// at most `limit` sectors, and always include the very last.
+// at most `limit` sectors, and always include the very last. The write before them is partly
+// recent while they total less than the limit.
 
 pub type Recent {
   pub readonly limit: Size,
@@ -18,6 +19,10 @@ pub type Recent {
   claim @since == 0 or sum_from(@all_sizes, @since - 1) > @limit and @sizes.size > 0
   claim @total <= @limit or @sizes.size == 1
 
+// How far thinning can go. `since` is the moment just before the oldest recent write. `spared` is
+// the one just before the partly recent write if there is one, and is otherwise the same.
+pub data Horizon { since: Size, spared: Size }
+
 // The number of sectors that have been written since a moment.
 pub spec fn sum_from(sizes: [Size], moment: Int) -> Int {
   if 0 <= moment <= sizes.size { sizes[moment..].sum() } else { 0 }
@@ -35,15 +40,22 @@ pub spec fn Recent.next_since(self, size: Size) -> Int {
     else @all_sizes.size
 }
 
+// The moment before that one, if those writes would leave some of the limit over.
+pub spec fn Recent.next_spared(self, size: Size) -> Int {
+  since = @next_since(size)
+  if since > 0 and sum_from(@all_sizes, since) + size < @limit { since - 1 } else { since }
+}
+
 pub fn Recent.new(limit: Size) -> Recent {
   claim result.limit == limit and result.since == 0 and result.all_sizes.is_empty()
 
   Recent { limit }
 }
 
-// Returns what `since` would be after a write of this many sectors.
-pub fn Recent.since_after(self, size: Size) -> Size {
-  claim result == @next_since(size) and result >= @since
+// Returns where the recent writes would start after one of this many sectors.
+pub fn Recent.horizon_after(self, size: Size) -> Horizon {
+  claim result.since == @next_since(size) and result.since >= @since
+  claim result.spared == @next_spared(size)
 
   var total = @total + size, expired = 0
   while total > @limit and expired < @sizes.size {
@@ -53,14 +65,15 @@ pub fn Recent.since_after(self, size: Size) -> Size {
     expired += 1
   }
 
-  @since + expired
+  since = @since + expired
+  Horizon { since, spared: if since > 0 and total < @limit { since - 1 } else { since } }
 }
 
 pub fn Recent.add(edit self, size: Size) {
   claim @all_sizes == old @all_sizes + [size] and @limit == old @limit
   claim @since == (old self).next_since(size) and @since >= old @since
 
-  since = @since_after(size)
+  since = @horizon_after(size).since
   for moment in @since..since {
     invariant @total == sum_from(@all_sizes, moment) and moment + @sizes.size == @all_sizes.size
     invariant every at, each in @sizes { @all_sizes.get(moment + at) == each }

@@ -9,6 +9,7 @@ import ./grid { Grid, Level, top_level }
 import ./index { Retired }
 import ./pins { Pins }
 import ./queues { Queues, is_within }
+import ./recent { Horizon }
 import ./shares { Tally }
 
 // Versions are given up this many at a time, if there are enough, so that the cache misses of
@@ -43,7 +44,20 @@ spec fn is_off(grid: Grid, version: Retired) -> Bool {
 // Whether no moment has come back, and none has gone from `since` on.
 spec fn only_thins_before(since: Size, before: Grid, after: Grid) -> Bool {
   after.start(0) <= max(before.start(0), since) and every moment: Size {
-    if after.keeps(moment) { before.keeps(moment) }
+    if after.keeps(moment) {
+      before.keeps(moment)
+    } else {
+      moment < since or not before.keeps(moment)
+    }
+  }
+}
+
+// Whether every earlier moment has gone, if this one or a later one has.
+spec fn goes_last(spared: Size, before: Grid, after: Grid) -> Bool {
+  every moment: Size {
+    if moment >= spared and before.keeps(moment) and not after.keeps(moment) {
+      every earlier in 1..moment { not after.keeps(earlier) }
+    }
   }
 }
 
@@ -200,27 +214,30 @@ pub fn Retention.forget_before(edit self, end: Size) -> Size {
   lost
 }
 
-// Thins the history before `since` until `wanted` of the archive's slots hold only versions that
-// are of no use, and leaves those in `unneeded`. If that many can't be had, it changes nothing. It
-// returns how many slots it found.
+// Thins the history before the horizon until `wanted` of the archive's slots hold only versions
+// that are of no use, and leaves those in `unneeded`. If that many can't be had, it changes
+// nothing. It returns how many slots it found.
 pub fn Retention.reclaim(
   edit self,
   archive: Archive,
   wanted: Size,
-  since: Size,
+  horizon: Horizon,
   now: Size,
 ) -> Size {
+  proved require horizon.spared <= horizon.since
   claim if result < wanted { identical(@grid, old @grid) }
   claim if result >= wanted {
     every version in @unneeded { not (old @pins).needs(version) }
   }
 
   claim every moment: Size { @pins.holders(moment) == (old @pins).holders(moment) }
-  claim @holds_no_more_than(old self) and only_thins_before(since, old @grid, @grid)
+  claim @holds_no_more_than(old self) and only_thins_before(horizon.since, old @grid, @grid)
+  claim goes_last(horizon.spared, old @grid, @grid)
   claim if result >= wanted {
     archive.freed_by(@unneeded) == result and @has_given_up(old self)
   }
 
+  since = horizon.since
   if @shortfalls.get(since) is some(available) and available < wanted { return available }
 
   grid_before = @grid
@@ -235,12 +252,13 @@ pub fn Retention.reclaim(
     invariant found == archive.freed_by(unheld(@taken))
       and archive.has_counted(tally, unheld(@taken))
     invariant @holds_no_more_than(old self) and only_thins_before(since, old @grid, @grid)
+    invariant goes_last(horizon.spared, old @grid, @grid)
 
     if not @has_unused(level) {
       // A batch is filled only from what's unused already, so it costs no moment.
       next = @unused_level()
       if next is none and found >= wanted { break }
-      level = next else @thin(since, now) else {
+      level = next else @thin(horizon, now) else {
         @grid = grid_before
         for taken in reverse @taken.take() { @queues.push_front(taken.version) }
 
@@ -281,12 +299,12 @@ pub fn Retention.reclaim(
   found
 }
 
-// Follows a restore. It thins the history before `since` until the versions that are waiting cover
+// Follows a restore. It thins the history before `spared` until the versions that are waiting cover
 // at most `limit` sectors, and leaves the ones that it gives up in `unneeded`.
-pub fn Retention.trim(edit self, limit: Size, since: Size, now: Size) {
+pub fn Retention.trim(edit self, limit: Size, spared: Size, now: Size) {
   claim every version in @unneeded { not (old @pins).needs(version) }
   claim every moment: Size { @pins.holders(moment) == (old @pins).holders(moment) }
-  claim @holds_no_more_than(old self) and only_thins_before(since, old @grid, @grid)
+  claim @holds_no_more_than(old self) and only_thins_before(spared, old @grid, @grid)
   claim @has_given_up(old self)
 
   // The restore may have put back what those counted on freeing.
@@ -299,10 +317,11 @@ pub fn Retention.trim(edit self, limit: Size, since: Size, now: Size) {
     }
 
     invariant every moment: Size { @pins.has(moment) == (old @pins).has(moment) }
-    invariant @holds_no_more_than(old self) and only_thins_before(since, old @grid, @grid)
+    invariant @holds_no_more_than(old self) and only_thins_before(spared, old @grid, @grid)
 
-    level =
-      @unused_level() else @thin(since, now) else panic("the recent writes are within the limit")
+    level = @unused_level()
+      else @thin(Horizon { since: spared, spared }, now)
+      else panic("the recent and partly recent writes are within the limit")
     version = @queues.pop_front(level)
     if @pins.holder(version) is some(holder) {
       @pins.park(holder, version)
@@ -314,11 +333,14 @@ pub fn Retention.trim(edit self, limit: Size, since: Size, now: Size) {
 
 // Drops enough moments that some queue's head is unused, and returns its level. It returns none if
 // no moment can go.
-fn Retention.thin(edit self, since: Size, now: Size) -> Level? {
-  claim only_thins_before(since, old @grid, @grid)
+fn Retention.thin(edit self, horizon: Horizon, now: Size) -> Level? {
+  proved require horizon.spared <= horizon.since
+  claim only_thins_before(horizon.since, old @grid, @grid)
+  claim goes_last(horizon.spared, old @grid, @grid)
   claim if result is some(level) { @has_unused(level) }
 
-  cut = try (@most_overdue(since, now) else @oldest(since))
+  // Widening stops short of the spared moment, so that goes only once it's the oldest.
+  cut = try (@most_overdue(horizon.spared, now) else @oldest(horizon.since))
   @grid.drop_before(cut.end, cut.level)
   @unused_level() else panic("each cut is chosen to free a queue's head")
 }

@@ -1,6 +1,6 @@
 // A write or restore that's no longer recent is partly recent, until as many sectors as the recent
 // limit have been written or restored after it.
-import rewind { Device, Layout, Lost }
+import rewind { Device, Full, Layout, Lost }
 
 // Writes single sectors in turn, round and round. The recent limit is 500.
 fn after_writes(writes: Int) -> Device {
@@ -47,4 +47,14 @@ test "writes of one sector are never partly recent, so no more is spared for the
   var disk = Device.new(Layout { sectors: 1, spare: 16, sector_size: 1 })
   for _ in 0..40 { disk.write(0, "x") }
   expect disk.moments() == [0, 8, 12, 16, 20, 24, 26, 28, 30, 32, 33, 34, 35, 36, 37, 38, 39, 40]
+}
+
+test "closing a view of the moment before a partly recent write doesn't lose it" {
+  var disk = after_import()
+  view = disk.open_view(5631)
+  for _ in 0..400 { disk.write(0, "x") }
+  expect disk.write(0, "x") fails Full { needed: 1, available: 0 }
+  disk.close_view(view)
+  expect disk.moments().has(5631)
+  expect disk.write(0, "x") == 6033
 }
