@@ -406,6 +406,27 @@ test "the device agrees with the model when it forgets now and then" (seed: u32)
   compare(sectors, spare, rng.below(spare + 1), steps, 40)
 }
 
+// The history is made first. Then large writes, which are mostly refused, take turns with small
+// ones for a long while, in which no moment is held, let go or restored.
+test "the device agrees with the model when refused writes are retried" (seed: u32) {
+  var rng = random.new(seed)
+  (sectors, spare) = (8 + rng.below(30), 2 + rng.below(40))
+  steps = List.filled_by(200, at => {
+    (pick, first, size) = (u8(rng.below(256)), u8(rng.below(256)), u8(rng.below(256)))
+    match rng.below(20) {
+      0 | 1 if at % 100 < 30 => Step.mark(pick)
+      2 if at % 100 < 30 => :unmark(pick)
+      3..=6 if at % 100 < 30 => :restore(pick)
+      7 if pick < 30 => :forget(pick)
+      8..=10 => :write_pages(pick, 0)
+      11..=15 => :write(0, size)
+      else => :write(first, size % 2)
+    }
+  })
+
+  compare(sectors, spare, rng.below(spare + 1), steps, 100)
+}
+
 test "intervals only widen with age, and writes within spare always fit" (shape: Shape, seed: u32) {
   Shape { sectors, spare, recent } = shape
   var disk = Device.new(Layout { sectors, spare, sector_size: 1, recent }), rng = random.new(seed)
