@@ -35,6 +35,8 @@ The owner has agreed with the answer to each earlier one, and those are under De
 14. The room that forgotten moments took goes to later writes before any other moment is thinned.
 15. While a write or restore is partly recent, thinning takes the moment before it only for a write
     that can't be made otherwise.
+16. Retrying a refused write stays quick while smaller writes succeed in between, and each refusal
+    names the exact room.
 
 ## Other rules that a user would notice
 - An empty write succeeds and makes no moment. A write of unchanged bytes does make one.
@@ -57,8 +59,8 @@ The owner has agreed with the answer to each earlier one, and those are under De
   sectors written in turn and 2,100 spare, write 3,125 loses moments 1 to 2,047.
 - **`Full.available` is the room for the write that was refused.** With a bookmark or a view, a write
   of that size can be refused too.
-- **Only reads have to be quick.** A write may pass over every version that bookmarks and views hold,
-  in the cases that README.md lists under Speed.
+- **A write can be slow now and then.** It may pass over every version that bookmarks, views and
+  restores have left, but again and again only in the cases that README.md lists under Speed.
 - **The disk doesn't outlive the program.** Its simulated storage is memory, and nothing is saved.
 - **Space is used again.** A write never lands on a version that is still needed, but once the log
   reaches its end, it goes on in the slots that thinning frees.

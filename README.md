@@ -136,11 +136,17 @@ in the index until the room is wanted, and until then `changes` still passes ove
 Once a disk has been restored, thinning also has to look up which slots each version shares.
 
 A single write can take much longer than the mean: one that had to pass over 2 million bookmarked
-versions took 40 to 70 ms. That can happen again and again in two cases:
+versions took 40 to 70 ms, and passing over a large restore's takes about as long. That can happen
+again and again in two cases:
 - While the disk is full, a refused write passes over them again if any view or bookmark has come or
-  gone since the last one, or there has been a restore. So may one of another size.
+  gone since the last one, or there has been a restore. So may one that's smaller than those that
+  were refused before it.
 - If bookmarks that hold the same versions are removed newest first, with writes in between, each
   removal costs another pass. Oldest first, it doesn't.
+
+Otherwise, retrying a refused write is quick, even if other writes succeed in between. After a
+refusal the disk keeps count of the room, which adds about 0.06 µs to a write that thins. It stops
+once there have been as many writes, with none refused, as there are versions to pass over.
 
 package.counts holds branch counts from the database's load, which only affect speed. After changing
 the busiest code, take them again with
@@ -206,9 +212,12 @@ Only tested:
 - That the past stays quick. A script fails if opening and reading a view takes over 20 times as
   long with 1,000 times the history. Another restores a million times, and fails if the moments pile
   up or reading gets 10 times as slow.
+- That retrying a refused write stays quick while smaller ones succeed. A script fails if 1,000 such
+  rounds take 3 s over millions of versions. Another draws 40 histories and ways of retrying, and
+  fails if over a fifth of the rounds in one are slow.
 - What `bookmarks()` and `open_views()` list, and the details in refusals other than `Lost`.
 - The built program at full size. One script replays three million writes, another holds the
   database's load to a checksum, and a third forgets over a million moments and uses their room.
 
-The speed of writes, restores, forgetting and `differences`, and the memory that the indexes take, are
+The speed of other writes, restores, forgetting and `differences`, and the memory that the indexes take, are
 only measured. The million restores peak at about 0.5 MB, as the first ten thousand do.

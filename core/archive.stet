@@ -296,29 +296,32 @@ pub spec fn Archive.has_counted(self, tally: Tally, versions: [Retired]) -> Bool
 
 // Returns how many slots would be freed by removing a version, after the ones that have been
 // counted already.
-pub fn Archive.count_freed(
-  self,
-  version: Retired,
-  counted: ProofOnly<List<Retired>>,
-  edit tally: Tally,
-) -> Size {
-  proved require @has_counted(tally, counted)
-  claim @has_counted(tally, counted + [version])
-  claim @freed_by(counted + [version]) == @freed_by(counted) + result
+pub fn Archive.count_freed(self, version: Retired, edit tally: Tally) -> Size {
+  claim every counted: List<Retired> {
+    if @has_counted(old tally, counted) {
+      @has_counted(tally, counted + [version])
+        and @freed_by(counted + [version]) == @freed_by(counted) + result
+    }
+  }
 
   if not @has_restored { return version.slots() }
 
   found = @index.place_of(version)
   proof @finds_slots(version, found)
-  prove @slots_in(counted + [version]) == @slots_in(counted) + @slots_of(version)
+  prove every counted: List<Retired> {
+    @slots_in(counted + [version]) == @slots_in(counted) + @slots_of(version)
+  }
+
   place = found else return 0
   if version.track is :sector(_) { return Int(tally.remove(place, @shares)) }
 
   var freed: Size = 0
   for offset in 0..page_sectors {
-    invariant tally.is_for(@shares)
-      and tally.slots == (old tally).slots + @slots_of(version)[..offset]
-    invariant @shares.freed_by(tally.slots) == @shares.freed_by((old tally).slots) + freed
+    invariant tally.slots == (old tally).slots + @slots_of(version)[..offset]
+    invariant if (old tally).is_for(@shares) {
+      tally.is_for(@shares)
+        and @shares.freed_by(tally.slots) == @shares.freed_by((old tally).slots) + freed
+    }
 
     freed += Int(tally.remove(@storage.slot_in(place, offset), @shares))
   }

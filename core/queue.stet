@@ -3,7 +3,12 @@
 
 const piece_size = 256
 
-pub type Queue<T: Plain> { pieces: Deque<Deque<T>> }
+pub type Queue<T: Plain> {
+  // Only the first piece and the last can be short.
+  pieces: Deque<Deque<T>>,
+  // The first item's position. An item keeps its position while others come and go.
+  pub readonly front: Int = 0,
+}
   // No piece is empty, except that the only one may be.
   claim @pieces.size > 0
   claim @pieces.size == 1 or every piece in @pieces { not piece.is_empty() }
@@ -42,6 +47,13 @@ pub fn Queue.first(self) -> read T? {
   @pieces[0].first()
 }
 
+pub fn Queue.get(self, position: Int) -> read T? {
+  at = position - @front
+  if at < @pieces[0].size { return @pieces[0].get(at) }
+  rest = at - @pieces[0].size
+  (try @pieces.get(1 + rest / piece_size)).get(rest % piece_size)
+}
+
 pub fn Queue.push_back(edit self, item: T) {
   claim identical(@items(), (old self).items() + [item])
 
@@ -60,6 +72,7 @@ pub fn Queue.push_front(edit self, item: T) {
   spec before = @pieces.items()
   proof at_ends(before)
   @pieces[0].push_front(item)
+  @front -= 1
   proof at_ends(@pieces.items())
   prove identical(@pieces.items()[1..], before[1..])
 }
@@ -73,6 +86,7 @@ pub fn Queue.pop_front(edit self) -> T? {
 
   proof at_ends(@pieces.items())
   item = @pieces[0].pop_front()
+  if item is not none { @front += 1 }
   proof at_ends(@pieces.items())
   prove identical(@pieces.items()[1..], (old @pieces).items()[1..])
   if @pieces[0].is_empty() and @pieces.size > 1 { @pieces.pop_front() }

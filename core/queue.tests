@@ -2,6 +2,14 @@
 type Step = push_back | push_front | pop_front
 type Steps = List<(Step, u8)> where it.size <= 12
 
+test "an item keeps its position while others come and go" {
+  var queue = Queue<Int>.new()
+  for item in 0..600 { queue.push_back(item) }
+  for _ in 0..300 { _ = queue.pop_front() }
+  queue.push_front(299)
+  expect queue.front == 299 and queue.get(299) == 299 and queue.get(599) == 599
+}
+
 test "a queue agrees with a deque" (steps: Steps) {
   var queue = Queue<Int>.new(), plain = Deque<Int>(), next = 0
   for (step, repeats) in steps {
@@ -21,6 +29,8 @@ test "a queue agrees with a deque" (steps: Steps) {
 
       expect queue.first() == plain.first()
     }
+
+    for at in -1..=plain.size { expect queue.get(queue.front + at) == plain.get(at) }
 
     expect queue.pieces.size <= plain.size / piece_size + 2
   }

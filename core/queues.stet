@@ -38,6 +38,13 @@ pub fn Queues.new() -> Queues {
   Queues {}
 }
 
+// The position of each level's first version.
+pub fn Queues.fronts(self) -> List<Int> { @by_level.map(queue => queue.front) }
+
+pub fn Queues.get(self, level: Size, position: Int) -> read Retired? {
+  @by_level[level].get(position)
+}
+
 pub fn Queues.push_back(edit self, version: Retired) {
   claim every each: Retired { @has(each) == ((old self).has(each) or each == version) }
 

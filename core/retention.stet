@@ -5,6 +5,7 @@
 // use in the order they arrived. Choosing one to free only takes a look at each queue's head.
 
 import ./archive { Archive }
+import ./forecast { Forecast }
 import ./grid { Grid, Level, top_level }
 import ./index { Retired }
 import ./pins { Pins }
@@ -20,9 +21,8 @@ pub type Retention {
   grid: Grid = Grid.new(),
   pub readonly pins: Pins = Pins.new(),
   queues: Queues = Queues.new(),
-  // How many slots could be freed, for each `since` at which that has proved too few. Finding
-  // out can mean visiting every version, which would otherwise be repeated for each refused write.
-  shortfalls: Map<Size, Size> = Map(),
+  // There's one while writes are being refused.
+  forecast: Forecast? = none,
   // Scratch space for `reclaim`, which is kept so that a write needn't allocate it.
   taken: List<Taken> = [],
   // The versions that the last successful `reclaim` or `trim` gave up, for its caller to free.
@@ -156,7 +156,7 @@ pub fn Retention.pin(edit self, moment: Size) {
       and @pins.holders(other) == (old @pins).holders(other) + Int(other == moment)
   }
 
-  @shortfalls.clear()
+  @forecast = none
   @pins.add(moment)
 }
 
@@ -174,7 +174,7 @@ pub fn Retention.unpin(edit self, moment: Size) {
     }
   }
 
-  @shortfalls.clear()
+  @forecast = none
 
   // The grid is done with a parked version, so it's the first to go unless another pin needs it.
   for version in @pins.remove(moment) { @queues.push_front(version) }
@@ -238,7 +238,13 @@ pub fn Retention.reclaim(
   }
 
   since = horizon.since
-  if @shortfalls.get(since) is some(available) and available < wanted { return available }
+  if @forecast is some(forecast) and forecast.has_expired(now) { @forecast = none }
+  if edit @forecast is some(forecast)
+      and forecast.available(since, @queues, @pins, archive) is some(available)
+      and available < wanted {
+    forecast.note_refusal(now)
+    return available
+  }
 
   grid_before = @grid
   @taken.clear()
@@ -259,10 +265,9 @@ pub fn Retention.reclaim(
       next = @unused_level()
       if next is none and found >= wanted { break }
       level = next else @thin(horizon, now) else {
+        @forecast = Forecast.new(@queues, since, @taken.size, found, tally, now)
         @grid = grid_before
         for taken in reverse @taken.take() { @queues.push_front(taken.version) }
-
-        @shortfalls[since] = found
         return found
       }
     }
@@ -270,15 +275,12 @@ pub fn Retention.reclaim(
     version = @queues.pop_front(level)
     holder = @pins.holder(version)
     spec counted = unheld(@taken)
-    if holder is none {
-      found += archive.count_freed(version, proof_only(counted), edit tally)
-    }
-
+    if holder is none { found += archive.count_freed(version, edit tally) }
     @taken.push(Taken { version, holder })
     prove unheld(@taken) == if holder is none { counted + [version] } else { counted }
   }
 
-  @shortfalls.clear()
+  if edit @forecast is some(forecast) { forecast.note_thinning(@taken.size, found, @grid.start(0)) }
   @unneeded.clear()
   for at, taken in @taken {
     invariant @holds_no_more_than(old self)
@@ -307,8 +309,8 @@ pub fn Retention.trim(edit self, limit: Size, spared: Size, now: Size) {
   claim @holds_no_more_than(old self) and only_thins_before(spared, old @grid, @grid)
   claim @has_given_up(old self)
 
-  // The restore may have put back what those counted on freeing.
-  @shortfalls.clear()
+  // The restore may have put back what the forecast counted on freeing.
+  @forecast = none
 
   @unneeded.clear()
   while @queues.sectors > limit {

@@ -113,14 +113,16 @@ pub proof fn Shares.frees_in_turn(self, front: [Slot], after: Shares, back: [Slo
 // Works out what a series of `Shares.remove` calls would return, and changes nothing. Thinning has
 // to know that it can free enough before it frees any.
 pub type Tally {
-  // How many of each shared slot's other versions would have gone.
-  given_up: Map<Slot, Size> = Map(),
+  // How many other versions each shared slot would have left. This stays right when versions that
+  // have been counted are really removed, so a forecast can go on with the same tally.
+  left: Map<Slot, Size> = Map(),
   pub readonly slots: ProofOnly<List<Slot>> = proof_only([]),
 }
 
 pub spec fn Tally.is_for(self, shares: Shares) -> Bool {
   every slot: Slot {
-    (@given_up.get(slot) else 0) == min(@slots.count_of(slot), shares.others_in(slot))
+    (@left.get(slot) else shares.others_in(slot))
+      == max(0, shares.others_in(slot) - @slots.count_of(slot))
   }
 }
 
@@ -128,12 +130,14 @@ pub fn Tally.new() -> Tally { Tally {} }
 
 // Returns whether the slot would be freed.
 pub fn Tally.remove(edit self, slot: Slot, shares: Shares) -> Bool {
-  proved require @is_for(shares)
-  claim @is_for(shares) and @slots == old @slots + [slot]
-  claim shares.freed_by(@slots) == shares.freed_by(old @slots) + Int(result)
+  claim @slots == old @slots + [slot]
+  claim if (old self).is_for(shares) {
+    @is_for(shares) and shares.freed_by(@slots) == shares.freed_by(old @slots) + Int(result)
+  }
 
   @slots = proof_only(@slots + [slot])
-  if (@given_up.get(slot) else 0) == shares.others_in(slot) { return true }
-  @given_up.get_or_insert(slot, 0) += 1
+  left = @left.get(slot) else shares.others_in(slot)
+  if left == 0 { return true }
+  @left[slot] = left - 1
   false
 }
