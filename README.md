@@ -39,7 +39,7 @@ A *moment* is a count of writes and restores: 0 is the blank disk, and `disk.now
 | `close_view(view)` | Lets the moment go. Dropping the handle doesn't, but `open_views()` finds it again. |
 | `add_bookmark(name, moment)` | Holds a moment until `remove_bookmark(name)`. There are also `open_bookmark(name)` and `bookmarks()`. |
 | `differences(a, b)` | Lists the sectors where two moments show different writes, even of equal bytes, as ascending `Run { first, count }`s with neighbors joined. |
-| `restore(moment, run = none)` | Makes the present show what a moment does, on the whole disk or in one `Run`, and returns the new moment. If nothing there differs, it makes none and returns the present. It needs no room, and `restore(disk.now - 1)` undoes it. |
+| `restore(moment, run = none)` | Makes the present show what a moment does, on the whole disk or in one `Run`, and returns the new moment. If nothing there differs, it makes none and returns the present. It needs no room. See Undoing a restore, below. |
 | `forget_before(moment)` | Forgets the moments before this one, apart from the recent and the held ones, and returns how many were lost. See Forgetting, below. |
 | `changes(sector)` | Lists the writes and restores of a sector that can still be read, each with a moment that shows it and the number that were lost before it. |
 | `moments()` | Lists every moment that can be opened. |
@@ -77,6 +77,22 @@ It thins as a write does, and spares the same moments, and always the one before
 write or restore. So no restore loses a moment until restores have changed over three times as many
 sectors as the storage has. After that it can lose even the moment that it put back, so bookmark one
 that you mean to return to.
+
+## Undoing a restore
+Hold the present before you restore, and then restore that moment in the same run:
+
+```stet
+before = disk.open_view(disk.now)
+disk.restore(moment, run)
+
+disk.restore(before.moment, run)  // This undoes it.
+disk.close_view(before)
+```
+
+The run then reads exactly as it did before, without any writes that have landed in it since. The view
+keeps the moment however many those are. If none can land, `before = disk.now` and `restore(before)`
+are enough. Don't count back from the present, since a restore that finds no difference makes no
+moment, and one step back would then undo an earlier write.
 
 ## Forgetting
 Once an import is signed off, `disk.forget_before(signed_off)` gives up the moments before it. They

@@ -15,9 +15,11 @@ fn keep_writing(edit disk: Device, writes: Int) -> ignorable Bool {
 // This is the way to undo a restore that README.md gives. It returns whether a write landed
 // between.
 fn restore_and_undo(edit disk: Device, moment: Int, run: Run?, writes: Int = 0) -> ignorable Bool {
+  before = disk.open_view(disk.now)
   disk.restore(moment, run)
   has_written = keep_writing(edit disk, writes)
-  disk.restore(disk.now - 1)
+  disk.restore(before.moment, run)
+  disk.close_view(before)
   has_written
 }
 
