@@ -58,3 +58,17 @@ test "undoing any restore puts its run back as it was, and leaves the other sect
   expect disk.read(0) == if has_written and not is_in_run { "w".bytes } else { before[..1] }
   expect disk.read(1, disk.sectors - 1) == before[1..]
 }
+
+test "the example's order restores the moment that it checked, while writes go on" {
+  var disk = Device.new(Layout { sectors: 1, spare: 16, sector_size: 1 })
+  disk.write(0, "g")
+  bad_import = disk.write(0, "b")
+
+  view = disk.open_view(bad_import - 1)
+  keep_writing(edit disk, 16)
+  expect disk.read_view(view, 0) == "g".bytes
+  disk.close_view(view)
+
+  disk.restore(bad_import - 1)
+  expect disk.read(0) == "g".bytes
+}
