@@ -16,9 +16,11 @@ fn main() {
 
   view = disk.open_view(bad_import - 1)  // The disk as it stood one write earlier.
   Console.print(disk.read_view(view, 7).utf8_lossy())  // good
-  disk.close_view(view)
 
-  disk.restore(bad_import - 1)
+  // Restore before you close. If writes have gone on, the view may be all that keeps its moment
+  // from being thinned away.
+  disk.restore(view.moment)
+  disk.close_view(view)
   Console.print(disk.read(7).utf8_lossy())  // good
 }
 ```
@@ -232,6 +234,8 @@ Only tested:
   rounds take 3 s over millions of versions. Another draws 40 histories and ways of retrying, and
   fails if over a fifth of the rounds in one are slow.
 - What `bookmarks()` and `open_views()` list, and the details in refusals other than `Lost`.
+- This page's advice. A script runs the first example with writes after each line, and a test undoes
+  restores of any run on small disks.
 - The built program at full size. One script replays three million writes, another holds the
   database's load to a checksum, and a third forgets over a million moments and uses their room.
 

@@ -67,8 +67,8 @@ test "the example's order restores the moment that it checked, while writes go o
   view = disk.open_view(bad_import - 1)
   keep_writing(edit disk, 16)
   expect disk.read_view(view, 0) == "g".bytes
-  disk.close_view(view)
 
-  disk.restore(bad_import - 1)
+  disk.restore(view.moment)
+  disk.close_view(view)
   expect disk.read(0) == "g".bytes
 }
