@@ -1,16 +1,7 @@
 # Notes
 
 ## Open questions about the spec
-1. **Should forgetting reach into the recent writes?** The ticket asks to forget everything before a
-   moment, and rule 3, which it doesn't name, says that I can go back to just before any recent write.
-   Rule 3 is kept: forgetting stops at the moment just before the oldest recent write. So after case
-   1's nine writes, forgetting before 9 returns 4 and leaves 5 to 8, which a mistyped restore can
-   still reach. They stay as ordinary history, and another call forgets them once they aren't recent.
-2. **Should forgetting take a moment that a bookmark or an open view holds?** The ticket doesn't say,
-   and rules 1 and 2 are kept: the call succeeds, and that moment remains and isn't counted. If
-   forgetting has passed it, it's lost as soon as nothing holds it, as it would be after thinning.
-
-The owner has agreed with the answer to each earlier one, and those are under Decided.
+None. The owner has agreed with the answer to each one so far, and those are under Decided.
 
 ## Rules that must always hold
 1. A view shows exactly the writes and restores made up to its moment, whatever is done later.
@@ -19,7 +10,8 @@ The owner has agreed with the answer to each earlier one, and those are under De
 4. If I ask for a lost moment, I'm refused and told the nearest ones that remain on each side.
 5. The disk stays within its space, and restoring again and again doesn't make its memory grow
    without end. It gives up history only for those two reasons or when I tell it to forget, and keeps
-   older history at wider intervals.
+   older history at wider intervals. What bookmarks and views hold is outside that limit on memory,
+   and nothing is refused for it.
 6. A write or a restore is made whole or not at all, and one that is refused costs me no history.
 7. Reading the past stays quick, however many writes and restores have been made since.
 8. I can always put the disk back to any moment that remains, exactly and in one step, however full
@@ -65,3 +57,9 @@ The owner has agreed with the answer to each earlier one, and those are under De
 - **Space is used again.** A write never lands on a version that is still needed, but once the log
   reaches its end, it goes on in the slots that thinning frees.
 - **Each disk draws a random id,** which tells its views from another's.
+- **Forgetting spares the recent writes,** which then stay as ordinary history.
+- **Forgetting spares a held moment until nothing holds it,** even if that's a view whose handle was
+  dropped.
+- **A restore can lose the moment that it puts back,** once history is at its limit.
+- **A write that's larger than `spare` may never fit,** even if nothing is held.
+- **`changes` can stay slow after forgetting,** until the room is wanted.
