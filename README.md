@@ -73,7 +73,7 @@ it. But it does take memory for the index, so there is one rule for when it thin
 
 > **A restore thins older moments while history holds more than 4 × (`sectors` + `spare`) replaced
 > versions of sectors.** A sector's version is replaced when a write or a restore changes that sector.
-> Those that are kept only for bookmarks and views don't count.
+> Those that are kept only for bookmarks and views don't count, and nothing limits their memory.
 
 It thins as a write does, and spares the same moments, and always the one before a partly recent
 write or restore. So no restore loses a moment until restores have changed over three times as many
