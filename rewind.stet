@@ -192,9 +192,7 @@ pub fn Device.write(edit self, first: Int, contents: [u8]) -> ignorable Size
   prove every view in @views { @retention.pins.has(view.moment) }
   prove every _, moment in @bookmarked { @retention.pins.has(moment) }
   proof @spares_partly_recent(:write(Write { first, count, contents }))
-  prove every moment in 0..=@now { @is_held(moment) == @retention.pins.has(moment) } by {
-    @knows_what_to_spare(moment)
-  }
+  prove every moment in 0..=@now { @is_held(moment) == @retention.pins.has(moment) }
 
   make_room(edit @archive, edit @retention, @recent, count, @now)
 

@@ -120,14 +120,9 @@ proof fn Device.spares_partly_recent(self, step: Step) {
   } by {
     if is_before_partly_recent(next, @recent_limit(), undo) {
       unfold is_before_partly_recent(next, @recent_limit(), undo)
-      prove sum_from(@recent.all_sizes, undo) + step.size() > @recent_limit()
-      prove sum_from(@recent.all_sizes, undo + 1) + step.size() < @recent_limit()
-      prove @recent.next_since(step.size()) <= undo + 1
       prove every earlier in 0..=undo {
         sum_from(@recent.all_sizes, earlier) >= sum_from(@recent.all_sizes, undo)
       }
-
-      prove @recent.next_since(step.size()) == undo + 1
     }
   }
 

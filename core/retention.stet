@@ -205,7 +205,6 @@ pub fn Retention.forget_before(edit self, end: Size) -> Size {
 
     if not @pins.has(moment) { lost += 1 }
     spec next = moment + 1
-    prove lost == @losses_before(next)
     moment = @grid.first_from(moment + 1)
     proof @skips(next, min(moment, end))
   }
@@ -258,7 +257,6 @@ pub fn Retention.reclaim(
     invariant found == archive.freed_by(unheld(@taken))
       and archive.has_counted(tally, unheld(@taken))
     invariant @holds_no_more_than(old self) and only_thins_before(since, old @grid, @grid)
-    invariant goes_last(horizon.spared, old @grid, @grid)
 
     if not @has_unused(level) {
       // A batch is filled only from what's unused already, so it costs no moment.
@@ -283,7 +281,6 @@ pub fn Retention.reclaim(
   if edit @forecast is some(forecast) { forecast.note_thinning(@taken.size, found, @grid.start(0)) }
   @unneeded.clear()
   for at, taken in @taken {
-    invariant @holds_no_more_than(old self)
     invariant every moment: Size { @pins.has(moment) == (old @pins).has(moment) }
     invariant every version in @unneeded {
       (old self).holds(version) and is_off(@grid, version) and not (old @pins).needs(version)
@@ -314,6 +311,7 @@ pub fn Retention.trim(edit self, limit: Size, spared: Size, now: Size) {
 
   @unneeded.clear()
   while @queues.sectors > limit {
+    // Each version that's given up was retired, and neither the grid nor a pin shows it.
     invariant every version in @unneeded {
       (old self).holds(version) and is_off(@grid, version) and not @pins.needs(version)
     }
