@@ -56,9 +56,9 @@
 =Pins_remove#6994c2db d9ef6f6e 256 abc38070f68075698000007c2a327f000001000001
 @./core/queue
 =Queue_first#4a58a730 8269ee8d 2097152 0011801b748093a280f0805f00018010dd8000018000015d000080000001
-=Queue_pop_front#e2fdf9cd cb4e6712 2097152 00118082518010dd801b7470585b70000080000001000001
+=Queue_pop_front#e2fdf9cd 93f46c35 2097152 001180abc38081eb80abc38010dd801b7470585b70000080000001000001
 =Queue_push_back#662d1270 ae8cae56 2097152 70f68000118010dd8043af708ef6802a3280000001000001000001
-=Queue_push_front#4202a5d7 05fae6ac 262144 00118010dd8043af70abc3802a3280000001000001
+=Queue_push_front#4202a5d7 1909cd12 262144 00118010dd8043af70abc38028d780000001000001
 =new_piece#c178eff2 62aef67a 8192 30fd80
 @./core/queues
 =Queues_level_for#24135b6c ad875f3b 2097152 1b74801aff80cb1080585b5d000080000001
@@ -67,17 +67,17 @@
 =Queues_push_front#d1ee3cbd b116f005 262144 8c7c80b78280000001
 @./core/recent
 =Recent_add#12572acb 8ac5e51c 2097152 585b801b7482abc380d905803d0c8000000100000196a5806f9480000001
-=Recent_since_after#9ed7c975 9bc3ac77 2097152 bb34801b74821b7480abc3807bff8000000193a280b78280000001
+=Recent_horizon_after#00837ad0 b311a364 2097152 bb34801b74821b7480abc3807bff8000000193a2807569801b7480f08080000080000001
 @./core/retention
 =Retention_first_from#da23199d b1552bf5 524288 abc38000007eabc37ea2197e000001
 =Retention_has_unused#60c1c3f8 90887938 2097152 cb10801b748074b780000001
 =Retention_last_up_to#b403b6e4 eb8e4552 65536 825180f2e769000080
 =Retention_most_overdue#92d64fc0 3571a429 8192 0001801b74891b74899a7d8710dd863d5e86cb10800ad880cdcb80bb3489000001000001000080
 =Retention_oldest#0769747f 712182d3 4 10dd80000101cb1080585b010001801b7489000289000101000289cdcb017d9789000289000187bb348900018010dd80cb1080cb1080b78280000001000001000001
-=Retention_reclaim#28583a93 649aa13c 16384 abc3801b7401000001585b801b748e1b748e3e808eabc381cb108010dd8000017eabc37e00017e00018082518ea36f8ecdcb8e00000100018e0001011b740177b4012a3201585b801b748e10dd8e585b8900018ebb348e000080
+=Retention_reclaim#28583a93 34df9e98 16384 10dd803e800100010110dd80abc3011b74012a3201585b801b748e1b748e3e808eabc381cb108010dd8000017eabc37e00017e00018082518e7e348ecdcb8e00000100018e585b011b740177b40100000110dd8043af010001801b748e10dd8e585b8900018ebb348e000080
 =Retention_retire#c0a3f94e 4f99c18e 2097152 2a3280
 =Retention_thin#c2b92241 50d00e16 8192 abc380000180585b6a10dd80825180000080000001000001
-=Retention_unpin#45f1f52e c9ccd4ce 256 43af801b7494c64194000080
+=Retention_unpin#45f1f52e 30ee5a9c 256 585b801b7494c64194000080
 =Retention_unused_level#9949ef1b 40a964f6 32768 0001801b7488cb1088d4128800007ebb348800000100007e
 @./core/shares
 =Shares_others_in#291e82da 28d2ae34 524288 909d801b7480c93b01000080
@@ -103,7 +103,7 @@
 =Storage_split_page#89b66e3c d790a44f 1024 0001801b74863e8086cfce82c11785bb34863e808000017c2a3280
 =put#a7d07c2a 40fd79b2 2097152 7fcd80585b7b1b7480725d70585b80000080
 @./rewind
-=Device_changes#20f74bbc 1295b3cd 65536 abc380585b801b74867e34861b7486cb1085f11f86cdcb86bb3486000001000080000001
+=Device_changes#20f74bbc 7d379424 65536 abc380585b801b74861b7486585b8693a2861b7486cb1085f11f86cdcb86bb3486000001000080000001
 =Device_check_open#d0533f4c 226fa55c 1048576 abc380000080000001
 =Device_check_range#ad63c513 20397039 4194304 1b74801b748054c880000001000080
 =Device_check_retained#6ac5074b 3841e116 65536 cb1080cb1080cd49802a328000006f000001
