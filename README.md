@@ -239,5 +239,5 @@ Only tested:
 - The built program at full size. One script replays three million writes, another holds the
   database's load to a checksum, and a third forgets over a million moments and uses their room.
 
-The speed of other writes, restores, forgetting and `differences`, and the memory that the indexes take, are
-only measured. The million restores peak at about 0.5 MB, as the first ten thousand do.
+The speed of other writes, restores, forgetting and `differences`, and the memory that the indexes
+take, are only measured. The million restores peak at about 0.5 MB, as the first ten thousand do.
