@@ -1,5 +1,5 @@
 // The device as an ordinary disk.
-import rewind { Device, Full, Layout, OutOfRange, PartialSector }
+import rewind { Device, Full, Layout, OutOfRange, PartialSector, ViewNotOpen }
 
 fn small_disk() -> Device { Device.new(Layout { sectors: 4, spare: 2, sector_size: 2 }) }
 
@@ -34,6 +34,16 @@ test "a part of a sector is refused" {
   var disk = small_disk(), buffer = [u8(0); 1]
   expect disk.write(0, "abc") fails PartialSector { size: 3, sector_size: 2 }
   expect disk.read_into(0, edit buffer) fails PartialSector { size: 1, sector_size: 2 }
+}
+
+test "a closed view is reported before a part of a sector, and that before a bad range" {
+  var disk = small_disk(), buffer = [u8(9); 3]
+  expect disk.write(9, "abc") fails PartialSector { size: 3, sector_size: 2 }
+
+  view = disk.open_view(0)
+  disk.close_view(view)
+  expect disk.read_view_into(view, 9, edit buffer) fails ViewNotOpen { moment: 0 }
+  expect buffer == [9, 9, 9]
 }
 
 test "a write that doesn't fit beside what it replaces is refused whole" {

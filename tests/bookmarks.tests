@@ -30,3 +30,11 @@ test "bookmarks are listed by moment, and then by name" {
   for (name, moment) in [("b", 2), ("a", 2), ("c", 0)] { disk.add_bookmark(name, moment) }
   expect disk.bookmarks().map(bookmark => bookmark.name) == ["c", "a", "b"]
 }
+
+test "any text is a name, names sort by their bytes, and a taken one is reported before its moment" {
+  var disk = Device.new(Layout { sectors: 1, spare: 4, sector_size: 1 })
+  disk.write(0, "a")
+  for name in ["é", "Z", "", "a"] { disk.add_bookmark(name, 1) }
+  expect disk.bookmarks().map(bookmark => bookmark.name) == ["", "Z", "a", "é"]
+  expect disk.add_bookmark("", 99) fails NameTaken { name: "", moment: 1 }
+}

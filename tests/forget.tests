@@ -1,4 +1,4 @@
-import rewind { Change, Device, Full, Layout, Lost, NoSuchMoment }
+import rewind { Change, Device, Full, Layout, Lost, NoSuchMoment, Run }
 
 fn shown(edit disk: Device, moment: Int) -> Text {
   view = disk.open_view(moment)
@@ -123,4 +123,32 @@ test "what a restore put back outlives the forgotten moment that it came from" {
   for _ in 0..3 { disk.write(0, "q") }
   expect disk.moments() == [0, 3, 4, 5, 6, 7]
   expect shown(edit disk, 3) == "ab" and disk.read(0, 2) == "qb".bytes
+}
+
+fn after_two_restores() -> Device {
+  var disk = Device.new(Layout { sectors: 1, spare: 8, sector_size: 1, recent: 0 })
+  for text in ["a", "b"] { disk.write(0, text) }
+  for moment in [1, 0] { disk.restore(moment) }
+  disk
+}
+
+test "each restore is a change of its own, which outlives the write that it put back" {
+  var disk = after_two_restores()
+  expect disk.changes(0)
+    == [1, 2, 3, 4].map(moment => Change { written_at: moment, visible_at: moment, lost_before: 0 })
+
+  expect disk.forget_before(3) == 2
+  expect disk.changes(0) == [
+    Change { written_at: 3, visible_at: 3, lost_before: 2 },
+    Change { written_at: 4, visible_at: 4, lost_before: 0 },
+  ]
+
+  expect shown(edit disk, 3) == "a"
+}
+
+test "restoring a forgotten moment is refused as lost, even in a run that's empty or bad" {
+  var disk = after_two_restores()
+  disk.forget_before(3)
+  run = each(Run { first: 0, count: 0 }, Run { first: 5, count: 1 })
+  expect disk.restore(2, run) fails Lost { moment: 2, before: 0, after: 3 }
 }

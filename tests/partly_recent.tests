@@ -58,3 +58,13 @@ test "closing a view of the moment before a partly recent write doesn't lose it"
   expect disk.moments().has(5631)
   expect disk.write(0, "x") == 6033
 }
+
+test "a write that takes that moment takes the older ones too, even those that cost no room" {
+  var disk = Device.new(Layout { sectors: 8, spare: 4, sector_size: 1, recent: 4 })
+  for sector in [4, 5, 6, 7, 0, 1, 2, 3] { disk.write(sector, "a") }
+  disk.add_bookmark("two", 2)
+  disk.write(0, "bbbb")
+  expect disk.moments() == [0, 1, 2, 3, 4, 5, 6, 7, 8, 9]
+  disk.write(0, "c")
+  expect disk.moments() == [0, 2, 9, 10]
+}

@@ -130,6 +130,12 @@ test "restores lose no moment until history passes its limit, and then the older
   expect restored_until(10_000).moments().size <= 10
 }
 
+test "a restore can lose the moment that it puts back, once history is at its limit" {
+  var disk = restored_until(10)
+  expect disk.restore(3) == 11 and disk.read(0) == "a".bytes
+  expect disk.open_view(3) fails Lost { moment: 3, before: 2, after: 4 }
+}
+
 test "what only bookmarks hold is spared, and doesn't count toward the limit on restores" {
   var disk = restored_until(2)
   for _ in 0..100 { disk.add_bookmark("{disk.now}", disk.restore(disk.now - 1)) }
