@@ -1,6 +1,4 @@
-fn shown_in(from: Size, to: Size) -> Retired {
-  Retired { track: :sector(0), written_at: from, replaced_at: to }
-}
+import ./helpers { shown_in }
 
 test "each level's end follows the first version in its queue" {
   var queues = Queues.new()

@@ -2,6 +2,7 @@
 // However the history was made, only the odd round may take as long as a pass over it.
 import random
 import rewind { Device, Full, Layout, Run }
+import ./helpers { write_each }
 
 const draws = 40
 const sectors = 1 << 17
@@ -16,10 +17,6 @@ const margin = 1000
 const slow_share = 20
 
 type History = bookmark | view | undone_restore | undone_restore_of_half | bookmark_and_restores
-
-fn write_each(edit disk: Device) {
-  for sector in 0..sectors { disk.write(sector, "a") }
-}
 
 fn try_write(edit disk: Device, first: Int, contents: [u8]) -> Bool {
   disk.write(first, contents) catch Full(_) { return false }

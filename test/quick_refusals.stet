@@ -1,14 +1,11 @@
 // Retries a write that's refused, while small ones succeed in between, on disks whose history takes
 // long to pass over.
 import rewind { Device, Full, Layout }
+import ./helpers { write_each }
 
 const rounds = 1000
 const allowed_time = 3s
 const large = 2048
-
-fn write_each(edit disk: Device) {
-  for sector in 0..disk.sectors { disk.write(sector, "a") }
-}
 
 // The disk was blanked by mistake, and that was undone.
 fn restored_disk() -> Device {

@@ -1,11 +1,5 @@
 import rewind { Change, Device, Full, Layout, Lost, NoSuchMoment, Run }
-
-fn shown(edit disk: Device, moment: Int) -> Text {
-  view = disk.open_view(moment)
-  bytes = disk.read_view(view, 0, disk.sectors)
-  disk.close_view(view)
-  bytes.utf8_lossy()
-}
+import ./helpers { after_forty_writes, shown }
 
 // The storage is full, and the last four writes are recent.
 fn after_nine_writes() -> Device {
@@ -59,9 +53,8 @@ test "an older write stays while a moment shows it, and the others count as lost
 }
 
 test "the moment that's given needn't remain" {
-  var disk = Device.new(Layout { sectors: 1, spare: 16, sector_size: 1 })
-  for _ in 0..40 { disk.write(0, "x") }
-  expect disk.moments() == [0, 8, 12, 16, 20, 24, 26, 28, 30, 32, 33, 34, 35, 36, 37, 38, 39, 40]
+  var disk = after_forty_writes()
+  expect disk.open_view(22) fails Lost { moment: 22, before: 20, after: 24 }
   expect disk.forget_before(22) == 4
   moment = each(20, 22)
   expect disk.open_view(moment) fails Lost { moment, before: 0, after: 24 }

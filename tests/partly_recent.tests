@@ -1,6 +1,7 @@
 // A write or restore that's no longer recent is partly recent, until as many sectors as the recent
 // limit have been written or restored after it.
 import rewind { Device, Full, Layout, Lost }
+import ./helpers { after_forty_writes }
 
 // Writes single sectors in turn, round and round. The recent limit is 500.
 fn after_writes(writes: Int) -> Device {
@@ -44,8 +45,7 @@ test "forgetting doesn't spare the moment before a partly recent write" {
 }
 
 test "writes of one sector are never partly recent, so no more is spared for them" {
-  var disk = Device.new(Layout { sectors: 1, spare: 16, sector_size: 1 })
-  for _ in 0..40 { disk.write(0, "x") }
+  disk = after_forty_writes()
   expect disk.moments() == [0, 8, 12, 16, 20, 24, 26, 28, 30, 32, 33, 34, 35, 36, 37, 38, 39, 40]
 }
 

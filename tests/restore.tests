@@ -1,12 +1,5 @@
 import rewind { Device, Full, Layout, Lost, NoSuchMoment, OutOfRange, Run }
-
-// What a moment shows, with a dot for each zero byte.
-fn shown(edit disk: Device, moment: Int) -> Text {
-  view = disk.open_view(moment)
-  bytes = disk.read_view(view, 0, disk.sectors)
-  disk.close_view(view)
-  bytes.replace([0], ".").utf8_lossy()
-}
+import ./helpers { shown }
 
 fn changed_at(disk: Device, sector: Int) -> List<Int> {
   disk.changes(sector).map(change => Int(change.written_at))
