@@ -126,6 +126,16 @@ fn Model.differences(self, a: Int, b: Int) -> List<Run> {
   runs
 }
 
+// Takes in the moments that remain, now that a write or restore has made a new one. The protected
+// ones have to be among them, and no lost one. It returns what would remain with no thinning.
+fn Model.follow_thinning(edit self, disk: Device, protected: [Int]) -> List<Int> {
+  unthinned = @moments + [@now()]
+  @moments = moments_of(disk)
+  expect protected.all(kept => @moments.has(kept)) and @moments.has(@now())
+  expect @moments.all(kept => unthinned.has(kept))
+  unthinned
+}
+
 fn Model.write(edit self, edit disk: Device, first: Int, count: Int) {
   moment = @now() + 1
   bytes = List.filled_by(count, offset => contents(first + offset, moment)).flatten()
@@ -143,10 +153,7 @@ fn Model.write(edit self, edit disk: Device, first: Int, count: Int) {
   next[first..first + count].fill(moment)
   @disks.push(next)
 
-  unthinned = @moments + [moment]
-  @moments = moments_of(disk)
-  expect protected.all(kept => @moments.has(kept)) and @moments.has(moment)
-  expect @moments.all(kept => unthinned.has(kept))
+  unthinned = @follow_thinning(disk, protected)
   expect @space_for(@moments) <= @capacity
   if @space_for(unthinned) <= @capacity { expect @moments == unthinned }
   for undo in undos.filter(undo => not @moments.has(undo)) {
@@ -170,10 +177,7 @@ fn Model.restore(edit self, edit disk: Device, moment: Int, run: Run?) {
   @disks.push(next)
   expect disk.restore(moment, run) == @now()
 
-  unthinned = @moments + [@now()]
-  @moments = moments_of(disk)
-  expect protected.all(kept => @moments.has(kept)) and @moments.has(@now())
-  expect @moments.all(kept => unthinned.has(kept))
+  unthinned = @follow_thinning(disk, protected)
   expect @replaced_in(@moments.filter(kept => not @pinned().has(kept))) <= 4 * @capacity
   if @replaced_in(unthinned) <= 4 * @capacity { expect @moments == unthinned }
 }
@@ -299,132 +303,122 @@ test "a disk of several pages agrees with the model after every step" (
   compare(shape.sectors, shape.spare, shape.recent, steps, 1)
 }
 
-// Generated lists are too short for much thinning, so this makes long ones that mostly write.
-test "the device agrees with the model over a long life" (seed: u32) {
-  var rng = random.new(seed)
-  spare = 1 + rng.below(24)
-  shape = Shape { sectors: 1 + rng.below(8), spare, recent: rng.below(spare + 1) }
-  steps = List.filled_by(400, _ => {
-    pick = u8(rng.below(256))
-    match rng.below(30) {
-      0 => Step.open(pick)
-      1 => :mark(pick)
-      2 | 3 => :close(pick)
-      4 | 5 => :unmark(pick)
-      6..=10 => :write(pick, u8(rng.below(256)))
-      11..=18 => :write(0, 0)
-      else => :write(pick, 0)
-    }
+// Generated lists are too short for much thinning, so the tests below draw long ones.
+type Life { sectors: Int, spare: Int, steps: Int, check_every: Int }
+
+// The numbers from which a life's next step is made. `at` counts the steps so far, `pick` and
+// `size` are any bytes, `sector` is on the disk, and `small` is under 12.
+type Draw { at: Int, pick: u8, size: u8, sector: u8, small: u8 }
+
+// A step that may come next, after the number of chances that it has.
+type Choice = (Int, Step)
+
+// Draws a recent limit and each of the steps, and compares the device with the model over them.
+fn Life.run(self, edit rng: random.Rng, choices: fn(Draw) -> List<Choice>) {
+  steps = List.filled_by(@steps, at => {
+    (pick, size) = (u8(rng.below(256)), u8(rng.below(256)))
+    draw = Draw { at, pick, size, sector: u8(rng.below(@sectors)), small: u8(rng.below(12)) }
+    pool = choices(draw).flat_map(((chances, step)) => List.filled(chances, step))
+    pool[rng.below(pool.size)]
   })
 
-  compare(shape.sectors, shape.spare, shape.recent, steps, 50)
+  compare(@sectors, @spare, rng.below(@spare + 1), steps, @check_every)
+}
+
+// Views and bookmarks come and go. They're let go twice as often as they're added, so few last.
+fn Draw.holds(self) -> List<Choice> {
+  [(1, :open(@pick)), (1, :mark(@pick)), (2, :close(@pick)), (2, :unmark(@pick))]
+}
+
+// Most steps write one sector, and sector 0 is the busiest.
+test "the device agrees with the model over a long life" (seed: u32) {
+  var rng = random.new(seed)
+  life = Life { sectors: 1 + rng.below(8), spare: 1 + rng.below(24), steps: 400, check_every: 50 }
+  life.run(edit rng, draw => {
+    Draw { size, sector, .. } = draw
+    draw.holds() + [(5, :write(sector, size)), (8, :write(0, 0)), (11, :write(sector, 0))]
+  })
 }
 
 // Only the first two pages are written in part until late on. So whole pages compete with single
 // sectors for storage and get scattered, and then they are split with a history behind them.
 test "a disk of several pages agrees with the model over a long life" (seed: u32) {
   var rng = random.new(seed)
-  (sectors, spare) = (24 + rng.below(21), 8 + rng.below(89))
-  steps = List.filled_by(160, at => {
-    pick = u8(rng.below(256))
-    match rng.below(30) {
-      0 => Step.open(pick)
-      1 => :mark(pick)
-      2 | 3 => :close(pick)
-      4 | 5 => :unmark(pick)
-      6..=8 => :write_pages(pick, u8(rng.below(256)))
-      9..=17 => :write_pages(pick, 0)
-      18..=23 if at >= 120 => :write(pick, u8(rng.below(12)))
-      else => :write(pick % (2 * page), 0)
-    }
+  life = Life { sectors: 24 + rng.below(21), spare: 8 + rng.below(89), steps: 160, check_every: 40 }
+  life.run(edit rng, draw => {
+    Draw { at, pick, size, sector, small } = draw
+    in_first_pages = Step.write(pick % (2 * page), 0)
+    draw.holds() + [
+      (3, :write_pages(pick, size)),
+      (9, :write_pages(pick, 0)),
+      (6, in_first_pages),
+      (6, if at < 120 { in_first_pages } else { :write(sector, small) }),
+    ]
   })
-
-  compare(sectors, spare, rng.below(spare + 1), steps, 40)
 }
 
 // Some lives keep to whole pages until late on, so that pages are shared before they're split.
 test "the device agrees with the model over a long life of restores" (seed: u32) {
   var rng = random.new(seed)
-  (sectors, spare, whole_until) = (1 + rng.below(44), 1 + rng.below(96), rng.below(120))
-  steps = List.filled_by(160, at => {
-    (pick, first, size) = (u8(rng.below(256)), u8(rng.below(sectors)), u8(rng.below(12)))
-    match rng.below(30) {
-      0 => Step.open(pick)
-      1 => :mark(pick)
-      2 | 3 => :close(pick)
-      4 | 5 => :unmark(pick)
-      6..=11 => :restore(pick)
-      12..=14 if at >= whole_until => :restore_run(pick, first, size)
-      15..=18 if at >= whole_until => :write(first, size / 4)
-      12..=15 => :restore_run(pick, first / page * page, page)
-      else => :write_pages(pick, size / 10)
-    }
+  life = Life { sectors: 1 + rng.below(44), spare: 1 + rng.below(96), steps: 160, check_every: 40 }
+  whole_until = rng.below(120)
+  life.run(edit rng, draw => {
+    Draw { at, pick, sector, small, .. } = draw
+    pages = Step.write_pages(pick, small / 10)
+    draw.holds()
+      + [(6, :restore(pick)), (11, pages)]
+      + if at < whole_until {
+        [(4, :restore_run(pick, sector / page * page, page)), (3, pages)]
+      } else {
+        [(3, :restore_run(pick, sector, small)), (4, :write(sector, small / 4))]
+      }
   })
-
-  compare(sectors, spare, rng.below(spare + 1), steps, 40)
 }
 
-// Writes are rare, so that it's the limit on restores that thins, and not the lack of room.
+// Writes are rare, so that it's the limit on restores that thins, and not the lack of room. Views
+// and bookmarks are added as often as they're let go.
 test "the device agrees with the model when it's restored again and again" (seed: u32) {
   var rng = random.new(seed)
-  (sectors, spare) = (1 + rng.below(20), 1 + rng.below(20))
-  steps = List.filled_by(150, at => {
-    (pick, first, size) = (u8(rng.below(256)), u8(rng.below(256)), u8(rng.below(256)))
-    match rng.below(40) {
-      _ if at < 4 => Step.write_pages(u8(at), 0)
-      0 => :open(pick)
-      1 => :mark(pick)
-      2 => :close(pick)
-      3 => :unmark(pick)
-      4 | 5 => :write_pages(pick, 0)
-      6..=9 => :restore_run(pick, first, size)
-      else => :restore(pick)
-    }
+  life = Life { sectors: 1 + rng.below(20), spare: 1 + rng.below(20), steps: 150, check_every: 50 }
+  life.run(edit rng, draw => {
+    Draw { at, pick, size, sector, .. } = draw
+    if at < 4 { return [(1, :write_pages(u8(at), 0))] }
+    draw.holds().map(((_, step)) => (1, step))
+      + [(2, :write_pages(pick, 0)), (4, :restore_run(pick, sector, size)), (30, :restore(pick))]
   })
-
-  compare(sectors, spare, rng.below(spare + 1), steps, 50)
 }
 
 // The moments that are given are mostly near the present, where some remain and some are recent.
+// Each life restores in place of some share of its writes, from none to nearly all.
 test "the device agrees with the model when it forgets now and then" (seed: u32) {
   var rng = random.new(seed)
-  (sectors, spare, restores) = (1 + rng.below(20), 1 + rng.below(60), rng.below(30))
-  steps = List.filled_by(160, _ => {
-    (pick, first, size) = (u8(rng.below(256)), u8(rng.below(256)), u8(rng.below(12)))
-    match rng.below(30) {
-      0 => Step.open(pick)
-      1 => :mark(pick)
-      2 | 3 => :close(pick)
-      4 | 5 => :unmark(pick)
-      6 | 7 => :forget(pick % 40)
-      _ if rng.below(30) < restores => :restore(pick)
-      8..=12 => :write_pages(pick, 0)
-      else => :write(first, size / 4)
-    }
+  life = Life { sectors: 1 + rng.below(20), spare: 1 + rng.below(60), steps: 160, check_every: 40 }
+  restores = rng.below(22)
+  life.run(edit rng, draw => {
+    Draw { pick, size, sector, small, .. } = draw
+    write = if size % 4 == 0 { Step.write_pages(pick, 0) } else { :write(sector, small / 4) }
+    draw.holds() + [(2, :forget(pick % 40)), (restores, :restore(pick)), (22 - restores, write)]
   })
-
-  compare(sectors, spare, rng.below(spare + 1), steps, 40)
 }
 
 // The history is made first. Then large writes, which are mostly refused, take turns with small
 // ones for a long while, in which no moment is held, let go or restored.
 test "the device agrees with the model when refused writes are retried" (seed: u32) {
   var rng = random.new(seed)
-  (sectors, spare) = (8 + rng.below(30), 2 + rng.below(40))
-  steps = List.filled_by(200, at => {
-    (pick, first, size) = (u8(rng.below(256)), u8(rng.below(256)), u8(rng.below(256)))
-    match rng.below(20) {
-      0 | 1 if at % 100 < 30 => Step.mark(pick)
-      2 if at % 100 < 30 => :unmark(pick)
-      3..=6 if at % 100 < 30 => :restore(pick)
-      7 if pick < 30 => :forget(pick)
-      8..=10 => :write_pages(pick, 0)
-      11..=15 => :write(0, size)
-      else => :write(first, size % 2)
-    }
-  })
+  life = Life { sectors: 8 + rng.below(30), spare: 2 + rng.below(40), steps: 200, check_every: 100 }
+  life.run(edit rng, draw => {
+    Draw { at, pick, size, sector, .. } = draw
+    small_write = Step.write(sector, size % 2)
+    writes: List<Choice> = [
+      (5, :write(0, size)),
+      (3, :write_pages(pick, 0)),
+      (4, small_write),
+      (1, if pick < 30 { :forget(pick) } else { small_write }),
+    ]
 
-  compare(sectors, spare, rng.below(spare + 1), steps, 100)
+    if at % 100 >= 30 { return writes + [(7, small_write)] }
+    writes + [(2, :mark(pick)), (1, :unmark(pick)), (4, :restore(pick))]
+  })
 }
 
 test "intervals only widen with age, and writes within spare always fit" (shape: Shape, seed: u32) {
