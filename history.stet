@@ -18,12 +18,12 @@ pub fn Device.changes(self, sector: Int) -> List<Change> fails OutOfRange {
   changes.reserve_exact(versions.size)
   for at, version in versions {
     // One search serves a whole stretch of lost moments, which forgetting can make very long.
-    if visible_at < version.written_at { visible_at = @retention.first_from(version.written_at) }
+    if visible_at < version.made_at { visible_at = @retention.first_from(version.made_at) }
 
     // A version stays in storage until its slot is wanted, even if no moment shows it any more.
-    if versions.get(at + 1) is some(next) and next.written_at <= visible_at { continue }
+    if versions.get(at + 1) is some(next) and next.made_at <= visible_at { continue }
     lost_before = version.number - last_number - 1
-    changes.push(Change { written_at: version.written_at, visible_at, lost_before })
+    changes.push(Change { written_at: version.made_at, visible_at, lost_before })
     last_number = version.number
   }
 

@@ -26,7 +26,7 @@ pub type Archive {
   claim every sector: Size {
     every moment: Int {
       if @index.location(sector, moment) is some(at) {
-        @timeline.wrote(sector, moment)
+        @timeline.has_changed(sector, moment)
           and if @timeline.origin(sector, moment) == 0 {
             at is :blank and @has_restored
           } else {
@@ -37,10 +37,10 @@ pub type Archive {
       }
     }
   }
-  // A page's latest version was written too, even if its sectors have since given it up.
+  // A page's latest version was made by a step too, even if its sectors have since given it up.
   claim every sector: Size {
-    moment = @index.whole_write(sector / page_sectors)
-    moment == 0 or @timeline.wrote(sector, moment)
+    moment = @index.whole_change(sector / page_sectors)
+    moment == 0 or @timeline.has_changed(sector, moment)
   }
   // Two versions have the same slot just if they show the same write to the same sector.
   claim every a: Size {
@@ -93,8 +93,8 @@ spec fn Archive.slot(self, sector: Size, moment: Int) -> Slot? {
 }
 
 spec fn Archive.has_sector_at(self, sector: Size, moment: Int) -> Bool {
-  written_at = @timeline.last_write(sector, moment)
-  written_at == 0 or @has(sector, written_at)
+  made_at = @timeline.last_change(sector, moment)
+  made_at == 0 or @has(sector, made_at)
 }
 
 // Whether every version that a moment shows is stored.
@@ -106,13 +106,13 @@ pub spec fn Archive.is_complete_at(self, moment: Int) -> Bool {
 pub spec fn is_true(version: Retired, timeline: Timeline) -> Bool {
   every sector: Size {
     if version.track.covers(sector) {
-      timeline.wrote(sector, version.replaced_at)
-        and timeline.last_write(sector, version.replaced_at - 1) == version.written_at
+      timeline.has_changed(sector, version.replaced_at)
+        and timeline.last_change(sector, version.replaced_at - 1) == version.made_at
     }
   }
 }
 
-// A later write changes no lifetime that has ended.
+// A later step changes no lifetime that has ended.
 pub proof fn extends_truth(timeline: Timeline, step: Step) {
   claim every version: Retired {
     if is_true(version, timeline) { is_true(version, timeline.then(step)) }
@@ -235,12 +235,12 @@ fn Archive.store_page(edit self, now: Size, page: Size, contents: [u8], edit ret
   claim has_retired(retention, old retention, @timeline)
 
   prove every sector in first..first + page_sectors {
-    @index.whole_write(page) == @timeline.last_write(sector, now - 1)
+    @index.whole_change(page) == @timeline.last_change(sector, now - 1)
   } by {
-    @replaces_last_write(sector)
+    @replaces_last_change(sector)
   }
 
-  proof @replaces_last_write(first)
+  proof @replaces_last_change(first)
 
   @index.prefetch_end(page)
   place = @storage.add_page(contents)
@@ -258,7 +258,7 @@ fn Archive.store_sector(
   claim @has_stored(old self, sector, 1) and @index.is_split(sector / page_sectors)
   claim has_retired(retention, old retention, @timeline)
 
-  proof @replaces_last_write(sector)
+  proof @replaces_last_change(sector)
   prove sector_in(contents, 0, @storage.slot_size) == contents
   slot = @storage.add_sector(contents)
   if @index.add_sector(sector, now, slot) is some(replaced) { retention.retire(replaced) }
@@ -273,7 +273,7 @@ fn Archive.split(edit self, page: Size) {
 
   match @index.page(page) {
     :whole(place) => {
-      proof @has_whole_page(page, @index.whole_write(page), place)
+      proof @has_whole_page(page, @index.whole_change(page), place)
       @index.split(page, @storage.split_page(place))
     }
     else => @index.split(page, [0; page_sectors])
@@ -379,18 +379,18 @@ fn Archive.remove(edit self, version: Retired) {
   place = found else return
   match version.track {
     :page(page) => {
-      proof before.has_whole_page(page, version.written_at, place)
+      proof before.has_whole_page(page, version.made_at, place)
       if @has_restored {
         page_slots = @storage.split_page(place)
         prove page_slots[..] == slots
-        release_all(edit @storage, edit @shares, page_slots, version.written_at)
+        release_all(edit @storage, edit @shares, page_slots, version.made_at)
       } else {
         @storage.release_page(place)
         prove every slot: Slot { before.storage.is_in_page(slot, place) == slots.has(slot) }
       }
     }
     :sector(_) => {
-      if @shares.remove(place, version.written_at) { @storage.release_sector(place) }
+      if @shares.remove(place, version.made_at) { @storage.release_sector(place) }
     }
   }
 
@@ -408,19 +408,19 @@ fn Archive.remove(edit self, version: Retired) {
   }
 }
 
-// Takes slots from the version that was written at this moment, and frees each that no other has.
-fn release_all(edit storage: Storage, edit shares: Shares, slots: [Slot], written_at: Size) {
+// Takes slots from the version that was made at this moment, and frees each that no other has.
+fn release_all(edit storage: Storage, edit shares: Shares, slots: [Slot], made_at: Size) {
   proved require every j, slot in slots {
     storage.holding(slot) is not none and every i in 0..j { slots[i] != slot }
   }
 
-  claim has_released(slots, written_at, storage, old storage, shares, old shares)
+  claim has_released(slots, made_at, storage, old storage, shares, old shares)
 
   for at, slot in slots {
-    invariant has_released(slots[..at], written_at, storage, old storage, shares, old shares)
+    invariant has_released(slots[..at], made_at, storage, old storage, shares, old shares)
 
     prove slots[..at].count_of(slot) == 0 and slots[..at + 1] == slots[..at] + [slot]
-    if shares.remove(slot, written_at) { storage.release_sector(slot) }
+    if shares.remove(slot, made_at) { storage.release_sector(slot) }
   }
 }
 
@@ -487,7 +487,7 @@ inline fn Archive.first_stretch(self, moment: Size, first: Size, count: Size) ->
   claim 0 < result.count <= count
   claim @timeline.shows(moment, first, result.count, result.contents(@storage.slot_size))
 
-  proof @finds_last_write(moment)
+  proof @finds_last_change(moment)
   piece = first_piece(first, count)
   proof blank_sectors(piece.count, @storage.slot_size)
   if piece.skipped == 0 and piece.count < count { @look_ahead(piece.page, moment) }

@@ -11,10 +11,11 @@ const block_sizes = 6  // They are 1, 2, 4 and so on up to `max_block`.
 // Up to this many versions are searched in a line.
 const few = 16
 
-// `number` counts the writes, from 1. `place` is a page's place in storage, or a sector's slot. A
-// blank version makes its sectors unwritten again, and has no place.
+// What a write or a restore gave to a page or a sector. `number` counts those changes, from 1.
+// `place` is a page's place in storage, or a sector's slot. A blank version makes its sectors
+// unwritten again, and has no place.
 pub data Version {
-  written_at: Size = 0,
+  made_at: Size = 0,
   number: Size = 0,
   place: u32 = 0,
   is_blank: Bool = false,
@@ -31,11 +32,11 @@ pub spec data Place { stored: u32? }
 // What a chain's latest version is. A split chain has handed it on to the ones that inherit it.
 type Head = stored | blank | split
 
-// The first four fields are the latest version, whose number is 0 until there has been a write.
+// The first four fields are the latest version, whose number is 0 until there has been one.
 // The older ones are `blocks[start..start + size]`, or `long[start]` if the chain is long. This is
 // laid out to fill half of a cache line.
 type Chain {
-  written_at: Size = 0,
+  made_at: Size = 0,
   number: Size = 0,
   place: u32 = 0,
   head: Head = :stored,
@@ -89,34 +90,34 @@ pub type Chains {
   // Each chain is in time order.
   claim every id, chain in @chains {
     every j, version in @replaced(id) {
-      0 < version.written_at < chain.written_at
-        and every i in 0..j { @replaced(id)[i].written_at < version.written_at }
+      0 < version.made_at < chain.made_at
+        and every i in 0..j { @replaced(id)[i].made_at < version.made_at }
     }
   }
   claim every method { @count() == (old self).count() }
 
-// The place of the version that was written at exactly this moment, if the chain has it.
-pub spec fn Chains.place(self, id: Int, written_at: Int) -> Place? {
+// The place of the version that was made at exactly this moment, if the chain has it.
+pub spec fn Chains.place(self, id: Int, made_at: Int) -> Place? {
   chain = try @chains.get(id)
-  if written_at == chain.written_at and chain.number > 0 {
+  if made_at == chain.made_at and chain.number > 0 {
     Place { stored: if chain.head is :blank { none } else { some(chain.place) } }
   } else {
-    place_in(@replaced(id), written_at)
+    place_in(@replaced(id), made_at)
   }
 }
 
-// When the latest version was written, or 0 if there's none.
-pub spec fn Chains.last_write(self, id: Int) -> Int { @chains.get(id)?.written_at else 0 }
+// When the latest version was made, or 0 if there's none.
+pub spec fn Chains.last_change(self, id: Int) -> Int { @chains.get(id)?.made_at else 0 }
 
 pub spec fn Chains.has_ended(self, id: Int) -> Bool { @chains.get(id)?.head == :split }
 
 // No version is later than the latest, and that one is always there.
-pub proof fn Chains.ends_at_last_write(self, id: Int) {
-  claim every written_at: Int {
-    if @place(id, written_at) is not none { 0 < written_at <= @last_write(id) }
+pub proof fn Chains.ends_at_last_change(self, id: Int) {
+  claim every made_at: Int {
+    if @place(id, made_at) is not none { 0 < made_at <= @last_change(id) }
   }
 
-  claim @last_write(id) == 0 or @place(id, @last_write(id)) is not none
+  claim @last_change(id) == 0 or @place(id, @last_change(id)) is not none
 }
 
 // Makes chains that will mostly be used. `room` is how many older versions to reserve memory for.
@@ -139,44 +140,44 @@ pub fn Chains.sparse(count: Size) -> Chains {
 }
 
 pub spec fn Chains.is_blank(self) -> Bool {
-  every id: Int { @last_write(id) == 0 and not @has_ended(id) }
+  every id: Int { @last_change(id) == 0 and not @has_ended(id) }
 }
 
 pub fn Chains.count(self) -> Size { @chains.size }
 
 // Starts a blank chain from a version that another chain had.
 pub fn Chains.inherit(edit self, id: Size, latest: Version) {
-  proved require (latest.number == 0) == (latest.written_at == 0)
-  claim @differs_only_in(id, old self) and @last_write(id) == latest.written_at
+  proved require (latest.number == 0) == (latest.made_at == 0)
+  claim @differs_only_in(id, old self) and @last_change(id) == latest.made_at
   claim not @has_ended(id)
   claim every moment: Int {
     @place(id, moment)
-      == if moment == latest.written_at and moment > 0 {
+      == if moment == latest.made_at and moment > 0 {
         some(Place { stored: latest.stored() })
       } else {
         none
       }
   }
 
-  Version { written_at, number, place, is_blank, .. } = latest
-  @chains[id] = Chain { written_at, number, place, head: if is_blank { :blank } else { :stored } }
+  Version { made_at, number, place, is_blank, .. } = latest
+  @chains[id] = Chain { made_at, number, place, head: if is_blank { :blank } else { :stored } }
 }
 
 pub inline fn Chains.latest(self, id: Size) -> Version {
-  claim result.written_at == @last_write(id) and (result.number == 0) == (result.written_at == 0)
-  claim result.number == 0 or @place(id, result.written_at) == Place { stored: result.stored() }
+  claim result.made_at == @last_change(id) and (result.number == 0) == (result.made_at == 0)
+  claim result.number == 0 or @place(id, result.made_at) == Place { stored: result.stored() }
 
-  Chain { written_at, number, place, head, .. } = @chains[id]
-  Version { written_at, number, place, is_blank: head is :blank }
+  Chain { made_at, number, place, head, .. } = @chains[id]
+  Version { made_at, number, place, is_blank: head is :blank }
 }
 
 // Ends a chain, whose latest version lives on in the ones that inherit it.
 pub fn Chains.split(edit self, id: Size) {
   claim every each: Int {
     @has_ended(each) == ((old self).has_ended(each) or each == id)
-      and @last_write(each) == (old self).last_write(each)
+      and @last_change(each) == (old self).last_change(each)
       and every moment: Int {
-        each == id and moment == @last_write(id)
+        each == id and moment == @last_change(id)
           or @place(each, moment) == (old self).place(each, moment)
       }
   }
@@ -188,7 +189,7 @@ pub spec fn Chains.differs_only_in(self, id: Int, before: Chains) -> Bool {
   every other: Int {
     if other != id {
       @has_ended(other) == before.has_ended(other)
-        and @last_write(other) == before.last_write(other)
+        and @last_change(other) == before.last_change(other)
         and every moment: Int { @place(other, moment) == before.place(other, moment) }
     }
   }
@@ -205,16 +206,16 @@ pub inline fn Chains.older(self, id: Size) -> [Version] {
 }
 
 // Adds a chain's newest version, which is blank if it has no place, and returns when the one that
-// it replaces was written.
-pub fn Chains.add(edit self, id: Size, written_at: Size, place: u32?) -> Size? {
-  spec last = (old self).last_write(id)
-  proved require written_at > last and not @has_ended(id)
+// it replaces was made.
+pub fn Chains.add(edit self, id: Size, made_at: Size, place: u32?) -> Size? {
+  spec last = (old self).last_change(id)
+  proved require made_at > last and not @has_ended(id)
   claim result == if last > 0 { some(last) } else { none }
   claim @differs_only_in(id, old self) and @has_ended(id) == (old self).has_ended(id)
-  claim @last_write(id) == written_at
+  claim @last_change(id) == made_at
   claim every moment: Int {
     @place(id, moment)
-      == if moment == written_at {
+      == if moment == made_at {
         some(Place { stored: place })
       } else {
         (old self).place(id, moment)
@@ -225,7 +226,7 @@ pub fn Chains.add(edit self, id: Size, written_at: Size, place: u32?) -> Size? {
   head: Head = if place is none { :blank } else { :stored }
   @chains[id] = Chain {
     ..@chains[id],
-    written_at,
+    made_at,
     number: replaced.number + 1,
     place: place else 0,
     head,
@@ -247,72 +248,69 @@ pub fn Chains.add(edit self, id: Size, written_at: Size, place: u32?) -> Size? {
     other == id or @replaced(other) == (old self).replaced(other)
   }
 
-  proof appending((old self).replaced(id), replaced, written_at)
-  replaced.written_at
+  proof appending((old self).replaced(id), replaced, made_at)
+  replaced.made_at
 }
 
-// Whether the chain's last version up to the moment was written then. If it has none, that's 0.
-pub spec fn Chains.is_last(self, id: Int, written_at: Int, moment: Int) -> Bool {
-  0 <= written_at <= moment
-    and (written_at == 0 or @place(id, written_at) is not none)
+// Whether the chain's last version up to the moment was made then. If it has none, that's 0.
+pub spec fn Chains.is_last(self, id: Int, made_at: Int, moment: Int) -> Bool {
+  0 <= made_at <= moment
+    and (made_at == 0 or @place(id, made_at) is not none)
     and every later: Int {
-      if written_at < later <= moment { @place(id, later) is none }
+      if made_at < later <= moment { @place(id, later) is none }
     }
 }
 
-// Returns the place of the last version that was written up to the moment, or none if it's blank or
-// there was no write yet. The moment has to be one whose versions are all still here.
+// Returns the place of the last version that was made up to the moment, or none if it's blank or
+// there was none yet. The moment has to be one whose versions are all still here.
 pub inline fn Chains.find(self, id: Size, moment: Size) -> u32? {
-  claim every written_at: Int {
-    if @is_last(id, written_at, moment) {
-      result == (@place(id, written_at) else Place { stored: none }).stored
+  claim every made_at: Int {
+    if @is_last(id, made_at, moment) {
+      result == (@place(id, made_at) else Place { stored: none }).stored
     }
   }
 
   latest = @latest(id)
-  if latest.written_at <= moment {
+  if latest.made_at <= moment {
     return if latest.number > 0 { latest.stored() } else { none }
   }
 
   older = @older(id)
-  proof finding(older, latest.written_at)
+  proof finding(older, latest.made_at)
   version = older[try position(older, moment)]
   if version.is_removed { panic("a retained moment's versions are never removed") }
   version.stored()
 }
 
 // Finds a version that has been replaced, among the older ones.
-inline fn Chains.position_of(self, id: Size, written_at: Size) -> Size {
-  at = position(@older(id), written_at) else panic("a retired version is in its chain")
+inline fn Chains.position_of(self, id: Size, made_at: Size) -> Size {
+  at = position(@older(id), made_at) else panic("a retired version is in its chain")
   version = @older(id)[at]
-  if version.is_removed or version.written_at != written_at {
-    panic("a version is removed only once")
-  }
+  if version.is_removed or version.made_at != made_at { panic("a version is removed only once") }
 
   at
 }
 
 // Returns what `remove` would.
-pub fn Chains.place_of(self, id: Size, written_at: Size) -> u32? {
-  claim @place(id, written_at) == Place { stored: result } and written_at < @last_write(id)
+pub fn Chains.place_of(self, id: Size, made_at: Size) -> u32? {
+  claim @place(id, made_at) == Place { stored: result } and made_at < @last_change(id)
 
-  at = @position_of(id, written_at)
+  at = @position_of(id, made_at)
   @older(id)[at].stored()
 }
 
 // Forgets a version that has been replaced, and returns its place unless it was blank.
-pub fn Chains.remove(edit self, id: Size, written_at: Size) -> u32? {
-  claim (old self).place(id, written_at) == Place { stored: result }
-    and written_at < @last_write(id)
+pub fn Chains.remove(edit self, id: Size, made_at: Size) -> u32? {
+  claim (old self).place(id, made_at) == Place { stored: result } and made_at < @last_change(id)
   claim @differs_only_in(id, old self) and @has_ended(id) == (old self).has_ended(id)
-  claim @last_write(id) == (old self).last_write(id)
+  claim @last_change(id) == (old self).last_change(id)
   claim every moment: Int {
-    @place(id, moment) == if moment == written_at { none } else { (old self).place(id, moment) }
+    @place(id, moment) == if moment == made_at { none } else { (old self).place(id, moment) }
   }
 
-  at = @position_of(id, written_at)
+  at = @position_of(id, made_at)
   version = @older(id)[at]
-  proof finding(@replaced(id), @last_write(id))
+  proof finding(@replaced(id), @last_change(id))
   Chain { start, size, block_size, is_long, .. } = @chains[id]
   if is_long {
     @remove_from_long(id, at)
@@ -321,7 +319,7 @@ pub fn Chains.remove(edit self, id: Size, written_at: Size) -> u32? {
     @chains[id].size -= 1
     prove @replaced(id) == (old self).replaced(id).without(at)
     prove @has_same_others(id, old self)
-    proof closing_gap((old self).replaced(id), at, @last_write(id))
+    proof closing_gap((old self).replaced(id), at, @last_change(id))
     if size - 1 == block_size / 4 { @move_block(id, (size - 1) * 2) }
   }
 
@@ -332,9 +330,9 @@ fn Chains.remove_from_long(edit self, id: Size, at: Size) {
   spec before = (old self).replaced(id)
   proved require @chains.get(id)?.is_long == true and at < before.size
   claim @has_same_others(id, old self) and @has_same_head(id, old self)
-  claim lacks_only(@replaced(id), before, before[at].written_at)
+  claim lacks_only(@replaced(id), before, before[at].made_at)
 
-  proof marking(before, at, @last_write(id))
+  proof marking(before, at, @last_change(id))
   start = @chains[id].start
   edit long = @long[start]
   long.older[at].is_removed = true
@@ -342,7 +340,7 @@ fn Chains.remove_from_long(edit self, id: Size, at: Size) {
   if long.removed * 2 < long.older.size { return }
 
   // This makes a new list, so that a sector that was once busy gives its memory back.
-  proof compacting(long.older, @chains[id].written_at)
+  proof compacting(long.older, @chains[id].made_at)
   long = LongChain { older: long.older.filter(version => not version.is_removed) }
   if long.older.size > max_block { return }
 
@@ -415,21 +413,21 @@ fn Chains.take_block(edit self, block_size: u8) -> Size {
   @blocks.size - block_size
 }
 
-// Returns where the last version is that was written up to the moment.
+// Returns where the last version is that was made up to the moment.
 inline fn position(versions: [Version], moment: Size) -> Size? {
   proved require is_rising(versions)
   claim if result is some(found) { found < versions.size }
   claim every at, version in versions {
-    (version.written_at <= moment) == (result is some(found) and at <= found)
+    (version.made_at <= moment) == (result is some(found) and at <= found)
   }
 
   proof counting(versions, moment)
 
   // A count's loads don't wait for each other, as a binary search's do.
   written = if versions.size <= few {
-    versions.count(version => version.written_at <= moment)
+    versions.count(version => version.made_at <= moment)
   } else {
-    versions.partition_point(version => version.written_at <= moment)
+    versions.partition_point(version => version.made_at <= moment)
   }
 
   Size.of(written - 1)

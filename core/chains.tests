@@ -12,13 +12,13 @@ fn Subject.add(edit self, edit chains: Chains, id: Size) {
 
 fn Subject.remove(edit self, edit chains: Chains, id: Size, pick: Int) {
   if @retired.is_empty() { return }
-  written_at = @retired.remove(pick % @retired.size)
-  expect chains.remove(id, written_at) == u32(written_at)
+  made_at = @retired.remove(pick % @retired.size)
+  expect chains.remove(id, made_at) == u32(made_at)
 }
 
 fn Subject.check(self, chains: Chains, id: Size) {
-  for written_at in @retired {
-    for moment in written_at..written_at + 2 { expect chains.find(id, moment) == u32(written_at) }
+  for made_at in @retired {
+    for moment in made_at..made_at + 2 { expect chains.find(id, moment) == u32(made_at) }
   }
 
   expect chains.find(id, @now) == if @now > 0 { some(u32(@now)) } else { none }

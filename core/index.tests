@@ -3,7 +3,7 @@ test "a split page keeps its history, and its sectors go on from its latest vers
   expect index.add_page(0, 2, 70) is none
   whole = index.add_page(0, 4, 71) else panic("the first version is replaced")
   index.split(0, [10, 11, 12, 13, 14, 15, 16, 17])
-  expect index.add_sector(3, 6, 20) == Retired { track: :sector(3), written_at: 4, replaced_at: 6 }
+  expect index.add_sector(3, 6, 20) == Retired { track: :sector(3), made_at: 4, replaced_at: 6 }
 
   expect index.page_at(0, 1) == :blank and index.page_at(0, 3) == :whole(70)
   expect index.page_at(0, 4) == :split and index.page_at(1, 6) == :blank
@@ -12,7 +12,7 @@ test "a split page keeps its history, and its sectors go on from its latest vers
   expect index.versions(3).map(version => version.number) == [1, 2, 3]
 
   expect index.remove(whole) == 70
-  expect index.versions(4).map(version => version.written_at) == [4]
+  expect index.versions(4).map(version => version.made_at) == [4]
 }
 
 test "a blank page splits into blank sectors" {
@@ -38,7 +38,7 @@ test "a page that's blank again splits into blank sectors, which keep its count 
   _ = index.add_page(0, 1, 70)
   _ = index.add_page(0, 2, none)
   index.split(0, [0; 8])
-  expect index.add_sector(3, 3, 0) == Retired { track: :sector(3), written_at: 2, replaced_at: 3 }
+  expect index.add_sector(3, 3, 0) == Retired { track: :sector(3), made_at: 2, replaced_at: 3 }
   _ = index.add_sector(3, 4, none)
 
   expect index.page_at(0, 1) == :whole(70) and index.sector_at(4, 4) is none

@@ -68,7 +68,7 @@ pub fn Pins.holder(self, version: Retired) -> Size? {
   claim (result is not none) == @needs(version)
 
   moment = try @last_up_to(version.replaced_at - 1)
-  if moment >= version.written_at { moment } else { none }
+  if moment >= version.made_at { moment } else { none }
 }
 
 // Sets a version aside with the pin that needs it, so that thinning doesn't keep looking at it.

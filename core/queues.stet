@@ -27,7 +27,7 @@ pub spec fn Queues.has(self, version: Retired) -> Bool {
 // Whether each moment that shows the version is on this level or a lower one.
 pub spec fn is_within(version: Retired, level: Int) -> Bool {
   opaque
-  version.written_at > 0 and every moment in version.written_at..version.replaced_at {
+  version.made_at > 0 and every moment in version.made_at..version.replaced_at {
     moment > 0 and level_of(moment) <= level
   }
 }
@@ -80,7 +80,7 @@ fn Queues.level_for(edit self, version: Retired) -> Level {
   claim is_within(version, result) and result < @ends.size
   claim every each: Retired { @has(each) == (old self).has(each) }
 
-  level = highest_level(version.written_at, version.replaced_at)
+  level = highest_level(version.made_at, version.replaced_at)
   while @ends.size <= level {
     @by_level.push(Queue.new())
     @ends.push(no_end)

@@ -60,7 +60,7 @@ fn Archive.differs(self, sector: Size, a: Size, b: Size) -> Bool {
 // Returns none if the sector was blank then. The version that it showed has to be here.
 fn Archive.slot_at(self, sector: Size, moment: Size) -> Slot? {
   claim if @is_complete_at(moment) {
-    result == @slot(sector, @timeline.last_write(sector, moment))
+    result == @slot(sector, @timeline.last_change(sector, moment))
   }
 
   match @index.page_at(sector / page_sectors, moment) {
@@ -106,7 +106,7 @@ pub fn Archive.restore(
   spec begun = self
   prove @is_complete_at(moment) and @is_complete_at(now - 1)
   prove every sector: Size {
-    @timeline.wrote(sector, now) == any run in runs { run.covers(sector) }
+    @timeline.has_changed(sector, now) == any run in runs { run.covers(sector) }
   }
 
   prove every run in runs { @can_put_back(now, moment, run.first, run.count) }
@@ -161,7 +161,7 @@ fn Archive.restore_piece(
     // A scattered page's list of slots goes when its version does, so that can't be shared.
     place = if @index.page_at(piece.page, moment) is :whole(found) { some(found) } else { none }
     if piece.count == page_sectors and not (place is some(each) and @storage.is_scattered(each)) {
-      spec from = @timeline.last_write(piece.first(), moment)
+      spec from = @timeline.last_change(piece.first(), moment)
       proof @shows_whole_page(piece.page, moment)
       return @restore_page(now, piece.page, place, proof_only(from), edit retention)
     }
@@ -200,12 +200,12 @@ fn Archive.restore_page(
   claim has_retired(retention, old retention, @timeline)
 
   prove every sector in first..first + page_sectors {
-    @index.whole_write(page) == @timeline.last_write(sector, now - 1)
+    @index.whole_change(page) == @timeline.last_change(sector, now - 1)
   } by {
-    @replaces_last_write(sector)
+    @replaces_last_change(sector)
   }
 
-  proof @replaces_last_write(first)
+  proof @replaces_last_change(first)
   if place is some(frame) {
     proof @has_whole_page(page, from, frame)
     share_page(edit @shares, @storage, frame, from, now)
@@ -278,10 +278,10 @@ fn Archive.restore_sector(
   claim @has_put_back(old self, sector, 1) and @index.is_split(sector / page_sectors)
   claim has_retired(retention, old retention, @timeline)
 
-  proof @replaces_last_write(sector)
+  proof @replaces_last_change(sector)
   slot = @slot_at(sector, moment)
   if slot is some(shared) {
-    @shares.add(shared, proof_only(@timeline.last_write(sector, moment)), now)
+    @shares.add(shared, proof_only(@timeline.last_change(sector, moment)), now)
   }
 
   if @index.add_sector(sector, now, slot) is some(replaced) { retention.retire(replaced) }

@@ -14,9 +14,7 @@ pub type Shares {
 spec fn Shares.holders_of(self, slot: Slot) -> SpecSet<Int> { @holders.get(slot) else SpecSet() }
 
 // Whether the version of this moment has been counted among those that share a slot.
-pub spec fn Shares.has(self, slot: Slot, written_at: Int) -> Bool {
-  @holders_of(slot).has(written_at)
-}
+pub spec fn Shares.has(self, slot: Slot, made_at: Int) -> Bool { @holders_of(slot).has(made_at) }
 
 pub spec fn Shares.is_same_in(self, slot: Slot, before: Shares) -> Bool {
   @others_in(slot) == before.others_in(slot)
@@ -24,9 +22,9 @@ pub spec fn Shares.is_same_in(self, slot: Slot, before: Shares) -> Bool {
 }
 
 // Whether a slot's other versions are still counted, now that this one has gone.
-pub spec fn Shares.has_dropped(self, slot: Slot, written_at: Int, before: Shares) -> Bool {
+pub spec fn Shares.has_dropped(self, slot: Slot, made_at: Int, before: Shares) -> Bool {
   @others_in(slot) == max(0, before.others_in(slot) - 1) and every moment: Int {
-    if before.has(slot, written_at) and before.has(slot, moment) and moment != written_at {
+    if before.has(slot, made_at) and before.has(slot, moment) and moment != made_at {
       @has(slot, moment)
     }
   }
@@ -59,7 +57,7 @@ pub fn Shares.new() -> Shares {
 // How many versions have this slot, besides the last one to give it up.
 pub fn Shares.others_in(self, slot: Slot) -> Size { @others.get(slot) else 0 }
 
-// Gives the slot of the version that was written at `from` to the one of `now` too.
+// Gives the slot of the version that was made at `from` to the one of `now` too.
 pub fn Shares.add(edit self, slot: Slot, from: ProofOnly<Size>, now: Size) {
   claim @has_joined(slot, from, now, old self)
   claim every other: Slot { other == slot or @is_same_in(other, old self) }
@@ -71,16 +69,12 @@ pub fn Shares.add(edit self, slot: Slot, from: ProofOnly<Size>, now: Size) {
 }
 
 // Takes a slot from one of its versions, and returns whether that was the last.
-pub fn Shares.remove(edit self, slot: Slot, written_at: Size) -> Bool {
-  claim result == ((old self).others_in(slot) == 0) and @has_dropped(slot, written_at, old self)
+pub fn Shares.remove(edit self, slot: Slot, made_at: Size) -> Bool {
+  claim result == ((old self).others_in(slot) == 0) and @has_dropped(slot, made_at, old self)
   claim every other: Slot { other == slot or @is_same_in(other, old self) }
 
   if @others_in(slot) == 0 { return true }
-  spec left = if @has(slot, written_at) {
-    @holders_of(slot).without(written_at)
-  } else {
-    SpecSet<Int>()
-  }
+  spec left = if @has(slot, made_at) { @holders_of(slot).without(made_at) } else { SpecSet<Int>() }
 
   @holders = proof_only(@holders.with_entry(slot, left))
   @others[slot] -= 1

@@ -1,5 +1,5 @@
-// What the disk should hold at each moment, said as plainly as it can be: a list of every write and
-// restore. Only claims use this, so none of it is stored.
+// What the disk should hold at each moment, said as plainly as it can be: a list of every step,
+// which is a write or a restore. Only claims use this, so none of it is stored.
 
 import ./sectors { sector_in }
 
@@ -54,7 +54,7 @@ pub spec fn Timeline.count_differences(self, a: Int, b: Int, first: Int, end: In
 }
 
 // Whether the step that made this moment changed the sector, as each write that covers it does.
-pub spec fn Timeline.wrote(self, sector: Int, moment: Int) -> Bool {
+pub spec fn Timeline.has_changed(self, sector: Int, moment: Int) -> Bool {
   opaque
 
   claim if result { 0 < moment <= @now() }
@@ -62,18 +62,19 @@ pub spec fn Timeline.wrote(self, sector: Int, moment: Int) -> Bool {
   @differs(sector, moment - 1, moment)
 }
 
-// The last moment up to this one that wrote the sector, or 0 if none did.
-pub spec fn Timeline.last_write(self, sector: Int, moment: Int) -> Int {
+// The last moment up to this one at which a step changed the sector, or 0 if none did. After a
+// restore, that's later than its `origin`.
+pub spec fn Timeline.last_change(self, sector: Int, moment: Int) -> Int {
   opaque
 
-  claim result == 0 or result <= moment and @wrote(sector, result)
+  claim result == 0 or result <= moment and @has_changed(sector, result)
   claim @origin(sector, result) == @origin(sector, moment)
   claim every later: Int {
-    if result < later <= moment { not @wrote(sector, later) }
+    if result < later <= moment { not @has_changed(sector, later) }
   }
 
   if moment <= 0 { return 0 }
-  if @wrote(sector, moment) { moment } else { @last_write(sector, moment - 1) }
+  if @has_changed(sector, moment) { moment } else { @last_change(sector, moment - 1) }
 }
 
 // The bytes that a moment's write gave to one of its sectors. Moment 0 gave zeros to them all.
@@ -114,13 +115,13 @@ pub spec fn Timeline.origin_after(self, step: Step, sector: Int) -> Int {
   }
 }
 
-proof fn Timeline.keeps_last_write(self, step: Step, sector: Int, moment: Int) {
+proof fn Timeline.keeps_last_change(self, step: Step, sector: Int, moment: Int) {
   require moment <= @now()
   decreases max(0, moment)
-  claim @then(step).wrote(sector, moment) == @wrote(sector, moment)
-  claim @then(step).last_write(sector, moment) == @last_write(sector, moment)
+  claim @then(step).has_changed(sector, moment) == @has_changed(sector, moment)
+  claim @then(step).last_change(sector, moment) == @last_change(sector, moment)
 
-  if moment > 0 { @keeps_last_write(step, sector, moment - 1) }
+  if moment > 0 { @keeps_last_change(step, sector, moment - 1) }
 }
 
 // A step makes the next moment, and changes no earlier one.
@@ -128,7 +129,8 @@ pub proof fn Timeline.goes_on(self, step: Step) {
   spec next = @then(step)
   claim every sector: Int {
     next.origin(sector, next.now()) == @origin_after(step, sector)
-      and next.wrote(sector, next.now()) == (@origin_after(step, sector) != @origin(sector, @now()))
+      and next.has_changed(sector, next.now())
+        == (@origin_after(step, sector) != @origin(sector, @now()))
   }
 
   claim if step is :write(write) {
@@ -142,13 +144,13 @@ pub proof fn Timeline.goes_on(self, step: Step) {
     every moment: Int {
       if moment <= @now() {
         next.origin(sector, moment) == @origin(sector, moment)
-          and next.wrote(sector, moment) == @wrote(sector, moment)
+          and next.has_changed(sector, moment) == @has_changed(sector, moment)
           and next.given(sector, moment) == @given(sector, moment)
-          and next.last_write(sector, moment) == @last_write(sector, moment)
+          and next.last_change(sector, moment) == @last_change(sector, moment)
       }
     }
   } by {
-    @keeps_last_write(step, sector, moment)
+    @keeps_last_change(step, sector, moment)
   }
 }
 

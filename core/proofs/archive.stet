@@ -1,10 +1,10 @@
 // Terms and lemmas that only the proofs of the archive use.
 part of archive
 
-// Whether the newest write's version of a sector is still to be stored, and the one before is here.
+// Whether the newest step's version of a sector is still to be stored, and the one before is here.
 spec fn Archive.awaits(self, sector: Size) -> Bool {
   now = @timeline.now()
-  @timeline.wrote(sector, now) and not @has(sector, now) and @has_sector_at(sector, now - 1)
+  @timeline.has_changed(sector, now) and not @has(sector, now) and @has_sector_at(sector, now - 1)
 }
 
 // Whether all that has changed is that the newest step's versions of these sectors were added.
@@ -53,43 +53,43 @@ spec fn Archive.can_store(self, now: Size, first: Int, count: Int, contents: [u8
     }
 }
 
-proof fn Archive.replaces_last_write(self, sector: Size) {
+proof fn Archive.replaces_last_change(self, sector: Size) {
   require sector >= 0, @awaits(sector)
-  claim @index.last_write(sector) == @timeline.last_write(sector, @timeline.now() - 1)
+  claim @index.last_change(sector) == @timeline.last_change(sector, @timeline.now() - 1)
 
-  @index.ends_at_last_write(sector)
+  @index.ends_at_last_change(sector)
 }
 
-// At a complete moment, the index's last version of each sector is the last one that was written.
-proof fn Archive.finds_last_write(self, moment: Size) {
+// At a complete moment, the index's last version of each sector is the last one that was made.
+proof fn Archive.finds_last_change(self, moment: Size) {
   require moment >= 0, @is_complete_at(moment)
   claim every sector: Size {
-    @index.is_last(sector, @timeline.last_write(sector, moment), moment)
+    @index.is_last(sector, @timeline.last_change(sector, moment), moment)
   }
 }
 
 // A version that's in a page has all of that page's slots.
-proof fn Archive.has_whole_page(self, page: Size, written_at: Int, place: PagePlace) {
-  require page < 1 << 32, @index.location(page * page_sectors, written_at) == :page(place, 0)
+proof fn Archive.has_whole_page(self, page: Size, made_at: Int, place: PagePlace) {
+  require page < 1 << 32, @index.location(page * page_sectors, made_at) == :page(place, 0)
   claim @storage.has_page(place)
   claim every offset: Offset {
-    @index.location(page * page_sectors + offset, written_at) == :page(place, offset)
-      and @slot(page * page_sectors + offset, written_at) == @storage.slot_of(:page(place, offset))
+    @index.location(page * page_sectors + offset, made_at) == :page(place, offset)
+      and @slot(page * page_sectors + offset, made_at) == @storage.slot_of(:page(place, offset))
   }
 
   prove every offset: Offset {
-    @index.location(page * page_sectors + offset, written_at) == :page(place, offset)
+    @index.location(page * page_sectors + offset, made_at) == :page(place, offset)
   }
 
   prove every offset: Offset {
-    @slot(page * page_sectors + offset, written_at) == @storage.slot_of(:page(place, offset))
+    @slot(page * page_sectors + offset, made_at) == @storage.slot_of(:page(place, offset))
   }
 }
 
 // Whether all that has changed is that the version of this moment has given up these slots.
 spec fn has_released(
   slots: [Slot],
-  written_at: Int,
+  made_at: Int,
   storage: Storage,
   old_storage: Storage,
   shares: Shares,
@@ -108,7 +108,7 @@ spec fn has_released(
             old_storage.holding(slot)
           })
         and if slots.has(slot) {
-          shares.has_dropped(slot, written_at, old_shares)
+          shares.has_dropped(slot, made_at, old_shares)
         } else {
           shares.is_same_in(slot, old_shares)
         }
@@ -117,7 +117,7 @@ spec fn has_released(
 
 spec fn Archive.has_version(self, version: Retired) -> Bool {
   every offset in 0..version.slots() {
-    @has(version.track.first_sector() + offset, version.written_at)
+    @has(version.track.first_sector() + offset, version.made_at)
   }
 }
 
@@ -125,8 +125,8 @@ spec fn Archive.has_version(self, version: Retired) -> Bool {
 spec fn Archive.slots_of(self, version: Retired) -> [Slot] {
   opaque
   first = version.track.first_sector()
-  if @slot(first, version.written_at) is none { return [] }
-  range_list(0, version.slots()).map(offset => @slot(first + offset, version.written_at) else 0)
+  if @slot(first, version.made_at) is none { return [] }
+  range_list(0, version.slots()).map(offset => @slot(first + offset, version.made_at) else 0)
 }
 
 spec fn Archive.slots_in(self, versions: [Retired]) -> [Slot] {
@@ -137,7 +137,7 @@ spec fn Archive.slots_in(self, versions: [Retired]) -> [Slot] {
 proof fn Archive.finds_slots(self, version: Retired, found: u32?) {
   require every sector: Size {
     if version.track.covers(sector) {
-      @index.location(sector, version.written_at) == version.track.location(sector, found)
+      @index.location(sector, version.made_at) == version.track.location(sector, found)
     }
   }
 
@@ -145,7 +145,7 @@ proof fn Archive.finds_slots(self, version: Retired, found: u32?) {
   claim @has_version(version)
   claim every offset, slot in slots {
     offset < version.slots()
-      and @slot(version.track.first_sector() + offset, version.written_at) == slot
+      and @slot(version.track.first_sector() + offset, version.made_at) == slot
   }
 
   claim match found {
@@ -159,10 +159,10 @@ proof fn Archive.finds_slots(self, version: Retired, found: u32?) {
     }
   }
 
-  prove @index.location(version.track.first_sector(), version.written_at)
+  prove @index.location(version.track.first_sector(), version.made_at)
     == version.track.location(version.track.first_sector(), found)
   if version.track is :page(page) and found is some(place) {
-    @has_whole_page(page, version.written_at, place)
+    @has_whole_page(page, version.made_at, place)
   }
 }
 
@@ -170,17 +170,17 @@ proof fn Archive.finds_slots(self, version: Retired, found: u32?) {
 proof fn Archive.counts_sharers(self, version: Retired) {
   require every offset, slot in @slots_of(version) {
     offset < version.slots()
-      and @slot(version.track.first_sector() + offset, version.written_at) == slot
+      and @slot(version.track.first_sector() + offset, version.made_at) == slot
   }
 
   claim every sector: Size {
     every moment: Int {
       if @slot(sector, moment) is some(slot) and @slots_of(version).has(slot) {
         version.track.covers(sector)
-          and (moment == version.written_at
+          and (moment == version.made_at
             or @shares.others_in(slot) > 0
               and @shares.has(slot, moment)
-              and @shares.has(slot, version.written_at))
+              and @shares.has(slot, version.made_at))
       }
     }
   }
@@ -203,7 +203,7 @@ proof fn Archive.has_same_slots(self, version: Retired, before: Archive) {
   require @has_kept_slots(before), @has_version(version)
   claim @slots_of(version) == before.slots_of(version)
 
-  prove @has(version.track.first_sector(), version.written_at)
+  prove @has(version.track.first_sector(), version.made_at)
 }
 
 // Until a page is split, its sectors all change together.
@@ -212,8 +212,8 @@ proof fn Archive.shows_whole_page(self, page: Size, moment: Size) {
 
   spec first = page * page_sectors
   claim every sector in first..first + page_sectors {
-    @timeline.last_write(sector, moment) == @timeline.last_write(first, moment)
+    @timeline.last_change(sector, moment) == @timeline.last_change(first, moment)
   }
 
-  @finds_last_write(moment)
+  @finds_last_change(moment)
 }

@@ -20,7 +20,7 @@ spec fn are_apart(start: Int, size: Int, other_start: Int, other_size: Int) -> B
 }
 
 spec fn Chain.is_sound(self, blocks: Int, long: Int) -> Bool {
-  (@number == 0) == (@written_at == 0)
+  (@number == 0) == (@made_at == 0)
     and @size <= @block_size
     and if @is_long {
       @block_size == 0 and @start < long
@@ -51,7 +51,7 @@ spec fn Chains.replaced(self, id: Int) -> [Version] {
 spec fn Chains.has_same_head(self, id: Int, before: Chains) -> Bool {
   @chains.get(id) is some(now)
     and before.chains.get(id) is some(was)
-    and now.written_at == was.written_at
+    and now.made_at == was.made_at
     and now.number == was.number
     and now.place == was.place
     and now.head == was.head
@@ -73,29 +73,27 @@ spec fn Chains.has_same_versions(self, id: Int, before: Chains) -> Bool {
 
 spec fn is_rising(versions: [Version]) -> Bool {
   every j, second in versions {
-    every i, first in versions { i >= j or first.written_at < second.written_at }
+    every i, first in versions { i >= j or first.made_at < second.made_at }
   }
 }
 
 spec fn is_in_order(versions: [Version], latest: Int) -> Bool {
   opaque
   every j, version in versions {
-    0 < version.written_at < latest
-      and every i in 0..j { versions[i].written_at < version.written_at }
+    0 < version.made_at < latest and every i in 0..j { versions[i].made_at < version.made_at }
   }
 }
 
-spec fn place_in(versions: [Version], written_at: Int) -> Place? {
+spec fn place_in(versions: [Version], made_at: Int) -> Place? {
   opaque
-  found =
-    try versions.first_where(version => version.written_at == written_at and not version.is_removed)
+  found = try versions.first_where(version => version.made_at == made_at and not version.is_removed)
 
   Place { stored: found.stored() }
 }
 
-spec fn lacks_only(after: [Version], before: [Version], written_at: Int) -> Bool {
+spec fn lacks_only(after: [Version], before: [Version], made_at: Int) -> Bool {
   every moment: Int {
-    place_in(after, moment) == if moment == written_at { none } else { place_in(before, moment) }
+    place_in(after, moment) == if moment == made_at { none } else { place_in(before, moment) }
   }
 }
 
@@ -103,22 +101,22 @@ proof fn finding(versions: [Version], latest: Int) {
   require is_in_order(versions, latest)
   claim is_rising(versions)
   claim every version in versions {
-    0 < version.written_at < latest
-      and place_in(versions, version.written_at)
+    0 < version.made_at < latest
+      and place_in(versions, version.made_at)
         == if version.is_removed { none } else { some(Place { stored: version.stored() }) }
   }
 
   claim every moment: Int {
-    place_in(versions, moment) is none or any version in versions { version.written_at == moment }
+    place_in(versions, moment) is none or any version in versions { version.made_at == moment }
   }
 }
 
 proof fn appending(versions: [Version], last: Version, latest: Int) {
-  require is_in_order(versions, last.written_at), 0 < last.written_at < latest, not last.is_removed
+  require is_in_order(versions, last.made_at), 0 < last.made_at < latest, not last.is_removed
   claim is_in_order(versions + [last], latest)
   claim every moment: Int {
     place_in(versions + [last], moment)
-      == if moment == last.written_at {
+      == if moment == last.made_at {
         some(Place { stored: last.stored() })
       } else {
         place_in(versions, moment)
@@ -129,14 +127,14 @@ proof fn appending(versions: [Version], last: Version, latest: Int) {
 proof fn closing_gap(versions: [Version], at: Int, latest: Int) {
   require is_in_order(versions, latest), 0 <= at < versions.size
   claim is_in_order(versions.without(at), latest)
-  claim lacks_only(versions.without(at), versions, versions[at].written_at)
+  claim lacks_only(versions.without(at), versions, versions[at].made_at)
 }
 
 proof fn marking(versions: [Version], at: Int, latest: Int) {
   require is_in_order(versions, latest), 0 <= at < versions.size
 
   spec marked = versions.with_item_at(at, Version { ..versions[at], is_removed: true })
-  claim is_in_order(marked, latest) and lacks_only(marked, versions, versions[at].written_at)
+  claim is_in_order(marked, latest) and lacks_only(marked, versions, versions[at].made_at)
 }
 
 proof fn compacting(versions: [Version], latest: Int) {
@@ -150,6 +148,6 @@ proof fn compacting(versions: [Version], latest: Int) {
 proof fn counting(versions: [Version], moment: Int) {
   require is_rising(versions)
   claim every at, version in versions {
-    (version.written_at <= moment) == (at < versions.count(each => each.written_at <= moment))
+    (version.made_at <= moment) == (at < versions.count(each => each.made_at <= moment))
   }
 }
