@@ -70,7 +70,7 @@ pub fn Device.restore(edit self, moment: Int, run: Run? = none) -> ignorable Siz
   spec step = Restore { first, count, moment, changed }
   prove changed > 0
   proof @spares_partly_recent(:restore(step))
-  proof extends_truth(@archive.timeline, :restore(step))
+  proof keeps_lifetimes(@archive.timeline, :restore(step))
   total = runs.sum(each => each.count)
   spared = @recent.horizon_after(total).spared
   @recent.add(total)
@@ -89,7 +89,7 @@ fn limit_history(
   now: Size,
 ) {
   proved require every version: Retired {
-    if retention.holds(version) { is_true(version, archive.timeline) }
+    if retention.holds(version) { has_real_lifetime(version, archive.timeline) }
   }
 
   claim before Index.remove(_, version) { not (old retention).pins.needs(version) }

@@ -8,7 +8,7 @@ pub module
 part bookmarks, failures, forget, history, restore, rules, views
 
 import clock
-import ./core/archive { Archive, are_differences, extends_truth, is_true }
+import ./core/archive { Archive, are_differences, keeps_lifetimes, has_real_lifetime }
 import ./core/index { Index, Retired }
 import ./core/recent { Recent, sum_from }
 import ./core/retention { Retention }
@@ -69,7 +69,7 @@ pub unique type Device {
   }
   // Thinning knows the real lifetime of each version that it may remove.
   claim every version: Retired {
-    if @retention.holds(version) { is_true(version, @archive.timeline) }
+    if @retention.holds(version) { has_real_lifetime(version, @archive.timeline) }
   }
   // Thinning hasn't reached the recent writes.
   claim @recent.all_sizes.size == @now
@@ -200,7 +200,7 @@ pub fn Device.write(edit self, first: Int, contents: [u8]) -> ignorable Size
   spec since = @recent.next_since(count)
   prove @retention.unthinned_from() <= max(1, since)
   prove @retention.remains(@now) and @archive.is_complete_at(@now)
-  proof extends_truth(@archive.timeline, :write(Write { first, count, contents }))
+  proof keeps_lifetimes(@archive.timeline, :write(Write { first, count, contents }))
   @recent.add(count)
   @now += 1
   @archive.store_run(@now, first, count, contents, edit @retention)
@@ -216,7 +216,7 @@ fn make_room(
   now: Size,
 ) {
   proved require every version: Retired {
-    if retention.holds(version) { is_true(version, archive.timeline) }
+    if retention.holds(version) { has_real_lifetime(version, archive.timeline) }
   }
 
   claim before Index.remove(_, version) { not (old retention).pins.needs(version) }

@@ -103,7 +103,7 @@ pub spec fn Archive.is_complete_at(self, moment: Int) -> Bool {
 }
 
 // Whether a version's recorded lifetime is its real one, for each of its sectors.
-pub spec fn is_true(version: Retired, timeline: Timeline) -> Bool {
+pub spec fn has_real_lifetime(version: Retired, timeline: Timeline) -> Bool {
   every sector: Size {
     if version.track.covers(sector) {
       timeline.has_changed(sector, version.replaced_at)
@@ -113,9 +113,9 @@ pub spec fn is_true(version: Retired, timeline: Timeline) -> Bool {
 }
 
 // A later step changes no lifetime that has ended.
-pub proof fn extends_truth(timeline: Timeline, step: Step) {
+pub proof fn keeps_lifetimes(timeline: Timeline, step: Step) {
   claim every version: Retired {
-    if is_true(version, timeline) { is_true(version, timeline.then(step)) }
+    if has_real_lifetime(version, timeline) { has_real_lifetime(version, timeline.then(step)) }
   }
 
   timeline.goes_on(step)
@@ -124,7 +124,9 @@ pub proof fn extends_truth(timeline: Timeline, step: Step) {
 // Whether all that has changed is that some versions were retired, with their real lifetimes.
 pub spec fn has_retired(after: Retention, before: Retention, timeline: Timeline) -> Bool {
   after.has_same_grid(before) and identical(after.pins, before.pins) and every version: Retired {
-    if after.holds(version) { before.holds(version) or is_true(version, timeline) }
+    if after.holds(version) {
+      before.holds(version) or has_real_lifetime(version, timeline)
+    }
   }
 }
 
@@ -285,7 +287,7 @@ pub spec fn Archive.freed_by(self, versions: [Retired]) -> Int {
   if @has_restored {
     @shares.freed_by(@slots_in(versions))
   } else {
-    versions.sum(version => version.slots())
+    versions.sum(version => version.sectors())
   }
 }
 
@@ -304,7 +306,7 @@ pub fn Archive.count_freed(self, version: Retired, edit tally: Tally) -> Size {
     }
   }
 
-  if not @has_restored { return version.slots() }
+  if not @has_restored { return version.sectors() }
 
   found = @index.place_of(version)
   proof @finds_slots(version, found)
@@ -331,7 +333,7 @@ pub fn Archive.count_freed(self, version: Retired, edit tally: Tally) -> Size {
 
 // Removes versions from the index, and frees the slots that no other version shares.
 pub fn Archive.remove_all(edit self, versions: [Retired]) {
-  proved require every version in versions { is_true(version, @timeline) }
+  proved require every version in versions { has_real_lifetime(version, @timeline) }
   claim before Index.remove(_, version) { versions.has(version) }
   claim @timeline == old @timeline
   claim @free_slots() == (old self).free_slots() + (old self).freed_by(versions)
@@ -359,13 +361,13 @@ pub fn Archive.remove_all(edit self, versions: [Retired]) {
 }
 
 fn Archive.remove(edit self, version: Retired) {
-  proved require is_true(version, @timeline)
+  proved require has_real_lifetime(version, @timeline)
   spec slots = (old self).slots_of(version)
   claim @timeline == old @timeline and (old self).has_version(version) and @has_kept_slots(old self)
   claim @shares.is_after(slots, old @shares)
   claim @free_slots()
     == (old self).free_slots()
-      + if @has_restored { (old @shares).freed_by(slots) } else { version.slots() }
+      + if @has_restored { (old @shares).freed_by(slots) } else { version.sectors() }
   claim every moment: Size {
     if (old self).is_complete_at(moment) and not version.shows_at(moment) {
       @is_complete_at(moment)

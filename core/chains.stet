@@ -30,7 +30,7 @@ pub inline fn Version.stored(self) -> u32? {
 pub spec data Place { stored: u32? }
 
 // What a chain's latest version is. A split chain has handed it on to the ones that inherit it.
-type Head = stored | blank | split
+pub type Head = stored | blank | split
 
 // The first four fields are the latest version, whose number is 0 until there has been one.
 // The older ones are `blocks[start..start + size]`, or `long[start]` if the chain is long. This is
@@ -109,7 +109,7 @@ pub spec fn Chains.place(self, id: Int, made_at: Int) -> Place? {
 // When the latest version was made, or 0 if there's none.
 pub spec fn Chains.last_change(self, id: Int) -> Int { @chains.get(id)?.made_at else 0 }
 
-pub spec fn Chains.has_ended(self, id: Int) -> Bool { @chains.get(id)?.head == :split }
+pub spec fn Chains.is_split(self, id: Int) -> Bool { @chains.get(id)?.head == :split }
 
 // No version is later than the latest, and that one is always there.
 pub proof fn Chains.ends_at_last_change(self, id: Int) {
@@ -140,7 +140,7 @@ pub fn Chains.sparse(count: Size) -> Chains {
 }
 
 pub spec fn Chains.is_blank(self) -> Bool {
-  every id: Int { @last_change(id) == 0 and not @has_ended(id) }
+  every id: Int { @last_change(id) == 0 and not @is_split(id) }
 }
 
 pub fn Chains.count(self) -> Size { @chains.size }
@@ -149,7 +149,7 @@ pub fn Chains.count(self) -> Size { @chains.size }
 pub fn Chains.inherit(edit self, id: Size, latest: Version) {
   proved require (latest.number == 0) == (latest.made_at == 0)
   claim @differs_only_in(id, old self) and @last_change(id) == latest.made_at
-  claim not @has_ended(id)
+  claim not @is_split(id)
   claim every moment: Int {
     @place(id, moment)
       == if moment == latest.made_at and moment > 0 {
@@ -171,10 +171,11 @@ pub inline fn Chains.latest(self, id: Size) -> Version {
   Version { made_at, number, place, is_blank: head is :blank }
 }
 
-// Ends a chain, whose latest version lives on in the ones that inherit it.
+// Hands a chain's latest version on to the ones that inherit it. The chain takes no more after
+// that.
 pub fn Chains.split(edit self, id: Size) {
   claim every each: Int {
-    @has_ended(each) == ((old self).has_ended(each) or each == id)
+    @is_split(each) == ((old self).is_split(each) or each == id)
       and @last_change(each) == (old self).last_change(each)
       and every moment: Int {
         each == id and moment == @last_change(id)
@@ -188,14 +189,14 @@ pub fn Chains.split(edit self, id: Size) {
 pub spec fn Chains.differs_only_in(self, id: Int, before: Chains) -> Bool {
   every other: Int {
     if other != id {
-      @has_ended(other) == before.has_ended(other)
+      @is_split(other) == before.is_split(other)
         and @last_change(other) == before.last_change(other)
         and every moment: Int { @place(other, moment) == before.place(other, moment) }
     }
   }
 }
 
-pub inline fn Chains.is_split(self, id: Size) -> Bool { @chains[id].head is :split }
+pub inline fn Chains.head(self, id: Size) -> Head { @chains[id].head }
 
 // Returns the versions that have been replaced, oldest first. Some may be marked as removed.
 pub inline fn Chains.older(self, id: Size) -> [Version] {
@@ -209,9 +210,9 @@ pub inline fn Chains.older(self, id: Size) -> [Version] {
 // it replaces was made.
 pub fn Chains.add(edit self, id: Size, made_at: Size, place: u32?) -> Size? {
   spec last = (old self).last_change(id)
-  proved require made_at > last and not @has_ended(id)
+  proved require made_at > last and not @is_split(id)
   claim result == if last > 0 { some(last) } else { none }
-  claim @differs_only_in(id, old self) and @has_ended(id) == (old self).has_ended(id)
+  claim @differs_only_in(id, old self) and @is_split(id) == (old self).is_split(id)
   claim @last_change(id) == made_at
   claim every moment: Int {
     @place(id, moment)
@@ -302,7 +303,7 @@ pub fn Chains.place_of(self, id: Size, made_at: Size) -> u32? {
 // Forgets a version that has been replaced, and returns its place unless it was blank.
 pub fn Chains.remove(edit self, id: Size, made_at: Size) -> u32? {
   claim (old self).place(id, made_at) == Place { stored: result } and made_at < @last_change(id)
-  claim @differs_only_in(id, old self) and @has_ended(id) == (old self).has_ended(id)
+  claim @differs_only_in(id, old self) and @is_split(id) == (old self).is_split(id)
   claim @last_change(id) == (old self).last_change(id)
   claim every moment: Int {
     @place(id, moment) == if moment == made_at { none } else { (old self).place(id, moment) }

@@ -30,8 +30,9 @@ pub data Retired { track: Track, made_at: Size, replaced_at: Size }
 
 pub spec fn Retired.shows_at(self, moment: Size) -> Bool { @made_at <= moment < @replaced_at }
 
-// The number of slots that the version takes up.
-pub fn Retired.slots(self) -> Size {
+// The number of sectors that the version covers. If it's blank or shared, it has no slots of its
+// own.
+pub fn Retired.sectors(self) -> Size {
   if @track is :page(_) { page_sectors } else { 1 }
 }
 
@@ -48,9 +49,9 @@ pub type Index { pages: Chains, sectors: Chains }
       @sectors.last_change(sector) == 0
     }
   }
-  claim every sector: Int { not @sectors.has_ended(sector) }
+  claim every sector: Int { not @sectors.is_split(sector) }
 
-pub spec fn Index.is_split(self, page: Int) -> Bool { @pages.has_ended(page) }
+pub spec fn Index.is_split(self, page: Int) -> Bool { @pages.is_split(page) }
 
 // When a page was last changed as a whole, or 0 if it never was.
 pub spec fn Index.whole_change(self, page: Int) -> Int { @pages.last_change(page) }
@@ -157,7 +158,7 @@ pub inline fn Index.page(self, page: Size) -> Page {
   }
 
   latest = @pages.latest(page)
-  if @pages.is_split(page) { return :split }
+  if @pages.head(page) is :split { return :split }
   if latest.number > 0 and not latest.is_blank { :whole(latest.place) } else { :blank }
 }
 

@@ -50,7 +50,7 @@ pub fn Queues.push_back(edit self, version: Retired) {
 
   level = @level_for(version)
   @by_level[level].push_back(version)
-  @sectors += version.slots()
+  @sectors += version.sectors()
   if @ends[level] == no_end { @ends[level] = version.replaced_at }
 }
 
@@ -59,7 +59,7 @@ pub fn Queues.push_front(edit self, version: Retired) {
 
   level = @level_for(version)
   @by_level[level].push_front(version)
-  @sectors += version.slots()
+  @sectors += version.sectors()
   @ends[level] = version.replaced_at
 }
 
@@ -70,7 +70,7 @@ pub fn Queues.pop_front(edit self, level: Level) -> Retired {
   claim every each: Retired { (old self).has(each) == (@has(each) or each == result) }
 
   version = @by_level[level].pop_front() else panic("only a queue that has an end is popped")
-  @sectors -= version.slots()
+  @sectors -= version.sectors()
   @ends[level] = @by_level[level].first()?.replaced_at else no_end
   version
 }

@@ -116,7 +116,7 @@ spec fn has_released(
 }
 
 spec fn Archive.has_version(self, version: Retired) -> Bool {
-  every offset in 0..version.slots() {
+  every offset in 0..version.sectors() {
     @has(version.track.first_sector() + offset, version.made_at)
   }
 }
@@ -126,7 +126,7 @@ spec fn Archive.slots_of(self, version: Retired) -> [Slot] {
   opaque
   first = version.track.first_sector()
   if @slot(first, version.made_at) is none { return [] }
-  range_list(0, version.slots()).map(offset => @slot(first + offset, version.made_at) else 0)
+  range_list(0, version.sectors()).map(offset => @slot(first + offset, version.made_at) else 0)
 }
 
 spec fn Archive.slots_in(self, versions: [Retired]) -> [Slot] {
@@ -144,7 +144,7 @@ proof fn Archive.finds_slots(self, version: Retired, found: u32?) {
   spec slots = @slots_of(version)
   claim @has_version(version)
   claim every offset, slot in slots {
-    offset < version.slots()
+    offset < version.sectors()
       and @slot(version.track.first_sector() + offset, version.made_at) == slot
   }
 
@@ -169,7 +169,7 @@ proof fn Archive.finds_slots(self, version: Retired, found: u32?) {
 // Any other version that has one of this one's slots is counted with it.
 proof fn Archive.counts_sharers(self, version: Retired) {
   require every offset, slot in @slots_of(version) {
-    offset < version.slots()
+    offset < version.sectors()
       and @slot(version.track.first_sector() + offset, version.made_at) == slot
   }
 
