@@ -31,9 +31,9 @@ PartialSector is Shown {
   }
 }
 
-// Thinning can't make room for a write, because views, bookmarks or recent writes need the rest of
-// the storage. `needed` and `available` count sectors. A write of `available` sectors may be
-// refused too, since a smaller write leaves more of the earlier ones recent.
+// Thinning can't make room for a write, because views, bookmarks or recent writes and restores need
+// the rest of the storage. `needed` and `available` count sectors. A write of `available` sectors
+// may be refused too, since a smaller write leaves more of the earlier ones recent.
 pub data Full { needed: Int, available: Int }
 
 Full is Shown {

@@ -2,7 +2,7 @@
 part of rewind
 
 // Forgets the moments before this one, which needn't remain itself, and returns how many were lost.
-// Like thinning, it spares the blank disk, the recent writes, and what views and bookmarks hold.
+// Like thinning, it spares the blank disk, the recent steps, and what views and bookmarks hold.
 pub fn Device.forget_before(edit self, moment: Int) -> ignorable Size fails NoSuchMoment {
   claim succeeds == (0 <= moment <= @now)
   claim if succeeds { result == @lost_since(old self) } else { identical(self, old self) }

@@ -1,16 +1,17 @@
 // Lists the history that remains.
 part of rewind
 
-// A write to a sector whose contents can still be read.
+// A write to a sector, or a restore that changed it, whose result can still be read.
 pub data Change {
+  // The moment that the write or restore made.
   written_at: Size,
   // The earliest remaining moment that shows it. It's later than `written_at` if that was lost.
   visible_at: Size,
-  // How many writes to this sector were lost between the previous change and this one.
+  // How many changes to this sector were lost between the previous one in the list and this one.
   lost_before: Size,
 }
 
-// Lists the writes to a sector that some remaining moment shows, oldest first.
+// Lists the writes and restores of a sector that some remaining moment shows, oldest first.
 pub fn Device.changes(self, sector: Int) -> List<Change> fails OutOfRange {
   @check_range(sector, 1)
   versions = @archive.index.versions(sector)

@@ -1,7 +1,7 @@
 // A block device that keeps every recent write, and can show the disk as it stood at a past moment.
 //
-// A moment is a count of writes. Moment 0 is the blank disk, and moment n is the disk just after
-// its nth write. A restore counts as a write.
+// A step is a write or a restore, and a moment is a count of steps. Moment 0 is the blank disk, and
+// moment n is the disk just after its nth step.
 
 pub module
 
@@ -29,8 +29,9 @@ pub data Layout {
   // The storage for history, in sectors, on top of the disk's own size.
   spare: Int,
   sector_size: Int = 512,
-  // The newest writes are never thinned, up to this many sectors in all. The default is half of
-  // `spare`, which leaves the other half for older history.
+  // The newest writes and restores can always be undone, up to this many sectors in all. A restore
+  // counts the sectors that it changed. The default is half of `spare`, which leaves the other half
+  // for older history.
   recent: Int? = none,
 }
 
@@ -71,7 +72,7 @@ pub unique type Device {
   claim every version: Retired {
     if @retention.holds(version) { has_real_lifetime(version, @archive.timeline) }
   }
-  // Thinning hasn't reached the recent writes.
+  // Thinning hasn't reached the recent steps.
   claim @recent.all_sizes.size == @now
   claim every at, step in @archive.timeline.steps { @recent.all_sizes.get(at) == step.size() }
   claim @retention.unthinned_from() <= max(1, @recent.since)
@@ -196,7 +197,7 @@ pub fn Device.write(edit self, first: Int, contents: [u8]) -> ignorable Size
 
   make_room(edit @archive, edit @retention, @recent, count, @now)
 
-  // Thinning stopped short of the recent writes, so the present is still there to build on.
+  // Thinning stopped short of the recent steps, so the present is still there to build on.
   spec since = @recent.next_since(count)
   prove @retention.unthinned_from() <= max(1, since)
   prove @retention.remains(@now) and @archive.is_complete_at(@now)

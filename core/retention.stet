@@ -377,7 +377,7 @@ fn Retention.most_overdue(self, since: Size, now: Size) -> Cut? {
   best
 }
 
-// When no interval can be widened without touching the recent writes, the oldest history goes.
+// When no interval can be widened without touching the recent steps, the oldest history goes.
 fn Retention.oldest(self, since: Size) -> Cut? {
   end = try @queues.ends.min()
   if end <= since { Cut { level: top_level, end } } else { none }
