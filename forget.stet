@@ -32,16 +32,3 @@ pub fn Device.forget_before(edit self, moment: Int) -> ignorable Size fails NoSu
 
   lost
 }
-
-// If just the moments that could be lost before `end` have gone, the two counts agree.
-proof fn Device.counts_losses(self, before: Device, end: Size) {
-  require 0 <= end <= before.now,
-    every each in 0..=before.now {
-      (before.remains(each) and not @remains(each))
-        == (each < end and before.retention.can_lose(each))
-    }
-
-  claim @lost_since(before) == before.retention.losses_before(end)
-
-  range_list_join(0, end, before.now + 1)
-}

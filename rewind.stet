@@ -5,7 +5,7 @@
 
 pub module
 
-part bookmarks, failures, forget, history, restore, rules, views
+part bookmarks, failures, forget, history, proofs/rewind, restore, rules, terms, views
 
 import clock
 import ./core/archive { Archive, are_differences, keeps_lifetimes, has_real_lifetime }
