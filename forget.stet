@@ -27,7 +27,8 @@ pub fn Device.forget_before(edit self, moment: Int) -> ignorable Size fails NoSu
   prove every earlier in 0..moment {
     @remains(earlier) == (earlier == 0 or @is_held(earlier) or @is_recent(earlier))
   } by {
-    @knows_what_to_spare(earlier)
+    @pins_what_is_held()
+    @knows_what_is_recent(earlier)
   }
 
   lost

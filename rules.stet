@@ -5,8 +5,11 @@ part of rewind
 // The moments of open views and bookmarks remain, and so do the blank disk and the present.
 pub proof fn Device.keeps_what_is_held(self) {
   claim @remains(0) and @remains(@now)
-  claim every view in @views { @remains(view.moment) }
-  claim every _, moment in @bookmarked { @remains(moment) }
+  claim every moment: Size {
+    if @is_held(moment) { @remains(moment) }
+  }
+
+  @pins_what_is_held()
 }
 
 // No view is open on two disks, unless they drew the same id.
@@ -16,14 +19,13 @@ pub proof fn Device.shares_no_view(self, other: Device) {
   }
 }
 
-// One can go back to just before the last write, and past as many as fit in the recent limit.
+// One can go back to just before the last write or restore, and past as many as fit in the recent
+// limit.
 pub proof fn Device.keeps_recent_writes(self, moment: Size) {
   require 0 <= moment <= @now
+  claim if @is_recent(moment) { @remains(moment) }
 
-  spec written_since = @timeline().steps[moment..].sum(step => step.size())
-  claim if moment >= @now - 1 or written_since <= @recent_limit() { @remains(moment) }
-
-  prove written_since == sum_from(@recent.all_sizes, moment)
+  @knows_what_is_recent(moment)
 }
 
 // If two moments read differently in a sector, the list of their differences includes it.

@@ -14,11 +14,10 @@ spec fn Device.room(self) -> Int { @archive.free_slots() }
 
 spec fn Device.recent_limit(self) -> Int { @recent.limit }
 
-// Whether a moment is just before the last write, or before as many as fit in the recent limit.
+// Whether a moment is just before the last step, or before as many as fit in the recent limit.
 spec fn Device.is_recent(self, moment: Int) -> Bool {
   0 <= moment <= @now
-    and (moment >= @now - 1
-      or @timeline().steps[moment..].sum(step => step.size()) <= @recent_limit())
+    and (moment >= @now - 1 or @timeline().changed_since(moment) <= @recent_limit())
 }
 
 // Whether a moment is just before a step that's no longer recent, but has had fewer sectors than
@@ -26,8 +25,8 @@ spec fn Device.is_recent(self, moment: Int) -> Bool {
 spec fn is_before_partly_recent(timeline: Timeline, limit: Int, moment: Int) -> Bool {
   opaque
   0 <= moment < timeline.now() - 1
-    and timeline.steps[moment..].sum(step => step.size()) > limit
-    and timeline.steps[moment + 1..].sum(step => step.size()) < limit
+    and timeline.changed_since(moment) > limit
+    and timeline.changed_since(moment + 1) < limit
 }
 
 // Whether an open view or a bookmark has this moment.

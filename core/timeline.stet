@@ -27,6 +27,11 @@ pub spec fn Timeline.then(self, step: Step) -> Timeline {
   Timeline { ..self, steps: @steps + [step] }
 }
 
+// The sectors that the steps since a moment have changed. Each counts as often as it was changed.
+pub spec fn Timeline.changed_since(self, moment: Int) -> Int {
+  if 0 <= moment <= @now() { @steps[moment..].sum(step => step.size()) } else { 0 }
+}
+
 // The write that a moment shows in a sector, named by the moment that it made. It's 0 if the sector
 // is unwritten.
 pub spec fn Timeline.origin(self, sector: Int, moment: Int) -> Int {

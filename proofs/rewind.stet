@@ -1,14 +1,18 @@
 // Lemmas that only the proofs of the device use. They promise nothing to callers.
 part of rewind
 
-// The pins are just the moments that are held, and `since` is just where the recent ones start.
-proof fn Device.knows_what_to_spare(self, moment: Size) {
-  require 0 <= moment <= @now
-  claim @is_held(moment) == @retention.pins.has(moment)
-  claim @is_recent(moment) == (moment >= @recent.since)
+// The pins are just the moments that are held.
+proof fn Device.pins_what_is_held(self) {
+  claim every moment: Size { @is_held(moment) == @retention.pins.has(moment) } by {
+    prove @retention.pins.has(moment) == (@retention.pins.holders(moment) > 0)
+  }
+}
 
-  prove @retention.pins.has(moment) == (@retention.pins.holders(moment) > 0)
-  prove @timeline().steps[moment..].sum(step => step.size()) == sum_from(@recent.all_sizes, moment)
+// `recent` has the timeline's sizes, so its `since` is just where the recent moments start.
+proof fn Device.knows_what_is_recent(self, moment: Size) {
+  require 0 <= moment <= @now
+  claim @timeline().changed_since(moment) == sum_from(@recent.all_sizes, moment)
+  claim @is_recent(moment) == (moment >= @recent.since)
 }
 
 // The moment that a step spares is the only one that it can leave before a partly recent step.
@@ -30,12 +34,10 @@ proof fn Device.spares_partly_recent(self, step: Step) {
   }
 
   prove every moment in 0..=@now {
-    next.steps[moment..].sum(each => each.size())
-      == sum_from(@recent.all_sizes, moment) + step.size()
+    next.changed_since(moment) == sum_from(@recent.all_sizes, moment) + step.size()
   } by {
     prove next.steps[moment..] == @timeline().steps[moment..] + [step]
-    prove @timeline().steps[moment..].sum(each => each.size())
-      == sum_from(@recent.all_sizes, moment)
+    @knows_what_is_recent(moment)
   }
 }
 
