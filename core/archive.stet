@@ -16,8 +16,8 @@ pub type Archive {
   pub readonly index: Index,
   storage: Storage,
   shares: Shares = Shares.new(),
-  // Until there has been a restore, no version is blank or shares a slot.
-  has_restored: Bool = false,
+  // The moment that the last restore made, or 0 if there has been none.
+  pub readonly restored_at: Size = 0,
   pub readonly timeline: ProofOnly<Timeline>,
 }
   claim @timeline.sector_size == @storage.slot_size
@@ -28,7 +28,7 @@ pub type Archive {
       if @index.location(sector, moment) is some(at) {
         @timeline.has_changed(sector, moment)
           and if @timeline.origin(sector, moment) == 0 {
-            at is :blank and @has_restored
+            at is :blank and @has_restored()
           } else {
             @storage.slot_of(at) is some(slot)
               and @storage.holding(slot)
@@ -64,7 +64,7 @@ pub type Archive {
       }
     }
   }
-  claim @has_restored or every slot: Slot { @shares.others_in(slot) == 0 }
+  claim @has_restored() or every slot: Slot { @shares.others_in(slot) == 0 }
   // A scattered page's place belongs to one version.
   claim every a: Size {
     every b: Size {
@@ -148,6 +148,9 @@ pub fn Archive.new(sectors: Size, spare: Size, sector_size: Size) -> Archive {
 }
 
 pub fn Archive.free_slots(self) -> Size { @storage.free_slots() }
+
+// Until there has been a restore, no version is blank or shares a slot.
+inline fn Archive.has_restored(self) -> Bool { @restored_at > 0 }
 
 // The part of a run that's in one page. `skipped` counts the page's sectors that come before it.
 type Piece { page: Size, skipped: Size, count: Size }
@@ -284,7 +287,7 @@ fn Archive.split(edit self, page: Size) {
 
 // How many slots would be freed by removing these versions.
 pub spec fn Archive.freed_by(self, versions: [Retired]) -> Int {
-  if @has_restored {
+  if @has_restored() {
     @shares.freed_by(@slots_in(versions))
   } else {
     versions.sum(version => version.sectors())
@@ -293,7 +296,7 @@ pub spec fn Archive.freed_by(self, versions: [Retired]) -> Int {
 
 // Whether a tally has counted just these versions.
 pub spec fn Archive.has_counted(self, tally: Tally, versions: [Retired]) -> Bool {
-  not @has_restored or tally.is_for(@shares) and tally.slots == @slots_in(versions)
+  not @has_restored() or tally.is_for(@shares) and tally.slots == @slots_in(versions)
 }
 
 // Returns how many slots would be freed by removing a version, after the ones that have been
@@ -306,7 +309,7 @@ pub fn Archive.count_freed(self, version: Retired, edit tally: Tally) -> Size {
     }
   }
 
-  if not @has_restored { return version.sectors() }
+  if not @has_restored() { return version.sectors() }
 
   found = @index.place_of(version)
   proof @finds_slots(version, found)
@@ -367,7 +370,7 @@ fn Archive.remove(edit self, version: Retired) {
   claim @shares.is_after(slots, old @shares)
   claim @free_slots()
     == (old self).free_slots()
-      + if @has_restored { (old @shares).freed_by(slots) } else { version.sectors() }
+      + if @has_restored() { (old @shares).freed_by(slots) } else { version.sectors() }
   claim every moment: Size {
     if (old self).is_complete_at(moment) and not version.shows_at(moment) {
       @is_complete_at(moment)
@@ -382,7 +385,7 @@ fn Archive.remove(edit self, version: Retired) {
   match version.track {
     :page(page) => {
       proof before.has_whole_page(page, version.made_at, place)
-      if @has_restored {
+      if @has_restored() {
         page_slots = @storage.split_page(place)
         prove page_slots[..] == slots
         release_all(edit @storage, edit @shares, page_slots, version.made_at)

@@ -2,8 +2,7 @@
 //
 // Trying means visiting every version that has been replaced, and bookmarks and restores can leave
 // millions that free nothing. A forecast starts from what one such try found, and goes on to count
-// each later version once. It stays right through writes and forgetting, but not once a pin has
-// come or gone or there has been a restore, since those change which versions would free a slot.
+// each later version once. `is_current` says how long it can be used.
 
 import ./archive { Archive }
 import ./pins { Pins }
@@ -22,12 +21,14 @@ pub type Forecast {
   // How many counted versions are still queued, and so would be visited by another try.
   versions: Size,
   refused_at: Size,
+  pins_revision: u64,
 }
 
 // A try has taken these versions from the queues, which are all that were replaced up to `since`,
 // and has found too few slots.
 pub fn Forecast.new(
   queues: Queues,
+  pins: Pins,
   since: Size,
   versions: Size,
   found: Size,
@@ -41,11 +42,18 @@ pub fn Forecast.new(
     positions: queues.fronts(),
     versions,
     refused_at: now,
+    pins_revision: pins.revision,
   }
 }
 
-// Keeping count slows each write a little. After this many with no refusal, another try is cheaper.
-pub fn Forecast.has_expired(self, now: Size) -> Bool { now - @refused_at > @versions }
+// A forecast stays right through writes and forgetting, but not once a pin has come or gone or
+// there has been a restore, since those change which versions would free a slot. Keeping count also
+// slows each write a little, so it lapses once there have been so many that another try is cheaper.
+pub fn Forecast.is_current(self, pins: Pins, archive: Archive, now: Size) -> Bool {
+  pins.revision == @pins_revision
+    and archive.restored_at <= @refused_at
+    and now - @refused_at <= @versions
+}
 
 // Returns how many slots thinning could free before `since`, or none if that's earlier than
 // `first`. It counts the versions up to there, so it has to be asked before any of them leaves its

@@ -5,7 +5,11 @@ import ./index { Retired }
 
 type Pin { holders: Size = 0, parked: List<Retired> = [] }
 
-pub type Pins { by_moment: SortedMap<Size, Pin> }
+pub type Pins {
+  by_moment: SortedMap<Size, Pin>,
+  // This changes whenever a holder comes or goes.
+  pub readonly revision: u64 = 0,
+}
   claim @by_moment.is_valid()
   claim every moment: Size {
     if @by_moment.get(moment) is some(pin) { pin.holders > 0 }
@@ -40,6 +44,7 @@ pub fn Pins.add(edit self, moment: Size) {
 
   claim every version: Retired { @has_parked(version) == (old self).has_parked(version) }
 
+  @revision +%= 1
   @by_moment.get_or_insert(moment, Pin {}).holders += 1
 }
 
@@ -53,6 +58,7 @@ pub fn Pins.remove(edit self, moment: Size) -> List<Retired> {
     (old self).has_parked(version) == (@has_parked(version) or result.has(version))
   }
 
+  @revision +%= 1
   edit pin = @by_moment.get(moment) else panic("each view and bookmark has a pin")
   pin.holders -= 1
   if pin.holders > 0 { return [] }

@@ -102,7 +102,7 @@ pub fn Archive.restore(
 
   proof @timeline.goes_on(:restore(step))
   @timeline = proof_only(@timeline.then(:restore(step)))
-  @has_restored = true
+  @restored_at = now
   spec begun = self
   prove @is_complete_at(moment) and @is_complete_at(now - 1)
   prove every sector: Size {

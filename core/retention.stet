@@ -21,7 +21,7 @@ pub type Retention {
   grid: Grid = Grid.new(),
   pub readonly pins: Pins = Pins.new(),
   queues: Queues = Queues.new(),
-  // There's one while writes are being refused.
+  // What the last refusal found. Only `reclaim` uses it, and first asks whether it's still current.
   forecast: Forecast? = none,
   // Scratch space for `reclaim`, which is kept so that a write needn't allocate it.
   taken: List<Taken> = [],
@@ -156,7 +156,6 @@ pub fn Retention.pin(edit self, moment: Size) {
       and @pins.holders(other) == (old @pins).holders(other) + Int(other == moment)
   }
 
-  @forecast = none
   @pins.add(moment)
 }
 
@@ -173,8 +172,6 @@ pub fn Retention.unpin(edit self, moment: Size) {
       other == moment or not (old self).remains(other)
     }
   }
-
-  @forecast = none
 
   // The grid is done with a parked version, so it's the first to go unless another pin needs it.
   for version in @pins.remove(moment) { @queues.push_front(version) }
@@ -237,7 +234,10 @@ pub fn Retention.reclaim(
   }
 
   since = horizon.since
-  if @forecast is some(forecast) and forecast.has_expired(now) { @forecast = none }
+  if @forecast is some(forecast) and not forecast.is_current(@pins, archive, now) {
+    @forecast = none
+  }
+
   if edit @forecast is some(forecast)
       and forecast.available(since, @queues, @pins, archive) is some(available)
       and available < wanted {
@@ -263,7 +263,7 @@ pub fn Retention.reclaim(
       next = @unused_level()
       if next is none and found >= wanted { break }
       level = next else @thin(horizon, now) else {
-        @forecast = Forecast.new(@queues, since, @taken.size, found, tally, now)
+        @forecast = Forecast.new(@queues, @pins, since, @taken.size, found, tally, now)
         @grid = grid_before
         for taken in reverse @taken.take() { @queues.push_front(taken.version) }
         return found
@@ -305,9 +305,6 @@ pub fn Retention.trim(edit self, limit: Size, spared: Size, now: Size) {
   claim every moment: Size { @pins.holders(moment) == (old @pins).holders(moment) }
   claim @holds_no_more_than(old self) and only_thins_before(spared, old @grid, @grid)
   claim @has_given_up(old self)
-
-  // The restore may have put back what the forecast counted on freeing.
-  @forecast = none
 
   @unneeded.clear()
   while @queues.sectors > limit {

@@ -32,7 +32,7 @@ spec fn Archive.has_put_back(self, before: Archive, first: Int, count: Int) -> B
 spec fn Archive.can_put_back(self, now: Size, moment: Size, first: Int, count: Int) -> Bool {
   now == @timeline.now()
     and moment < now
-    and @has_restored
+    and @has_restored()
     and 0 <= first <= first + count <= 1 << 32
     and every sector in first..first + count {
       @awaits(sector) and not @timeline.differs(sector, moment, now)
