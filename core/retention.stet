@@ -41,13 +41,13 @@ spec fn is_off(grid: Grid, version: Retired) -> Bool {
   every moment: Size { not (grid.keeps(moment) and version.shows_at(moment)) }
 }
 
-// Whether no moment has come back, and none has gone from `since` on.
-spec fn only_thins_before(since: Size, before: Grid, after: Grid) -> Bool {
-  after.start(0) <= max(before.start(0), since) and every moment: Size {
+// Whether no moment has come back, and none has gone from `limit` on.
+spec fn only_thins_before(limit: Size, before: Grid, after: Grid) -> Bool {
+  after.start(0) <= max(before.start(0), limit) and every moment: Size {
     if after.keeps(moment) {
       before.keeps(moment)
     } else {
-      moment < since or not before.keeps(moment)
+      moment < limit or not before.keeps(moment)
     }
   }
 }
@@ -262,7 +262,9 @@ pub fn Retention.reclaim(
       // A batch is filled only from what's unused already, so it costs no moment.
       next = @unused_level()
       if next is none and found >= wanted { break }
-      level = next else @thin(horizon, now) else {
+
+      // Widening stops short of the spared moment, so that goes only once it's the oldest.
+      level = next else @widen(horizon.spared, now) else @drop_oldest(since) else {
         @forecast = Forecast.new(@queues, @pins, since, @taken.size, found, tally, now)
         @grid = grid_before
         for taken in reverse @taken.take() { @queues.push_front(taken.version) }
@@ -317,7 +319,8 @@ pub fn Retention.trim(edit self, limit: Size, spared: Size, now: Size) {
     invariant @holds_no_more_than(old self) and only_thins_before(spared, old @grid, @grid)
 
     level = @unused_level()
-      else @thin(Horizon { since: spared, spared }, now)
+      else @widen(spared, now)
+      else @drop_oldest(spared)
       else panic("the recent and partly recent writes are within the limit")
     version = @queues.pop_front(level)
     if @pins.holder(version) is some(holder) {
@@ -328,16 +331,26 @@ pub fn Retention.trim(edit self, limit: Size, spared: Size, now: Size) {
   }
 }
 
-// Drops enough moments that some queue's head is unused, and returns its level. It returns none if
-// no moment can go.
-fn Retention.thin(edit self, horizon: Horizon, now: Size) -> Level? {
-  proved require horizon.spared <= horizon.since
-  claim only_thins_before(horizon.since, old @grid, @grid)
-  claim goes_last(horizon.spared, old @grid, @grid)
+// Widens an interval before `spared`, and returns the level whose first version that leaves unused.
+// It returns none if no interval there can be widened.
+fn Retention.widen(edit self, spared: Size, now: Size) -> Level? {
+  claim only_thins_before(spared, old @grid, @grid)
   claim if result is some(level) { @has_unused(level) }
 
-  // Widening stops short of the spared moment, so that goes only once it's the oldest.
-  cut = try (@most_overdue(horizon.spared, now) else @oldest(horizon.since))
+  @apply(try @most_overdue(spared, now))
+}
+
+// When no interval can be widened, the oldest history goes, if it's before `limit`. This too
+// returns a level whose first version is then unused.
+fn Retention.drop_oldest(edit self, limit: Size) -> Level? {
+  claim only_thins_before(limit, old @grid, @grid) and goes_last(0, old @grid, @grid)
+  claim if result is some(level) { @has_unused(level) }
+
+  end = try @queues.ends.min()
+  if end <= limit { @apply(Cut { level: top_level, end }) } else { none }
+}
+
+fn Retention.apply(edit self, cut: Cut) -> Level {
   @grid.drop_before(cut.end, cut.level)
   @unused_level() else panic("each cut is chosen to free a queue's head")
 }
@@ -359,25 +372,19 @@ fn Retention.has_unused(self, level: Level) -> Bool {
 
 // Dropping a moment on level n merges the intervals on either side, which are 2^n wide. This picks
 // the interval that's oldest for its width, so that widths stay in proportion to age.
-fn Retention.most_overdue(self, since: Size, now: Size) -> Cut? {
-  claim if result is some(cut) { cut.end <= since }
+fn Retention.most_overdue(self, spared: Size, now: Size) -> Cut? {
+  claim if result is some(cut) { cut.end <= spared }
 
   var best: Cut? = none
   for level, replaced_at in @queues.ends {
-    if replaced_at > since { continue }
+    if replaced_at > spared { continue }
     end = (((replaced_at - 1) >> level) + 1) << level
-    if end > since { continue }
+    if end > spared { continue }
     if best is some(cut) and (now - end) >> (level - cut.level) <= now - cut.end { continue }
     best = Cut { level, end }
   }
 
   best
-}
-
-// When no interval can be widened without touching the recent steps, the oldest history goes.
-fn Retention.oldest(self, since: Size) -> Cut? {
-  end = try @queues.ends.min()
-  if end <= since { Cut { level: top_level, end } } else { none }
 }
 
 pub spec fn Retention.has_same_grid(self, other: Retention) -> Bool { identical(@grid, other.grid) }
