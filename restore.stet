@@ -76,42 +76,6 @@ pub fn Device.restore(edit self, moment: Int, run: Run? = none) -> ignorable Siz
   @recent.add(total)
   @now += 1
   @archive.restore(@now, moment, runs, proof_only(step), edit @retention)
-  limit_history(edit @archive, edit @retention, @history_limit, spared, @now)
+  @retention.limit_history(edit @archive, @history_limit, spared, @now)
   @now
-}
-
-// Thins the moments before `spared` until history is within its limit.
-fn limit_history(
-  edit archive: Archive,
-  edit retention: Retention,
-  limit: Size,
-  spared: Size,
-  now: Size,
-) {
-  proved require every version: Retired {
-    if retention.holds(version) { has_real_lifetime(version, archive.timeline) }
-  }
-
-  claim before Index.remove(_, version) { not (old retention).pins.needs(version) }
-  claim archive.timeline == (old archive).timeline and retention.holds_no_more_than(old retention)
-  claim every moment: Size {
-    retention.pins.holders(moment) == (old retention).pins.holders(moment)
-  }
-
-  // A moment that still remains has lost no version.
-  claim every moment: Size {
-    if retention.remains(moment) {
-      (old retention).remains(moment)
-        and (archive.is_complete_at(moment) or not (old archive).is_complete_at(moment))
-    }
-  }
-
-  claim archive.free_slots() >= (old archive).free_slots()
-  claim retention.unthinned_from() <= max((old retention).unthinned_from(), spared)
-  claim every moment: Size {
-    if moment >= spared and (old retention).remains(moment) { retention.remains(moment) }
-  }
-
-  retention.trim(limit, spared, now)
-  archive.remove_all(retention.unneeded)
 }

@@ -68,10 +68,7 @@ pub unique type Device {
   claim every moment: Size {
     if @retention.pins.has(moment) { moment <= @now }
   }
-  // Thinning knows the real lifetime of each version that it may remove.
-  claim every version: Retired {
-    if @retention.holds(version) { has_real_lifetime(version, @archive.timeline) }
-  }
+  claim @retention.knows_lifetimes(@archive.timeline)
   // Thinning hasn't reached the recent steps.
   claim @recent.all_sizes.size == @now
   claim every at, step in @archive.timeline.steps { @recent.all_sizes.get(at) == step.size() }
@@ -193,9 +190,12 @@ pub fn Device.write(edit self, first: Int, contents: [u8]) -> ignorable Size
   prove every view in @views { @retention.pins.has(view.moment) }
   prove every _, moment in @bookmarked { @retention.pins.has(moment) }
   proof @spares_partly_recent(:write(Write { first, count, contents }))
-  prove every moment in 0..=@now { @is_held(moment) == @retention.pins.has(moment) }
+  proof @pins_what_is_held()
 
-  make_room(edit @archive, edit @retention, @recent, count, @now)
+  if count > @archive.free_slots() {
+    available = @retention.make_room(edit @archive, count, @recent.horizon_after(count), @now)
+    if available < count { fail Full { needed: count, available } }
+  }
 
   // Thinning stopped short of the recent steps, so the present is still there to build on.
   spec since = @recent.next_since(count)
@@ -206,66 +206,6 @@ pub fn Device.write(edit self, first: Int, contents: [u8]) -> ignorable Size
   @now += 1
   @archive.store_run(@now, first, count, contents, edit @retention)
   @now
-}
-
-// Frees enough storage for a write of `count` sectors, or else fails and frees none.
-fn make_room(
-  edit archive: Archive,
-  edit retention: Retention,
-  recent: Recent,
-  count: Size,
-  now: Size,
-) {
-  proved require every version: Retired {
-    if retention.holds(version) { has_real_lifetime(version, archive.timeline) }
-  }
-
-  claim before Index.remove(_, version) { not (old retention).pins.needs(version) }
-  claim archive.timeline == (old archive).timeline and retention.holds_no_more_than(old retention)
-  claim every moment: Size {
-    retention.pins.holders(moment) == (old retention).pins.holders(moment)
-  }
-
-  // A moment that still remains has lost no version.
-  claim every moment: Size {
-    if retention.remains(moment) {
-      (old retention).remains(moment)
-        and (archive.is_complete_at(moment) or not (old archive).is_complete_at(moment))
-    }
-  }
-
-  claim if succeeds {
-    archive.free_slots() >= count
-      and retention.unthinned_from()
-        <= max((old retention).unthinned_from(), recent.next_since(count))
-  }
-
-  claim every moment: Size {
-    if moment >= recent.next_spared(count)
-        and (old retention).remains(moment)
-        and not retention.remains(moment) {
-      every earlier in 1..moment { retention.remains(earlier) == retention.pins.has(earlier) }
-    }
-  }
-
-  claim if fails {
-    identical(archive, old archive) and retention.has_same_grid(old retention)
-  }
-
-  claim if count <= (old archive).free_slots() {
-    succeeds and identical(archive, old archive) and identical(retention, old retention)
-  }
-
-  claim if fails Full(full) {
-    (old archive).free_slots() <= full.available < count and full.needed == count
-  }
-
-  free = archive.free_slots()
-  if count <= free { return }
-
-  found = retention.reclaim(archive, count - free, recent.horizon_after(count), now)
-  if free + found < count { fail Full { needed: count, available: free + found } }
-  archive.remove_all(retention.unneeded)
 }
 
 // Returns `count` sectors as they are now.

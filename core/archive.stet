@@ -3,9 +3,10 @@
 
 part proofs/archive, restoring
 
+import ./batch { batch_size }
 import ./index { Index, Retired }
 import ./lines
-import ./retention { Retention, batch }
+import ./retention { Retention }
 import ./sectors { blank_sectors, sector_in, slicing }
 import ./shares { Shares, Tally }
 import ./space { Slot }
@@ -287,6 +288,8 @@ fn Archive.split(edit self, page: Size) {
 
 // How many slots would be freed by removing these versions.
 pub spec fn Archive.freed_by(self, versions: [Retired]) -> Int {
+  claim result >= 0
+
   if @has_restored() {
     @shares.freed_by(@slots_in(versions))
   } else {
@@ -353,7 +356,10 @@ pub fn Archive.remove_all(edit self, versions: [Retired]) {
     invariant @has_kept_slots(old self)
       and @shares.is_after((old self).slots_in(versions[..at]), old @shares)
 
-    if at % batch == 0 { @index.prefetch_removals(versions[at..].first_items(batch)) }
+    if at % batch_size == 0 {
+      @index.prefetch_removals(versions[at..].first_items(batch_size))
+    }
+
     spec before = self
     spec gone = (old self).slots_in(versions[..at])
     @remove(version)

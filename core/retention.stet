@@ -1,68 +1,28 @@
-// Decides which moments remain, and which versions to give up when storage is full.
-//
-// Each replaced version waits in the queue for the highest level among the moments that show it.
-// The grid drops that moment after the version's others, so in each queue the versions fall out of
-// use in the order they arrived. Choosing one to free only takes a look at each queue's head.
+// Knows which moments remain, and keeps track of the versions that have been replaced. The part
+// thinning.stet decides which of those to give up.
 
-import ./archive { Archive }
+part thinning
+
+import ./archive { Archive, has_real_lifetime }
+import ./batch { Batch, batch_size }
 import ./forecast { Forecast }
 import ./grid { Grid, Level, top_level }
-import ./index { Retired }
+import ./index { Index, Retired }
 import ./pins { Pins }
 import ./queues { Queues, is_within }
 import ./recent { Horizon }
 import ./shares { Tally }
-
-// Versions are given up this many at a time, if there are enough, so that the cache misses of
-// removing them overlap.
-pub const batch = 256
+import ./timeline { Timeline }
 
 pub type Retention {
   grid: Grid = Grid.new(),
   pub readonly pins: Pins = Pins.new(),
   queues: Queues = Queues.new(),
-  // What the last refusal found. Only `reclaim` uses it, and first asks whether it's still current.
+  // What the last refusal found. Only `make_room` uses it, and first asks if it's still current.
   forecast: Forecast? = none,
-  // Scratch space for `reclaim`, which is kept so that a write needn't allocate it.
-  taken: List<Taken> = [],
-  // The versions that the last successful `reclaim` or `trim` gave up, for its caller to free.
-  pub readonly unneeded: List<Retired> = [],
+  // This means nothing between calls. It's kept so that a write needn't allocate one.
+  batch: Batch = Batch.new(),
 }
-
-// A version that has left its queue, and the pinned moment that still needs it, if any.
-type Taken { version: Retired, holder: Size? }
-
-spec fn unheld(taken: [Taken]) -> [Retired] {
-  taken.filter(each => each.holder is none).map(each => each.version)
-}
-
-// Whether the grid keeps no moment that shows the version.
-spec fn is_off(grid: Grid, version: Retired) -> Bool {
-  every moment: Size { not (grid.keeps(moment) and version.shows_at(moment)) }
-}
-
-// Whether no moment has come back, and none has gone from `limit` on.
-spec fn only_thins_before(limit: Size, before: Grid, after: Grid) -> Bool {
-  after.start(0) <= max(before.start(0), limit) and every moment: Size {
-    if after.keeps(moment) {
-      before.keeps(moment)
-    } else {
-      moment < limit or not before.keeps(moment)
-    }
-  }
-}
-
-// Whether every earlier moment has gone, if this one or a later one has.
-spec fn goes_last(spared: Size, before: Grid, after: Grid) -> Bool {
-  every moment: Size {
-    if moment >= spared and before.keeps(moment) and not after.keeps(moment) {
-      every earlier in 1..moment { not after.keeps(earlier) }
-    }
-  }
-}
-
-// A step of thinning, which drops the moments before `end` on this level and the lower ones.
-type Cut { level: Level, end: Size }
 
 // Whether a moment can still be opened, or could be if the disk had reached it.
 pub spec fn Retention.remains(self, moment: Size) -> Bool {
@@ -98,13 +58,14 @@ pub spec fn Retention.holds_no_more_than(self, before: Retention) -> Bool {
   }
 }
 
-// Whether what's in `unneeded` had been retired, and no moment that remains shows it.
-pub spec fn Retention.has_given_up(self, before: Retention) -> Bool {
-  every version in @unneeded {
-    before.holds(version)
-      and every moment: Size { not (@remains(moment) and version.shows_at(moment)) }
+// Whether each version that thinning may remove is recorded with its real lifetime.
+pub spec fn Retention.knows_lifetimes(self, timeline: Timeline) -> Bool {
+  every version: Retired {
+    if @holds(version) { has_real_lifetime(version, timeline) }
   }
 }
+
+pub spec fn Retention.has_same_grid(self, other: Retention) -> Bool { identical(@grid, other.grid) }
 
 pub fn Retention.new() -> Retention {
   claim result.unthinned_from() == 1
@@ -185,7 +146,7 @@ pub fn Retention.retire(edit self, version: Retired) {
 }
 
 // Drops the moments before `end`, and returns how many that loses, since the pinned ones remain.
-// Their versions stay queued, and `reclaim` and `trim` give up what's unused before they thin.
+// Their versions stay queued, and thinning gives up what's unused before it drops another moment.
 pub fn Retention.forget_before(edit self, end: Size) -> Size {
   claim identical(@pins, old @pins) and @holds_no_more_than(old self)
   claim @unthinned_from() == max((old self).unthinned_from(), end)
@@ -209,182 +170,3 @@ pub fn Retention.forget_before(edit self, end: Size) -> Size {
   @grid.drop_before(end, top_level)
   lost
 }
-
-// Thins the history before the horizon until `wanted` of the archive's slots hold only versions
-// that are of no use, and leaves those in `unneeded`. If that many can't be had, it changes
-// nothing. It returns how many slots it found.
-pub fn Retention.reclaim(
-  edit self,
-  archive: Archive,
-  wanted: Size,
-  horizon: Horizon,
-  now: Size,
-) -> Size {
-  proved require horizon.spared <= horizon.since
-  claim if result < wanted { identical(@grid, old @grid) }
-  claim if result >= wanted {
-    every version in @unneeded { not (old @pins).needs(version) }
-  }
-
-  claim every moment: Size { @pins.holders(moment) == (old @pins).holders(moment) }
-  claim @holds_no_more_than(old self) and only_thins_before(horizon.since, old @grid, @grid)
-  claim goes_last(horizon.spared, old @grid, @grid)
-  claim if result >= wanted {
-    archive.freed_by(@unneeded) == result and @has_given_up(old self)
-  }
-
-  since = horizon.since
-  if @forecast is some(forecast) and not forecast.is_current(@pins, archive, now) {
-    @forecast = none
-  }
-
-  if edit @forecast is some(forecast)
-      and forecast.available(since, @queues, @pins, archive) is some(available)
-      and available < wanted {
-    forecast.note_refusal(now)
-    return available
-  }
-
-  grid_before = @grid
-  @taken.clear()
-  var found: Size = 0, level: Level = 0, tally = Tally.new()
-  while found < wanted or @taken.size < batch {
-    invariant every taken in @taken { taken.holder is not none or not @pins.needs(taken.version) }
-    invariant every taken in @taken {
-      (old self).holds(taken.version) and is_off(@grid, taken.version)
-    }
-
-    invariant found == archive.freed_by(unheld(@taken))
-      and archive.has_counted(tally, unheld(@taken))
-    invariant @holds_no_more_than(old self) and only_thins_before(since, old @grid, @grid)
-
-    if not @has_unused(level) {
-      // A batch is filled only from what's unused already, so it costs no moment.
-      next = @unused_level()
-      if next is none and found >= wanted { break }
-
-      // Widening stops short of the spared moment, so that goes only once it's the oldest.
-      level = next else @widen(horizon.spared, now) else @drop_oldest(since) else {
-        @forecast = Forecast.new(@queues, @pins, since, @taken.size, found, tally, now)
-        @grid = grid_before
-        for taken in reverse @taken.take() { @queues.push_front(taken.version) }
-        return found
-      }
-    }
-
-    version = @queues.pop_front(level)
-    holder = @pins.holder(version)
-    spec counted = unheld(@taken)
-    if holder is none { found += archive.count_freed(version, edit tally) }
-    @taken.push(Taken { version, holder })
-    prove unheld(@taken) == if holder is none { counted + [version] } else { counted }
-  }
-
-  if edit @forecast is some(forecast) { forecast.note_thinning(@taken.size, found, @grid.start(0)) }
-  @unneeded.clear()
-  for at, taken in @taken {
-    invariant every moment: Size { @pins.has(moment) == (old @pins).has(moment) }
-    invariant every version in @unneeded {
-      (old self).holds(version) and is_off(@grid, version) and not (old @pins).needs(version)
-    }
-
-    invariant @unneeded == unheld(@taken[..at])
-
-    if taken.holder is some(holder) {
-      @pins.park(holder, taken.version)
-    } else {
-      @unneeded.push(taken.version)
-    }
-  }
-
-  found
-}
-
-// Follows a restore. It thins the history before `spared` until the versions that are waiting cover
-// at most `limit` sectors, and leaves the ones that it gives up in `unneeded`.
-pub fn Retention.trim(edit self, limit: Size, spared: Size, now: Size) {
-  claim every version in @unneeded { not (old @pins).needs(version) }
-  claim every moment: Size { @pins.holders(moment) == (old @pins).holders(moment) }
-  claim @holds_no_more_than(old self) and only_thins_before(spared, old @grid, @grid)
-  claim @has_given_up(old self)
-
-  @unneeded.clear()
-  while @queues.sectors > limit {
-    // Each version that's given up was retired, and neither the grid nor a pin shows it.
-    invariant every version in @unneeded {
-      (old self).holds(version) and is_off(@grid, version) and not @pins.needs(version)
-    }
-
-    invariant every moment: Size { @pins.has(moment) == (old @pins).has(moment) }
-    invariant @holds_no_more_than(old self) and only_thins_before(spared, old @grid, @grid)
-
-    level = @unused_level()
-      else @widen(spared, now)
-      else @drop_oldest(spared)
-      else panic("the recent and partly recent writes are within the limit")
-    version = @queues.pop_front(level)
-    if @pins.holder(version) is some(holder) {
-      @pins.park(holder, version)
-    } else {
-      @unneeded.push(version)
-    }
-  }
-}
-
-// Widens an interval before `spared`, and returns the level whose first version that leaves unused.
-// It returns none if no interval there can be widened.
-fn Retention.widen(edit self, spared: Size, now: Size) -> Level? {
-  claim only_thins_before(spared, old @grid, @grid)
-  claim if result is some(level) { @has_unused(level) }
-
-  @apply(try @most_overdue(spared, now))
-}
-
-// When no interval can be widened, the oldest history goes, if it's before `limit`. This too
-// returns a level whose first version is then unused.
-fn Retention.drop_oldest(edit self, limit: Size) -> Level? {
-  claim only_thins_before(limit, old @grid, @grid) and goes_last(0, old @grid, @grid)
-  claim if result is some(level) { @has_unused(level) }
-
-  end = try @queues.ends.min()
-  if end <= limit { @apply(Cut { level: top_level, end }) } else { none }
-}
-
-fn Retention.apply(edit self, cut: Cut) -> Level {
-  @grid.drop_before(cut.end, cut.level)
-  @unused_level() else panic("each cut is chosen to free a queue's head")
-}
-
-fn Retention.unused_level(self) -> Level? {
-  claim if result is some(level) { @has_unused(level) }
-
-  for level, end in @queues.ends {
-    if end <= @grid.start(level) { return level }
-  }
-
-  none
-}
-
-// Whether the grid has no use for this level's first version.
-fn Retention.has_unused(self, level: Level) -> Bool {
-  @queues.ends.get(level) is some(end) and end <= @grid.start(level)
-}
-
-// Dropping a moment on level n merges the intervals on either side, which are 2^n wide. This picks
-// the interval that's oldest for its width, so that widths stay in proportion to age.
-fn Retention.most_overdue(self, spared: Size, now: Size) -> Cut? {
-  claim if result is some(cut) { cut.end <= spared }
-
-  var best: Cut? = none
-  for level, replaced_at in @queues.ends {
-    if replaced_at > spared { continue }
-    end = (((replaced_at - 1) >> level) + 1) << level
-    if end > spared { continue }
-    if best is some(cut) and (now - end) >> (level - cut.level) <= now - cut.end { continue }
-    best = Cut { level, end }
-  }
-
-  best
-}
-
-pub spec fn Retention.has_same_grid(self, other: Retention) -> Bool { identical(@grid, other.grid) }
