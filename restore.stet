@@ -52,12 +52,6 @@ pub fn Device.restore(edit self, moment: Int, run: Run? = none) -> ignorable Siz
     }
   }
 
-  // Thinning never removes a version that an open view or a bookmark shows.
-  claim before Index.remove(_, version) {
-    (every view in old @views { not version.shows_at(view.moment) })
-      and every _, held in old @bookmarked { not version.shows_at(held) }
-  }
-
   Run { first, count } = (run else Run { first: 0, count: @sectors })
   @check_retained(moment)
   @check_range(first, count)
@@ -65,8 +59,7 @@ pub fn Device.restore(edit self, moment: Int, run: Run? = none) -> ignorable Siz
   runs = @archive.differences(moment, @now, first, count)
   if runs.is_empty() { return @now }
 
-  prove every view in @views { @retention.pins.has(view.moment) }
-  prove every _, held in @bookmarked { @retention.pins.has(held) }
+  proof @pins_what_is_held()
   spec step = Restore { first, count, moment, changed }
   prove changed > 0
   proof @spares_partly_recent(:restore(step))

@@ -91,6 +91,10 @@ pub unique type Device {
       if moment <= old @now and @remains(moment) { (old self).remains(moment) }
     }
   }
+  // Thinning never removes a version that an open view or a bookmark shows.
+  claim every method {
+    before Index.remove(_, version) { not (old self).is_needed(version) }
+  }
   // Only a write or a restore changes what's stored.
   claim every method except [write, restore] {
     @now == old @now and identical(@archive, old @archive)
@@ -137,12 +141,6 @@ pub fn Device.new(layout: Layout) -> Device fails BadLayout uses Random.bytes {
 // sectors there are, they make one moment, so no view shows a part of them.
 pub fn Device.write(edit self, first: Int, contents: [u8]) -> ignorable Size
     fails Full | OutOfRange | PartialSector {
-  // Thinning never removes a version that an open view or a bookmark shows.
-  claim before Index.remove(_, version) {
-    (every view in old @views { not version.shows_at(view.moment) })
-      and every _, moment in old @bookmarked { not version.shows_at(moment) }
-  }
-
   claim identical(@views, old @views) and identical(@bookmarked, old @bookmarked)
   claim if succeeds {
     result == @now and @now == old @now + Int(not contents.is_empty())
@@ -187,8 +185,6 @@ pub fn Device.write(edit self, first: Int, contents: [u8]) -> ignorable Size
   @check_range(first, count)
   if count == 0 { return @now }
   @archive.index.prefetch_page(first / page_sectors)
-  prove every view in @views { @retention.pins.has(view.moment) }
-  prove every _, moment in @bookmarked { @retention.pins.has(moment) }
   proof @spares_partly_recent(:write(Write { first, count, contents }))
   proof @pins_what_is_held()
 

@@ -34,6 +34,11 @@ spec fn Device.is_held(self, moment: Int) -> Bool {
   (any view in @views { view.moment == moment }) or any _, held in @bookmarked { held == moment }
 }
 
+// Whether an open view or a bookmark shows this version.
+spec fn Device.is_needed(self, version: Retired) -> Bool {
+  any moment: Size { @is_held(moment) and version.shows_at(moment) }
+}
+
 spec fn Device.is_open(self, view: View) -> Bool { @views.has(view) }
 
 // Whether this disk opened the view, and has closed it since.
