@@ -1,7 +1,7 @@
 // The versions that are stored: the index that finds them, and the storage that holds their bytes.
 // Runs of sectors are read and written a page at a time.
 
-part proofs/archive, restoring
+part adding, differences, proofs/archive
 
 import ./batch { batch_size }
 import ./index { Index, Retired }
@@ -161,129 +161,6 @@ fn Piece.first(self) -> Size { @page * page_sectors + @skipped }
 inline fn first_piece(first: Size, count: Size) -> Piece {
   skipped = first % page_sectors
   Piece { page: first / page_sectors, skipped, count: min(page_sectors - skipped, count) }
-}
-
-// Stores a run as the write that makes the moment `now`, and retires the versions that it replaces.
-// There has to be room for it.
-pub fn Archive.store_run(
-  edit self,
-  now: Size,
-  first: Size,
-  count: Size,
-  contents: [u8],
-  edit retention: Retention,
-) {
-  proved require now == @timeline.now() + 1 and @is_complete_at(now - 1)
-  proved require first + count <= 1 << 32 and count <= @free_slots()
-  proved require contents.size == count * @timeline.sector_size
-  claim @timeline == (old @timeline).then(:write(Write { first, count, contents }))
-  claim @free_slots() == (old self).free_slots() - count
-  claim @is_complete_at(now)
-  claim every moment: Size {
-    if moment < now and (old self).is_complete_at(moment) { @is_complete_at(moment) }
-  }
-
-  claim has_retired(retention, old retention, @timeline)
-
-  proof @timeline.goes_on(:write(Write { first, count, contents }))
-  @timeline = proof_only(@timeline.then(:write(Write { first, count, contents })))
-  spec begun = self
-  prove every sector in first..first + count { @awaits(sector) }
-  size = @storage.slot_size
-  var done: Size = 0
-  while done < count {
-    invariant done <= count and @has_stored(begun, first, done)
-
-    piece = first_piece(first + done, count - done)
-    proof slicing(contents, done, piece.count, size)
-    @store_piece(now, piece, contents[done * size..(done + piece.count) * size], edit retention)
-    done += piece.count
-  }
-}
-
-fn Archive.store_piece(
-  edit self,
-  now: Size,
-  piece: Piece,
-  contents: [u8],
-  edit retention: Retention,
-) {
-  proved require piece.count > 0 and piece.skipped + piece.count <= page_sectors
-  proved require @can_store(now, piece.first(), piece.count, contents)
-  claim @has_stored(old self, piece.first(), piece.count)
-  claim has_retired(retention, old retention, @timeline)
-
-  if @index.page(piece.page) is not :split {
-    if piece.count == page_sectors {
-      return @store_page(now, piece.page, contents, edit retention)
-    }
-
-    @split(piece.page)
-  }
-
-  for offset in 0..piece.count {
-    invariant @has_stored(old self, piece.first(), offset) and @index.is_split(piece.page)
-
-    proof slicing(contents, offset, 1, @storage.slot_size)
-    @store_sector(
-      now,
-      piece.first() + offset,
-      contents.chunk(offset, @storage.slot_size),
-      edit retention,
-    )
-  }
-}
-
-fn Archive.store_page(edit self, now: Size, page: Size, contents: [u8], edit retention: Retention) {
-  spec first = page * page_sectors
-  proved require @can_store(now, first, page_sectors, contents) and not @index.is_split(page)
-  claim @has_stored(old self, first, page_sectors)
-  claim has_retired(retention, old retention, @timeline)
-
-  prove every sector in first..first + page_sectors {
-    @index.whole_change(page) == @timeline.last_change(sector, now - 1)
-  } by {
-    @replaces_last_change(sector)
-  }
-
-  proof @replaces_last_change(first)
-
-  @index.prefetch_end(page)
-  place = @storage.add_page(contents)
-  if @index.add_page(page, now, place) is some(replaced) { retention.retire(replaced) }
-}
-
-fn Archive.store_sector(
-  edit self,
-  now: Size,
-  sector: Size,
-  contents: [u8],
-  edit retention: Retention,
-) {
-  proved require @can_store(now, sector, 1, contents) and @index.is_split(sector / page_sectors)
-  claim @has_stored(old self, sector, 1) and @index.is_split(sector / page_sectors)
-  claim has_retired(retention, old retention, @timeline)
-
-  proof @replaces_last_change(sector)
-  prove sector_in(contents, 0, @storage.slot_size) == contents
-  slot = @storage.add_sector(contents)
-  if @index.add_sector(sector, now, slot) is some(replaced) { retention.retire(replaced) }
-}
-
-fn Archive.split(edit self, page: Size) {
-  proved require not @index.is_split(page) and page < 1 << 32
-  claim @has_stored(old self, 0, 0) and @index.is_split(page)
-  claim every sector: Size {
-    every moment: Int { @slot(sector, moment) == (old self).slot(sector, moment) }
-  }
-
-  match @index.page(page) {
-    :whole(place) => {
-      proof @has_whole_page(page, @index.whole_change(page), place)
-      @index.split(page, @storage.split_page(place))
-    }
-    else => @index.split(page, [0; page_sectors])
-  }
 }
 
 // How many slots would be freed by removing these versions.

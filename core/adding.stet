@@ -1,72 +1,127 @@
-// Finds where two moments differ, and makes the versions that a restore puts back. Each of those
-// has the slots of an earlier one, or is blank.
+// Makes the versions of a write or a restore. A write's are stored in free slots. Each of a
+// restore's has the slots of an earlier one, or is blank.
 part of archive
 
-// Some sectors in a row.
-pub data Run { first: Int, count: Int }
-
-pub spec fn Run.covers(self, sector: Int) -> Bool { @first <= sector < @first + @count }
-
-// Whether these runs are just the sectors in `first..end` where two moments differ, in ascending
-// order, with none empty and no two touching.
-pub spec fn are_differences(
-  runs: [Run],
-  timeline: Timeline,
-  a: Int,
-  b: Int,
-  first: Int,
-  end: Int,
-) -> Bool {
-  (every j, run in runs {
-    first <= run.first < run.first + run.count <= end
-      and every i in 0..j { runs[i].first + runs[i].count < run.first }
-  })
-    and every sector in first..end {
-      timeline.differs(sector, a, b) == any run in runs { run.covers(sector) }
-    }
-}
-
-// Lists the sectors of a run in which two moments show different writes.
-pub fn Archive.differences(self, a: Size, b: Size, first: Size, count: Size) -> List<Run> {
-  proved require @is_complete_at(a) and @is_complete_at(b) and first + count <= 1 << 32
-  claim are_differences(result, @timeline, a, b, first, first + count)
-  claim result.sum(run => run.count) == @timeline.count_differences(a, b, first, first + count)
-
-  var runs = List<Run>()
-  for sector in first..first + count {
-    // The runs so far are right, and this sector can only lengthen the last or start another.
-    invariant are_differences(runs, @timeline, a, b, first, sector)
-    invariant runs.sum(run => run.count) == @timeline.count_differences(a, b, first, sector)
-
-    if not @differs(sector, a, b) { continue }
-    if edit runs.last() is some(run) and run.first + run.count == sector {
-      run.count += 1
-    } else {
-      runs.push(Run { first: sector, count: 1 })
-    }
+// Stores a run as the write that makes the moment `now`, and retires the versions that it replaces.
+// There has to be room for it.
+pub fn Archive.store_run(
+  edit self,
+  now: Size,
+  first: Size,
+  count: Size,
+  contents: [u8],
+  edit retention: Retention,
+) {
+  proved require now == @timeline.now() + 1 and @is_complete_at(now - 1)
+  proved require first + count <= 1 << 32 and count <= @free_slots()
+  proved require contents.size == count * @timeline.sector_size
+  claim @timeline == (old @timeline).then(:write(Write { first, count, contents }))
+  claim @free_slots() == (old self).free_slots() - count
+  claim @is_complete_at(now)
+  claim every moment: Size {
+    if moment < now and (old self).is_complete_at(moment) { @is_complete_at(moment) }
   }
 
-  runs
+  claim has_retired(retention, old retention, @timeline)
+
+  proof @timeline.goes_on(:write(Write { first, count, contents }))
+  @timeline = proof_only(@timeline.then(:write(Write { first, count, contents })))
+  spec begun = self
+  prove every sector in first..first + count { @awaits(sector) }
+  size = @storage.slot_size
+  var done: Size = 0
+  while done < count {
+    invariant done <= count and @has_stored(begun, first, done)
+
+    piece = first_piece(first + done, count - done)
+    proof slicing(contents, done, piece.count, size)
+    @store_piece(now, piece, contents[done * size..(done + piece.count) * size], edit retention)
+    done += piece.count
+  }
 }
 
-// Each write that's still stored has slots of its own, which its restored versions share.
-fn Archive.differs(self, sector: Size, a: Size, b: Size) -> Bool {
-  proved require @is_complete_at(a) and @is_complete_at(b)
-  claim result == @timeline.differs(sector, a, b)
+fn Archive.store_piece(
+  edit self,
+  now: Size,
+  piece: Piece,
+  contents: [u8],
+  edit retention: Retention,
+) {
+  proved require piece.count > 0 and piece.skipped + piece.count <= page_sectors
+  proved require @can_store(now, piece.first(), piece.count, contents)
+  claim @has_stored(old self, piece.first(), piece.count)
+  claim has_retired(retention, old retention, @timeline)
 
-  @slot_at(sector, a) != @slot_at(sector, b)
-}
+  if @index.page(piece.page) is not :split {
+    if piece.count == page_sectors {
+      return @store_page(now, piece.page, contents, edit retention)
+    }
 
-// Returns none if the sector was blank then. The version that it showed has to be here.
-fn Archive.slot_at(self, sector: Size, moment: Size) -> Slot? {
-  claim if @is_complete_at(moment) {
-    result == @slot(sector, @timeline.last_change(sector, moment))
+    @split(piece.page)
   }
 
-  match @index.page_at(sector / page_sectors, moment) {
-    :blank => none
-    :whole(place) => @storage.slot_in(place, sector % page_sectors)
-    :split => @index.sector_at(sector, moment)
+  for offset in 0..piece.count {
+    invariant @has_stored(old self, piece.first(), offset) and @index.is_split(piece.page)
+
+    proof slicing(contents, offset, 1, @storage.slot_size)
+    @store_sector(
+      now,
+      piece.first() + offset,
+      contents.chunk(offset, @storage.slot_size),
+      edit retention,
+    )
+  }
+}
+
+fn Archive.store_page(edit self, now: Size, page: Size, contents: [u8], edit retention: Retention) {
+  spec first = page * page_sectors
+  proved require @can_store(now, first, page_sectors, contents) and not @index.is_split(page)
+  claim @has_stored(old self, first, page_sectors)
+  claim has_retired(retention, old retention, @timeline)
+
+  prove every sector in first..first + page_sectors {
+    @index.whole_change(page) == @timeline.last_change(sector, now - 1)
+  } by {
+    @replaces_last_change(sector)
+  }
+
+  proof @replaces_last_change(first)
+
+  @index.prefetch_end(page)
+  place = @storage.add_page(contents)
+  if @index.add_page(page, now, place) is some(replaced) { retention.retire(replaced) }
+}
+
+fn Archive.store_sector(
+  edit self,
+  now: Size,
+  sector: Size,
+  contents: [u8],
+  edit retention: Retention,
+) {
+  proved require @can_store(now, sector, 1, contents) and @index.is_split(sector / page_sectors)
+  claim @has_stored(old self, sector, 1) and @index.is_split(sector / page_sectors)
+  claim has_retired(retention, old retention, @timeline)
+
+  proof @replaces_last_change(sector)
+  prove sector_in(contents, 0, @storage.slot_size) == contents
+  slot = @storage.add_sector(contents)
+  if @index.add_sector(sector, now, slot) is some(replaced) { retention.retire(replaced) }
+}
+
+fn Archive.split(edit self, page: Size) {
+  proved require not @index.is_split(page) and page < 1 << 32
+  claim @has_stored(old self, 0, 0) and @index.is_split(page)
+  claim every sector: Size {
+    every moment: Int { @slot(sector, moment) == (old self).slot(sector, moment) }
+  }
+
+  match @index.page(page) {
+    :whole(place) => {
+      proof @has_whole_page(page, @index.whole_change(page), place)
+      @index.split(page, @storage.split_page(place))
+    }
+    else => @index.split(page, [0; page_sectors])
   }
 }
 
