@@ -200,7 +200,7 @@ pub fn Device.write(edit self, first: Int, contents: [u8]) -> ignorable Size
   proof keeps_lifetimes(@archive.timeline, :write(Write { first, count, contents }))
   @recent.add(count)
   @now += 1
-  @archive.store_run(@now, first, count, contents, edit @retention)
+  @archive.write(@now, first, count, contents, edit @retention)
   @now
 }
 

@@ -4,7 +4,7 @@ part of archive
 
 // Stores a run as the write that makes the moment `now`, and retires the versions that it replaces.
 // There has to be room for it.
-pub fn Archive.store_run(
+pub fn Archive.write(
   edit self,
   now: Size,
   first: Size,
@@ -26,103 +26,8 @@ pub fn Archive.store_run(
 
   proof @timeline.goes_on(:write(Write { first, count, contents }))
   @timeline = proof_only(@timeline.then(:write(Write { first, count, contents })))
-  spec begun = self
   prove every sector in first..first + count { @awaits(sector) }
-  size = @storage.slot_size
-  var done: Size = 0
-  while done < count {
-    invariant done <= count and @has_stored(begun, first, done)
-
-    piece = first_piece(first + done, count - done)
-    proof slicing(contents, done, piece.count, size)
-    @store_piece(now, piece, contents[done * size..(done + piece.count) * size], edit retention)
-    done += piece.count
-  }
-}
-
-fn Archive.store_piece(
-  edit self,
-  now: Size,
-  piece: Piece,
-  contents: [u8],
-  edit retention: Retention,
-) {
-  proved require piece.count > 0 and piece.skipped + piece.count <= page_sectors
-  proved require @can_store(now, piece.first(), piece.count, contents)
-  claim @has_stored(old self, piece.first(), piece.count)
-  claim has_retired(retention, old retention, @timeline)
-
-  if @index.page(piece.page) is not :split {
-    if piece.count == page_sectors {
-      return @store_page(now, piece.page, contents, edit retention)
-    }
-
-    @split(piece.page)
-  }
-
-  for offset in 0..piece.count {
-    invariant @has_stored(old self, piece.first(), offset) and @index.is_split(piece.page)
-
-    proof slicing(contents, offset, 1, @storage.slot_size)
-    @store_sector(
-      now,
-      piece.first() + offset,
-      contents.chunk(offset, @storage.slot_size),
-      edit retention,
-    )
-  }
-}
-
-fn Archive.store_page(edit self, now: Size, page: Size, contents: [u8], edit retention: Retention) {
-  spec first = page * page_sectors
-  proved require @can_store(now, first, page_sectors, contents) and not @index.is_split(page)
-  claim @has_stored(old self, first, page_sectors)
-  claim has_retired(retention, old retention, @timeline)
-
-  prove every sector in first..first + page_sectors {
-    @index.whole_change(page) == @timeline.last_change(sector, now - 1)
-  } by {
-    @replaces_last_change(sector)
-  }
-
-  proof @replaces_last_change(first)
-
-  @index.prefetch_end(page)
-  place = @storage.add_page(contents)
-  if @index.add_page(page, now, place) is some(replaced) { retention.retire(replaced) }
-}
-
-fn Archive.store_sector(
-  edit self,
-  now: Size,
-  sector: Size,
-  contents: [u8],
-  edit retention: Retention,
-) {
-  proved require @can_store(now, sector, 1, contents) and @index.is_split(sector / page_sectors)
-  claim @has_stored(old self, sector, 1) and @index.is_split(sector / page_sectors)
-  claim has_retired(retention, old retention, @timeline)
-
-  proof @replaces_last_change(sector)
-  prove sector_in(contents, 0, @storage.slot_size) == contents
-  slot = @storage.add_sector(contents)
-  if @index.add_sector(sector, now, slot) is some(replaced) { retention.retire(replaced) }
-}
-
-fn Archive.split(edit self, page: Size) {
-  proved require not @index.is_split(page) and page < 1 << 32
-  claim @has_stored(old self, 0, 0) and @index.is_split(page)
-  claim every sector: Size {
-    every moment: Int { @slot(sector, moment) == (old self).slot(sector, moment) }
-  }
-
-  match @index.page(page) {
-    :whole(place) => {
-      proof @has_whole_page(page, @index.whole_change(page), place)
-      @index.split(page, @storage.split_page(place))
-    }
-    else => @index.split(page, [0; page_sectors])
-  }
+  @add_run(now, first, count, :bytes(contents), edit retention)
 }
 
 // Puts back the runs that have changed since a moment, as the restore that makes the moment `now`,
@@ -164,7 +69,7 @@ pub fn Archive.restore(
     @timeline.has_changed(sector, now) == any run in runs { run.covers(sector) }
   }
 
-  prove every run in runs { @can_put_back(now, moment, run.first, run.count) }
+  prove every run in runs { @can_add(now, run.first, run.count, :moment(moment)) }
   for at, run in runs {
     invariant every sector: Size {
       every each: Int {
@@ -174,84 +79,91 @@ pub fn Archive.restore(
       }
     }
 
-    @restore_run(now, moment, run.first, run.count, edit retention)
+    @add_run(now, run.first, run.count, :moment(moment), edit retention)
   }
 }
 
-fn Archive.restore_run(
+// Where some sectors' new versions come from: the bytes that are written to them, or the moment
+// that they're put back to.
+type Source = bytes([u8]) | moment(Size)
+
+// The source for `count` of those sectors, after the first `skipped`.
+inline fn Source.part(self, skipped: Size, count: Size, sector_size: Size) -> Source {
+  match self {
+    :bytes(bytes) => :bytes(bytes[skipped * sector_size..(skipped + count) * sector_size])
+    :moment(moment) => :moment(moment)
+  }
+}
+
+// Gives each sector of a run its version of the moment `now`. This and the three below are inline,
+// so that a write and a restore each get a copy that has only their own kind of source.
+inline fn Archive.add_run(
   edit self,
   now: Size,
-  moment: Size,
   first: Size,
   count: Size,
+  source: Source,
   edit retention: Retention,
 ) {
-  proved require @can_put_back(now, moment, first, count) and @is_complete_at(moment)
-  claim @has_put_back(old self, first, count)
+  proved require @can_add(now, first, count, source)
+  claim @has_added_from(source, old self, first, count)
   claim has_retired(retention, old retention, @timeline)
 
+  size = @storage.slot_size
   var done: Size = 0
   while done < count {
-    invariant done <= count and @has_put_back(old self, first, done)
+    invariant done <= count and @has_added_from(source, old self, first, done)
 
     piece = first_piece(first + done, count - done)
-    @restore_piece(now, moment, piece, edit retention)
+    proof if source is :bytes(bytes) { slicing(bytes, done, piece.count, size) }
+    @add_piece(now, piece, source.part(done, piece.count, size), edit retention)
     done += piece.count
   }
 }
 
-fn Archive.restore_piece(
+inline fn Archive.add_piece(
   edit self,
   now: Size,
-  moment: Size,
   piece: Piece,
+  source: Source,
   edit retention: Retention,
 ) {
   proved require piece.count > 0 and piece.skipped + piece.count <= page_sectors
-  proved require @can_put_back(now, moment, piece.first(), piece.count) and @is_complete_at(moment)
-  claim @has_put_back(old self, piece.first(), piece.count)
+  proved require @can_add(now, piece.first(), piece.count, source)
+  claim @has_added_from(source, old self, piece.first(), piece.count)
   claim has_retired(retention, old retention, @timeline)
 
   if @index.page(piece.page) is not :split {
-    // A scattered page's list of slots goes when its version does, so that can't be shared.
-    place = if @index.page_at(piece.page, moment) is :whole(found) { some(found) } else { none }
-    if piece.count == page_sectors and not (place is some(each) and @storage.is_scattered(each)) {
-      spec from = @timeline.last_change(piece.first(), moment)
-      proof @shows_whole_page(piece.page, moment)
-      return @restore_page(now, piece.page, place, proof_only(from), edit retention)
-    }
-
+    if piece.count == page_sectors and @add_page(now, piece.page, source, edit retention) { return }
     @split(piece.page)
   }
 
+  size = @storage.slot_size
   for offset in 0..piece.count {
-    invariant @has_put_back(old self, piece.first(), offset) and @index.is_split(piece.page)
+    invariant @has_added_from(source, old self, piece.first(), offset)
+      and @index.is_split(piece.page)
 
-    @restore_sector(now, moment, piece.first() + offset, edit retention)
+    proof if source is :bytes(bytes) { slicing(bytes, offset, 1, size) }
+    @add_sector(now, piece.first() + offset, source.part(offset, 1, size), edit retention)
   }
 }
 
-// Gives a page the place that its version of the moment `from` has.
-fn Archive.restore_page(
+// Gives a page one version for all of its sectors, or returns false if it can't have one.
+inline fn Archive.add_page(
   edit self,
   now: Size,
   page: Size,
-  place: PagePlace?,
-  from: ProofOnly<Size>,
+  source: Source,
   edit retention: Retention,
-) {
+) -> Bool {
   spec first = page * page_sectors
-  proved require @can_put_back(now, from, first, page_sectors) and not @index.is_split(page)
-  proved require every sector in first..first + page_sectors {
-    if place is some(frame) {
-      not @storage.is_scattered(frame)
-        and @index.location(sector, from) == :page(frame, sector % page_sectors)
-    } else {
-      @index.is_blank(sector, from)
-    }
+  proved require @can_add(now, first, page_sectors, source) and not @index.is_split(page)
+  claim if result {
+    @has_added_from(source, old self, first, page_sectors)
+  } else {
+    identical(self, old self)
   }
 
-  claim @has_put_back(old self, first, page_sectors)
   claim has_retired(retention, old retention, @timeline)
 
   prove every sector in first..first + page_sectors {
@@ -261,35 +173,67 @@ fn Archive.restore_page(
   }
 
   proof @replaces_last_change(first)
-  if place is some(frame) {
-    proof @has_whole_page(page, from, frame)
-    share_page(edit @shares, @storage, frame, from, now)
-  }
+  spec from = if source is :moment(past) { @timeline.last_change(first, past) } else { 0 }
+  place: PagePlace? = match source {
+    :bytes(contents) => {
+      @index.prefetch_end(page)
+      @storage.add_page(contents)
+    }
+    :moment(past) => {
+      proof @shows_whole_page(page, past)
+      proof @finds_last_change(past)
+      prove every sector in first..first + page_sectors {
+        @timeline.last_change(sector, past) == from and not @timeline.differs(sector, from, now)
+      }
 
-  // Just the slots that this page had then have been shared.
-  prove every sector: Size {
-    every moment: Int {
-      if (old self).slot(sector, moment) is some(slot) {
-        if sector / page_sectors == page and (old self).slot(sector, from) == slot {
-          @shares.has_joined(slot, from, now, old @shares)
+      shared = if @index.page_at(page, past) is :whole(found) { some(found) } else { none }
+      if shared is some(frame) {
+        // A scattered page's list of slots goes when its version does, so that can't be shared.
+        if @storage.is_scattered(frame) { return false }
+        proof @has_whole_page(page, from, frame)
+        share_page(edit @shares, @storage, frame, proof_only(from), now)
+      }
+
+      prove every sector in first..first + page_sectors {
+        if shared is some(frame) {
+          @index.location(sector, from) == :page(frame, sector % page_sectors)
         } else {
-          @shares.is_same_in(slot, old @shares)
+          @index.is_blank(sector, from)
         }
       }
+
+      // Just the slots that this page had then have been shared.
+      prove every sector: Size {
+        every moment: Int {
+          if (old self).slot(sector, moment) is some(slot) {
+            if sector / page_sectors == page and (old self).slot(sector, from) == slot {
+              @shares.has_joined(slot, from, now, old @shares)
+            } else {
+              @shares.is_same_in(slot, old @shares)
+            }
+          }
+        }
+      }
+
+      shared
     }
   }
 
   if @index.add_page(page, now, place) is some(replaced) { retention.retire(replaced) }
-  prove every sector: Size {
-    every moment: Int {
-      @slot(sector, moment)
-        == if sector / page_sectors == page and moment == now {
-          (old self).slot(sector, from)
-        } else {
-          (old self).slot(sector, moment)
-        }
+  prove if source is :moment(_) {
+    every sector: Size {
+      every moment: Int {
+        @slot(sector, moment)
+          == if sector / page_sectors == page and moment == now {
+            (old self).slot(sector, from)
+          } else {
+            (old self).slot(sector, moment)
+          }
+      }
     }
   }
+
+  true
 }
 
 fn share_page(
@@ -321,23 +265,50 @@ fn share_page(
   }
 }
 
-fn Archive.restore_sector(
+inline fn Archive.add_sector(
   edit self,
   now: Size,
-  moment: Size,
   sector: Size,
+  source: Source,
   edit retention: Retention,
 ) {
-  proved require @can_put_back(now, moment, sector, 1) and @is_complete_at(moment)
-  proved require @index.is_split(sector / page_sectors)
-  claim @has_put_back(old self, sector, 1) and @index.is_split(sector / page_sectors)
+  proved require @can_add(now, sector, 1, source) and @index.is_split(sector / page_sectors)
+  claim @has_added_from(source, old self, sector, 1) and @index.is_split(sector / page_sectors)
   claim has_retired(retention, old retention, @timeline)
 
   proof @replaces_last_change(sector)
-  slot = @slot_at(sector, moment)
-  if slot is some(shared) {
-    @shares.add(shared, proof_only(@timeline.last_change(sector, moment)), now)
+  slot: Slot? = match source {
+    :bytes(contents) => {
+      prove sector_in(contents, 0, @storage.slot_size) == contents
+      @storage.add_sector(contents)
+    }
+    :moment(moment) => {
+      found = @slot_at(sector, moment)
+      if found is some(shared) {
+        @shares.add(shared, proof_only(@timeline.last_change(sector, moment)), now)
+      }
+
+      found
+    }
   }
 
   if @index.add_sector(sector, now, slot) is some(replaced) { retention.retire(replaced) }
+}
+
+fn Archive.split(edit self, page: Size) {
+  proved require not @index.is_split(page) and page < 1 << 32
+  claim @has_added(old self, 0, 0)
+    and @free_slots() == (old self).free_slots()
+    and @index.is_split(page)
+  claim every sector: Size {
+    every moment: Int { @slot(sector, moment) == (old self).slot(sector, moment) }
+  }
+
+  match @index.page(page) {
+    :whole(place) => {
+      proof @has_whole_page(page, @index.whole_change(page), place)
+      @index.split(page, @storage.split_page(place))
+    }
+    else => @index.split(page, [0; page_sectors])
+  }
 }

@@ -9,7 +9,7 @@ spec fn Archive.awaits(self, sector: Size) -> Bool {
 
 // Whether all that has changed is that the newest step's versions of these sectors were added.
 spec fn Archive.has_added(self, before: Archive, first: Int, count: Int) -> Bool {
-  @timeline == before.timeline and every sector: Size {
+  @timeline == before.timeline and @restored_at == before.restored_at and every sector: Size {
     every moment: Int {
       @has(sector, moment)
         == (before.has(sector, moment)
@@ -18,38 +18,35 @@ spec fn Archive.has_added(self, before: Archive, first: Int, count: Int) -> Bool
   }
 }
 
-// The same for a write, which takes a slot for each.
-spec fn Archive.has_stored(self, before: Archive, first: Int, count: Int) -> Bool {
-  @has_added(before, first, count) and @free_slots() == before.free_slots() - count
+// The same, and that a write took a slot for each, or a restore took none.
+spec fn Archive.has_added_from(
+  self,
+  source: Source,
+  before: Archive,
+  first: Int,
+  count: Int,
+) -> Bool {
+  @has_added(before, first, count)
+    and @free_slots() == before.free_slots() - if source is :bytes(_) { count } else { 0 }
 }
 
-// The same for a restore, which takes none.
-spec fn Archive.has_put_back(self, before: Archive, first: Int, count: Int) -> Bool {
-  @has_added(before, first, count) and @free_slots() == before.free_slots()
-}
-
-// Whether these sectors await the newest step, which gives them what this earlier moment shows.
-spec fn Archive.can_put_back(self, now: Size, moment: Size, first: Int, count: Int) -> Bool {
-  now == @timeline.now()
-    and moment < now
-    and @has_restored()
-    and 0 <= first <= first + count <= 1 << 32
-    and every sector in first..first + count {
-      @awaits(sector) and not @timeline.differs(sector, moment, now)
-    }
-}
-
-// Whether these sectors await the newest write, there's room for them, and `contents` is what that
-// write gave them.
-spec fn Archive.can_store(self, now: Size, first: Int, count: Int, contents: [u8]) -> Bool {
+// Whether these sectors await the newest step, and the source has what that step gives them.
+spec fn Archive.can_add(self, now: Size, first: Int, count: Int, source: Source) -> Bool {
   now == @timeline.now()
     and 0 <= first <= first + count <= 1 << 32
-    and count <= @free_slots()
-    and contents.size == count * @storage.slot_size
-    and every sector in first..first + count {
-      @awaits(sector)
-        and @timeline.origin(sector, now) == now
-        and sector_in(contents, sector - first, @storage.slot_size) == @timeline.given(sector, now)
+    and (every sector in first..first + count { @awaits(sector) })
+    and match source {
+      :bytes(contents) => count <= @free_slots()
+        and contents.size == count * @storage.slot_size
+        and every sector in first..first + count {
+          @timeline.origin(sector, now) == now
+            and sector_in(contents, sector - first, @storage.slot_size)
+              == @timeline.given(sector, now)
+        }
+      :moment(moment) => moment < now
+        and @has_restored()
+        and @is_complete_at(moment)
+        and every sector in first..first + count { not @timeline.differs(sector, moment, now) }
     }
 }
 
