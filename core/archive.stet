@@ -150,7 +150,9 @@ pub fn Archive.new(sectors: Size, spare: Size, sector_size: Size) -> Archive {
 
 pub fn Archive.free_slots(self) -> Size { @storage.free_slots() }
 
-// Until there has been a restore, no version is blank or shares a slot.
+// Until there has been a restore, no version is blank or shares a slot. `count_freed` and `remove`
+// each have a short cut for such a disk, which saves 10 to 15% of the instructions in writing
+// pages.
 inline fn Archive.has_restored(self) -> Bool { @restored_at > 0 }
 
 // The part of a run that's in one page. `skipped` counts the page's sectors that come before it.
@@ -165,16 +167,10 @@ inline fn first_piece(first: Size, count: Size) -> Piece {
 
 // How many slots would be freed by removing these versions.
 pub spec fn Archive.freed_by(self, versions: [Retired]) -> Int {
-  claim result >= 0
-
-  if @has_restored() {
-    @shares.freed_by(@slots_in(versions))
-  } else {
-    versions.sum(version => version.sectors())
-  }
+  @shares.freed_by(@slots_in(versions))
 }
 
-// Whether a tally has counted just these versions.
+// Whether a tally has counted just these versions. None is needed while no slot is shared.
 pub spec fn Archive.has_counted(self, tally: Tally, versions: [Retired]) -> Bool {
   not @has_restored() or tally.is_for(@shares) and tally.slots == @slots_in(versions)
 }
@@ -189,14 +185,18 @@ pub fn Archive.count_freed(self, version: Retired, edit tally: Tally) -> Size {
     }
   }
 
-  if not @has_restored() { return version.sectors() }
-
-  found = @index.place_of(version)
-  proof @finds_slots(version, found)
   prove every counted: List<Retired> {
     @slots_in(counted + [version]) == @slots_in(counted) + @slots_of(version)
   }
 
+  // This is only for speed. It saves finding the version in the index, and then each of its slots.
+  if not @has_restored() {
+    proof @shares_nothing(version)
+    return version.sectors()
+  }
+
+  found = @index.place_of(version)
+  proof @finds_slots(version, found)
   place = found else return 0
   if version.track is :sector(_) { return Int(tally.remove(place, @shares)) }
 
@@ -251,9 +251,7 @@ fn Archive.remove(edit self, version: Retired) {
   spec slots = (old self).slots_of(version)
   claim @timeline == old @timeline and (old self).has_version(version) and @has_kept_slots(old self)
   claim @shares.is_after(slots, old @shares)
-  claim @free_slots()
-    == (old self).free_slots()
-      + if @has_restored() { (old @shares).freed_by(slots) } else { version.sectors() }
+  claim @free_slots() == (old self).free_slots() + (old @shares).freed_by(slots)
   claim every moment: Size {
     if (old self).is_complete_at(moment) and not version.shows_at(moment) {
       @is_complete_at(moment)
@@ -273,6 +271,8 @@ fn Archive.remove(edit self, version: Retired) {
         prove page_slots[..] == slots
         release_all(edit @storage, edit @shares, page_slots, version.made_at)
       } else {
+        // This is only for speed. It frees the page in one step, and not a slot at a time.
+        proof before.shares_nothing(version)
         @storage.release_page(place)
         prove every slot: Slot { before.storage.is_in_page(slot, place) == slots.has(slot) }
       }

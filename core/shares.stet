@@ -104,6 +104,13 @@ pub proof fn Shares.frees_in_turn(self, front: [Slot], after: Shares, back: [Slo
   if back.size > 0 { @frees_in_turn(front, after, back[..back.size - 1]) }
 }
 
+pub proof fn Shares.frees_each(self, slots: [Slot]) {
+  require every slot: Slot { @others_in(slot) == 0 }
+  claim @freed_by(slots) == slots.size
+
+  if slots.size > 0 { @frees_each(slots[..slots.size - 1]) }
+}
+
 // Works out what a series of `Shares.remove` calls would return, and changes nothing. Thinning has
 // to know that it can free enough before it frees any.
 pub type Tally {

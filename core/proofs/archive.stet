@@ -118,16 +118,26 @@ spec fn Archive.has_version(self, version: Retired) -> Bool {
   }
 }
 
-// The slots of a version that's stored. A blank one has none.
+// The slots of a version. A blank one has none. One that isn't stored gets stand-ins, so that the
+// short cut in `count_freed` needn't show that it is.
 spec fn Archive.slots_of(self, version: Retired) -> [Slot] {
   opaque
   first = version.track.first_sector()
-  if @slot(first, version.made_at) is none { return [] }
+  if @has(first, version.made_at) and @slot(first, version.made_at) is none { return [] }
   range_list(0, version.sectors()).map(offset => @slot(first + offset, version.made_at) else 0)
 }
 
 spec fn Archive.slots_in(self, versions: [Retired]) -> [Slot] {
   versions.flat_map(version => @slots_of(version))
+}
+
+// Until there has been a restore, each of a version's sectors frees a slot.
+proof fn Archive.shares_nothing(self, version: Retired) {
+  require not @has_restored()
+  claim @slots_of(version).size == version.sectors()
+  claim every slots: List<Slot> { @shares.freed_by(slots) == slots.size } by {
+    @shares.frees_each(slots)
+  }
 }
 
 // A version's slots are those of its place.
