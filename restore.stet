@@ -65,8 +65,7 @@ pub fn Device.restore(edit self, moment: Int, run: Run? = none) -> ignorable Siz
   proof @spares_partly_recent(:restore(step))
   proof keeps_lifetimes(@archive.timeline, :restore(step))
   total = runs.sum(each => each.count)
-  spared = @recent.horizon_after(total).spared
-  @recent.add(total)
+  spared = @recent.add(total).spared
   @now += 1
   @archive.restore(@now, moment, runs, proof_only(step), edit @retention)
   @retention.limit_history(edit @archive, @history_limit, spared, @now)

@@ -57,7 +57,7 @@ fn Archive.differs(self, sector: Size, a: Size, b: Size) -> Bool {
 }
 
 // Returns none if the sector was blank then. The version that it showed has to be here.
-fn Archive.slot_at(self, sector: Size, moment: Size) -> Slot? {
+inline fn Archive.slot_at(self, sector: Size, moment: Size) -> Slot? {
   claim if @is_complete_at(moment) {
     result == @slot(sector, @timeline.last_change(sector, moment))
   }

@@ -70,20 +70,23 @@ pub fn Recent.horizon_after(self, size: Size) -> Horizon {
   Horizon { since, spared: if since > 0 and total < @limit { since - 1 } else { since } }
 }
 
-pub fn Recent.add(edit self, size: Size) {
+// Adds a step, and returns where the recent ones now start.
+pub fn Recent.add(edit self, size: Size) -> ignorable Horizon {
+  claim result.since == @since and result.spared == (old self).next_spared(size)
   claim @all_sizes == old @all_sizes + [size] and @limit == old @limit
   claim @since == (old self).next_since(size) and @since >= old @since
 
-  since = @horizon_after(size).since
-  for moment in @since..since {
+  horizon = @horizon_after(size)
+  for moment in @since..horizon.since {
     invariant @total == sum_from(@all_sizes, moment) and moment + @sizes.size == @all_sizes.size
     invariant every at, each in @sizes { @all_sizes.get(moment + at) == each }
 
     @total -= @sizes.pop_front() else panic("only recent steps expire")
   }
 
-  @since = since
+  @since = horizon.since
   @sizes.push_back(u32(size))
   @total += size
   @all_sizes = proof_only(@all_sizes + [size])
+  horizon
 }
