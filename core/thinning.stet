@@ -1,6 +1,5 @@
-// Gives up old history: for a write when storage is full, and after a restore when there's too
-// much. Both take versions from the queues into a batch, dropping moments as needed, and give that
-// up.
+// Thins old history, for a write when storage is full, or after a restore when there's too much.
+// Either way, moments are dropped until enough versions fall out of use, and those go in a batch.
 //
 // Each replaced version waits in the queue for the highest level among the moments that show it.
 // The grid drops that moment after the version's others, so in each queue the versions fall out of
@@ -31,24 +30,14 @@ pub fn Retention.make_room(
 
   free = archive.free_slots()
   wanted = count - free
-  if @forecast is some(forecast) and not forecast.is_current(@pins, archive, now) {
-    @forecast = none
-  }
-
-  if edit @forecast is some(forecast)
-      and forecast.available(horizon.since, @queues, @pins, archive) is some(available)
-      and available < wanted {
-    forecast.note_refusal(now)
-    return free + available
-  }
+  if @foresee_shortage(archive, wanted, horizon.since, now) is some(found) { return free + found }
 
   grid_before = @grid
   var tally = Tally.new()
   found = @take_for_write(archive, wanted, horizon, now, edit tally)
   if found < wanted {
     @forecast = Forecast.new(@queues, @pins, horizon.since, @batch.size(), found, tally, now)
-    @grid = grid_before
-    replace(edit @batch, Batch.new()).put_back(edit @queues)
+    @roll_back(grid_before)
   } else {
     if edit @forecast is some(forecast) {
       forecast.note_thinning(@batch.size(), found, @grid.start(0))
@@ -99,6 +88,25 @@ pub spec fn Retention.has_thinned(
           archive.is_complete_at(moment)
         }
     }
+}
+
+// Returns how many slots thinning could free before `since`, if the forecast knows that it's fewer
+// than are wanted. Any forecast that this leaves is current.
+fn Retention.foresee_shortage(
+  edit self,
+  archive: Archive,
+  wanted: Size,
+  since: Size,
+  now: Size,
+) -> Size? {
+  claim if result is some(found) { found < wanted }
+
+  if @forecast is some(last) and not last.is_current(@pins, archive, now) { @forecast = none }
+  edit forecast = try @forecast
+  found = try forecast.available(since, @queues, @pins, archive)
+  if found >= wanted { return none }
+  forecast.note_refusal(now)
+  found
 }
 
 // Takes a batch that frees `wanted` slots, or else takes all that it may. It returns how many slots
@@ -186,6 +194,13 @@ fn Retention.give_up_batch(edit self, edit archive: Archive) {
   archive.remove_all(@batch.unneeded)
 }
 
+// Undoes a try that found too little. Its batch may be huge, so that memory isn't kept.
+fn Retention.roll_back(edit self, grid: Grid) {
+  @grid = grid
+  @batch.put_back(edit @queues)
+  @batch = Batch.new()
+}
+
 // Whether nothing has gone but some moments before `limit`, and the batch is safe to give up.
 spec fn Retention.has_taken(self, limit: Size, before: Retention) -> Bool {
   identical(@pins, before.pins)
@@ -225,7 +240,7 @@ spec fn goes_last(spared: Size, before: Grid, after: Grid) -> Bool {
 // Drops the moments before `end` on this level and the lower ones.
 type Cut { level: Level, end: Size }
 
-// Widens an interval before `spared`, and returns the level whose first version that leaves unused.
+// Widens an interval before `spared`, and returns a level whose first version is then unused.
 // It returns none if no interval there can be widened.
 inline fn Retention.widen(edit self, spared: Size, now: Size) -> Level? {
   claim only_thins_before(spared, old @grid, @grid)
