@@ -64,7 +64,6 @@ pub fn Archive.restore(
   @timeline = proof_only(@timeline.then(:restore(step)))
   @restored_at = now
   spec begun = self
-  prove @is_complete_at(moment) and @is_complete_at(now - 1)
   prove every sector: Size {
     @timeline.has_changed(sector, now) == any run in runs { run.covers(sector) }
   }
@@ -112,6 +111,7 @@ inline fn Archive.add_run(
   size = @storage.slot_size
   var done: Size = 0
   while done < count {
+    // The sectors so far have their new versions, and nothing else has changed.
     invariant done <= count and @has_added_from(source, old self, first, done)
 
     piece = first_piece(first + done, count - done)
@@ -165,12 +165,6 @@ inline fn Archive.add_page(
   }
 
   claim has_retired(retention, old retention, @timeline)
-
-  prove every sector in first..first + page_sectors {
-    @index.whole_change(page) == @timeline.last_change(sector, now - 1)
-  } by {
-    @replaces_last_change(sector)
-  }
 
   proof @replaces_last_change(first)
   spec from = if source is :moment(past) { @timeline.last_change(first, past) } else { 0 }

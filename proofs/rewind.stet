@@ -36,7 +36,6 @@ proof fn Device.spares_partly_recent(self, step: Step) {
   prove every moment in 0..=@now {
     next.changed_since(moment) == sum_from(@recent.all_sizes, moment) + step.size()
   } by {
-    prove next.steps[moment..] == @timeline().steps[moment..] + [step]
     @knows_what_is_recent(moment)
   }
 }
