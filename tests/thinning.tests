@@ -70,7 +70,7 @@ test "each refusal reports the room that there is at that time" {
   expect disk.write(0, "xyz") == 5
 }
 
-// These last two are the examples for decisions in NOTES.md.
+// These last two are examples of warnings in README.md and NOTES.md.
 test "one step of thinning can drop far more than the write needs" {
   var disk = Device.new(Layout { sectors: 1024, spare: 2100, sector_size: 1 })
   for _ in 0..3124 { disk.write(disk.now % 1024, "x") }
