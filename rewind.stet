@@ -8,7 +8,7 @@ pub module
 part bookmarks, failures, forget, history, proofs/rewind, restore, rules, terms, views
 
 import clock
-import ./core/archive { Archive, are_differences, keeps_lifetimes, has_real_lifetime }
+import ./core/archive { Archive, are_differences, keeps_lifetimes }
 import ./core/index { Index, Retired }
 import ./core/recent { Recent, sum_from }
 import ./core/retention { Retention }

@@ -94,8 +94,8 @@ inline fn Source.part(self, skipped: Size, count: Size, sector_size: Size) -> So
   }
 }
 
-// Gives each sector of a run its version of the moment `now`. This and the three below are inline,
-// so that a write and a restore each get a copy that has only their own kind of source.
+// Gives each sector of a run its version of the moment `now`. The `add_` functions are inline, so
+// that a write and a restore each get a copy that has only their own kind of source.
 inline fn Archive.add_run(
   edit self,
   now: Size,

@@ -9,7 +9,7 @@ import ./forecast { Forecast }
 import ./grid { Grid, Level, top_level }
 import ./index { Index, Retired }
 import ./pins { Pins }
-import ./queues { Queues, is_within }
+import ./queues { Queues }
 import ./recent { Horizon }
 import ./shares { Tally }
 import ./timeline { Timeline }
